@@ -1,0 +1,3 @@
+# recut
+
+Reads the CUE sheets of a live concert, and drops and reorders its songs.
