@@ -1,4 +1,4 @@
-// A CUE sheet as it's written, and how to read one.
+// A CUE sheet as it's written, and how to read and write one.
 import ./frames { Frames }
 import ./problem { Problem, problem }
 
@@ -149,4 +149,50 @@ fn Reader.close_track(edit self) {
     start,
     later_indexes: copy track.indexes[1..],
   })
+}
+
+pub fn Track.first_index(self) -> Index { @gap else @start }
+
+// Writes the sheet. Its files are all declared as WAVE.
+pub fn Sheet.format(self) -> Text {
+  var writer = Writer { files: @files }
+  for tag in @tags { writer.text.add("{tag.format()}\n") }
+  for track in @tracks { writer.add_track(track) }
+  writer.open_files_up_to(@files.size - 1)
+  take writer.text
+}
+
+fn Tag.format(self) -> Text {
+  if @value.is_empty() { @keyword } else { "{@keyword} {@value}" }
+}
+
+type Writer { files: [Text], opened: Size = 0, text: Text = "" }
+
+fn Writer.open_files_up_to(edit self, file: Int) {
+  while @opened <= file {
+    @text.add("FILE \"{@files[@opened]}\" WAVE\n")
+    @opened += 1
+  }
+}
+
+fn Writer.add_track(edit self, track: Track) {
+  @open_files_up_to(track.first_index().file)
+  @text.add("  TRACK {track.number.zero_pad(2)} AUDIO\n")
+
+  // The format wants a POSTGAP after the indexes, and every other tag before them.
+  for tag in track.tags {
+    if tag.keyword != "POSTGAP" { @text.add("    {tag.format()}\n") }
+  }
+
+  if track.gap is some(gap) { @add_index(0, gap) }
+  @add_index(1, track.start)
+  for at, index in track.later_indexes { @add_index(at + 2, index) }
+  for tag in track.tags {
+    if tag.keyword == "POSTGAP" { @text.add("    {tag.format()}\n") }
+  }
+}
+
+fn Writer.add_index(edit self, number: Int, index: Index) {
+  @open_files_up_to(index.file)
+  @text.add("    INDEX {number.zero_pad(2)} {frames.format(index.frame)}\n")
 }

@@ -93,3 +93,13 @@ test "a line that we can't be sure of is refused" {
   expect refusal("{first_track}FILE b.wav WAVE\nPERFORMER Ann\nTRACK 2 AUDIO")
     .starts_with("line 5: it isn't clear which track")
 }
+
+test "a sheet is written as it was read" {
+  text = each(one_file, gaps_appended)
+  expect parse(text).format() == text
+}
+
+test "a file that only continues a track is written too" {
+  sheet = parse("{first_track}FILE b.wav WAVE")
+  expect parse(sheet.format()) == sheet and sheet.files.size == 2
+}

@@ -1,0 +1,33 @@
+// Turns the bytes of a text file into text.
+import ./problem { problem }
+
+// What Windows-1252 has for the bytes from 0x80 to 0x9f. Its other bytes are as in Latin-1.
+const windows_chars: List<Char> =
+  "€\u{81}‚ƒ„…†‡ˆ‰Š‹Œ\u{8d}Ž\u{8f}\u{90}‘’“”•–—˜™š›œ\u{9d}žŸ".char_list()
+
+// Reads UTF-8, or else Windows-1252, in which many programs still save their sheets.
+pub fn decode(bytes: [u8]) -> Text {
+  if bytes.has(0) {
+    fail problem("this isn't plain text. If it's in UTF-16, save it as UTF-8")
+  }
+
+  if bytes.utf8() is some(text) { return text }
+  if bytes.starts_with("\u{feff}") { fail problem("this is marked as UTF-8, but is damaged") }
+
+  var text = ""
+  for byte in bytes {
+    text.push_char(if byte is 0x80..=0x9f { windows_chars[byte - 0x80] } else { Char(byte) })
+  }
+
+  text
+}
+
+test "reads UTF-8 and Windows-1252" {
+  expect decode("Zoë’s") == "Zoë’s"
+  expect decode(['Z', 'o', 0xeb, 0x92, 's', 0x80, 0x9f, 0xa1]) == "Zoë’s€Ÿ¡"
+}
+
+test "refuses UTF-16 and damaged UTF-8" {
+  expect decode([0xff, 0xfe, 'R', 0]) fails _
+  expect decode([0xef, 0xbb, 0xbf, 0xeb]) fails _
+}
