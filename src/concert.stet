@@ -1,0 +1,121 @@
+// Lays the recordings of all the sheets end to end on one timeline. From here on, it doesn't matter
+// how the concert was split into files.
+import ./frames { Frames }
+import ./problem { Problem, problem }
+import ./sheet { Index, Sheet, Tag, Track }
+
+pub data AudioFile { path: Text, length: Frames }
+
+// A sheet, and an AudioFile for each of its FILE lines.
+pub data Source { path: Text, sheet: Sheet, files: List<AudioFile> }
+  where files.size == sheet.files.size
+
+// Where an audio file is on the timeline. Here and elsewhere, `end` is the first frame after it.
+pub data Recording { path: Text, start: Frames, end: Frames } where start <= end
+
+// The gap before a song runs from `gap_start` to `start`, and may be empty. `name` is what the
+// running order calls it: its track number, such as 3, or with several sheets, such as 2.3.
+pub data Song {
+  name: Text,
+  tags: List<Tag>,
+  gap_start: Frames,
+  start: Frames,
+  later_indexes: List<Frames>,
+  end: Frames,
+} where gap_start <= start < end, every index in later_indexes { start < index < end }
+
+// Every frame is in exactly one recording, and in exactly one song or gap.
+pub data Concert { tags: List<Tag>, recordings: List<Recording>, songs: List<Song> }
+  where are_end_to_end(recordings),
+    songs.size > 0,
+    songs[songs.size - 1].end == total_length(recordings),
+    every i in 1..songs.size { songs[i - 1].end == songs[i].gap_start }
+
+pub fn are_end_to_end(recordings: [Recording]) -> Bool {
+  recordings.size > 0
+    and recordings[0].start == 0
+    and every i in 1..recordings.size { recordings[i - 1].end == recordings[i].start }
+}
+
+pub fn total_length(recordings: [Recording]) -> Frames { recordings.last()?.end else 0 }
+
+pub fn Song.gap_length(self) -> Frames { @start - @gap_start }
+
+// The sheets have to come from `sheet.parse`, and be in the order in which they were recorded.
+pub fn Concert.new(sources: [Source]) -> Concert {
+  require sources.size > 0
+
+  var recordings = List<Recording>(), songs = List<Song>()
+  for at, source in sources {
+    first_file = recordings.size
+    for file in source.files { add_recording(edit recordings, file) }
+    prefix = if sources.size > 1 { "{at + 1}." } else { "" }
+    found = find_songs(source.sheet, recordings[first_file..], prefix) catch e {
+      fail e.at(source.path)
+    }
+
+    songs.append(found)
+  }
+
+  var paths = Set<Text>()
+  for recording in recordings {
+    if paths.has(recording.path) { fail problem("{recording.path} is used twice") }
+    paths.add(recording.path)
+  }
+
+  Concert { tags: sources[0].sheet.tags, recordings, songs }
+}
+
+fn add_recording(edit recordings: List<Recording>, file: AudioFile) {
+  start = total_length(recordings)
+  end = start.checked_add(file.length) else fail problem("the recordings are too long to add up")
+  recordings.push(Recording { path: file.path, start, end })
+}
+
+fn find_songs(source: Sheet, recordings: [Recording], prefix: Str) -> List<Song> {
+  for track in source.tracks {
+    check_fits(track, recordings) catch e { fail e.at("track {track.number}") }
+  }
+
+  var songs = List<Song>(), gap_start = recordings[0].start
+  for at, track in source.tracks {
+    next = source.tracks.get(at + 1)
+    end = next.map(next_track => place(next_track.first_index(), recordings))
+      else total_length(recordings)
+    songs.push(Song {
+      name: "{prefix}{track.number}",
+      tags: track.tags,
+      gap_start,
+      start: place(track.start, recordings),
+      later_indexes: track.later_indexes.map(index => place(index, recordings)),
+      end,
+    })
+
+    gap_start = end
+  }
+
+  songs
+}
+
+fn place(index: Index, recordings: [Recording]) -> Frames {
+  recordings[index.file].start + index.frame
+}
+
+fn check_fits(track: Track, recordings: [Recording]) {
+  // A gap may begin just as its file ends, but there has to be sound at any other index.
+  if track.gap is some(gap) and gap.frame > recordings[gap.file].length() {
+    fail past_the_end(gap, recordings)
+  }
+
+  for index in [track.start] + track.later_indexes {
+    if index.frame >= recordings[index.file].length() { fail past_the_end(index, recordings) }
+  }
+}
+
+pub fn Recording.length(self) -> Frames { @end - @start }
+
+fn past_the_end(index: Index, recordings: [Recording]) -> Problem {
+  recording = recordings[index.file]
+  length = frames.format(recording.length())
+  problem("there's an index at {frames.format(index.frame)}, but {recording.path} ends at {length}")
+}

@@ -1,0 +1,47 @@
+import ./samples { source, three_songs }
+
+fn outline(whole: Concert) -> List<Text> {
+  whole.songs.map(song => "{song.name}: {song.gap_start} {song.start} {song.end}")
+}
+
+fn one_song(file: Str, start: Int) -> Text {
+  "FILE {file} WAVE\nTRACK 01 AUDIO\nINDEX 01 0:0:{start}\n"
+}
+
+fn refusal(sources: [Source]) -> Text {
+  _ = Concert(sources) catch e { return e.message }
+  "accepted"
+}
+
+test "a song ends where the next gap begins, and the last one where the audio ends" {
+  expect outline(three_songs()) == ["1: 0 5 20", "2: 20 30 50", "3: 50 60 72"]
+  expect three_songs().songs[1].later_indexes == [41]
+}
+
+test "a second sheet follows the first, and whatever precedes its first song is a gap" {
+  whole = Concert([source(one_song("a", 0), [10]), source(one_song("b", 3), [10])])
+  expect outline(whole) == ["1.1: 0 0 10", "2.1: 10 13 20"]
+}
+
+test "an index has to be inside its file" {
+  expect refusal([source(one_song("a", 9), [10])]) == "accepted"
+  expect refusal([source(one_song("a", 10), [10])])
+    == "in.cue: track 1: there's an index at 00:00:10, but a ends at 00:00:10"
+  expect refusal([source("{one_song("a", 0)}INDEX 02 0:0:10", [10])]).contains("index at 00:00:10")
+}
+
+test "a gap may begin at the very end of a file" {
+  text = "{one_song("a", 0)}TRACK 02 AUDIO\nINDEX 00 0:0:10\nFILE b WAVE\nINDEX 01 0:0:0"
+  expect outline(Concert([source(text, [10, 5])])) == ["1: 0 0 10", "2: 10 10 15"]
+  expect refusal([source(text, [9, 5])]).contains("track 2: there's an index at 00:00:10")
+}
+
+test "a recording can't be in the concert twice" {
+  half = source(one_song("a", 0), [10])
+  expect refusal([half, half]) == "a is used twice"
+}
+
+test "lengths that overflow are refused" {
+  expect refusal([source(one_song("a", 0), [Int.max_value()]), source(one_song("b", 0), [1])])
+    == "the recordings are too long to add up"
+}
