@@ -1,5 +1,5 @@
 // Decides which stretch of the concert travels with each song.
-import ./concert { Concert, Song }
+import ./concert { Concert, Song, total_length }
 import ./frames { Frames }
 import ./order { Mark, Order }
 
@@ -49,6 +49,12 @@ spec fn is_settled(gap: Int, songs: [Song], marks: [Mark?]) -> Bool {
   gap == songs.size or songs[gap].gap_start == songs[gap].start or marks[gap] is not none
 }
 
+pub spec fn holds_its_song(excerpt: Excerpt, whole: Concert) -> Bool {
+  excerpt.song < whole.songs.size
+    and excerpt.start <= whole.songs[excerpt.song].start
+    and whole.songs[excerpt.song].end <= excerpt.end <= total_length(whole.recordings)
+}
+
 // Returns an excerpt for each song of the running order.
 pub fn select(whole: Concert, order: Order) -> List<Excerpt> {
   require is_order_for(order, whole)
@@ -60,6 +66,10 @@ pub fn select(whole: Concert, order: Order) -> List<Excerpt> {
 
   claim if succeeds {
     result.size == order.songs.size and every i, kept in result { kept.song == order.songs[i] }
+  }
+
+  claim if succeeds {
+    every kept in result { holds_its_song(kept, whole) }
   }
 
   // An excerpt has its song, the introduction before it and the applause after it, and no more.

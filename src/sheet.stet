@@ -9,6 +9,8 @@ pub data Tag { keyword: Text, value: Text }
 // `file` is a position in the sheet's `files`, and `frame` counts from the start of that file.
 pub data Index { file: Size, frame: Frames }
 
+pub fn Index.later_by(self, count: Frames) -> Index { Index { ..self, frame: @frame + count } }
+
 pub data Track {
   number: Int,
   tags: List<Tag> = [],
