@@ -1,0 +1,82 @@
+// Puts the whole recut together: the new sheet, and the list of ranges to copy.
+import csv
+import ./concert { Concert }
+import ./excerpts { UndescribedGap }
+import ./frames
+import ./layout { Cut, Layout }
+import ./order { Order }
+import ./problem { Problem, problem }
+import ./sheet { Sheet, Tag, Track }
+
+pub data Plan { sheet: Sheet, cuts: List<Cut> }
+
+// The order has to come from `order.parse`.
+pub fn make(whole: Concert, running_order: Order, new_layout: Layout) -> Plan {
+  // The sheet has the very tracks that the ranges were worked out for.
+  claim if succeeds { result.sheet.tracks == result.cuts.map(cut => cut.track) }
+
+  kept = excerpts.select(whole, running_order) catch gap { fail ask_about(gap, whole) }
+  cuts = layout.arrange(whole, kept, new_layout)
+  tracks = cuts.map(cut => cut.track)
+  files: List<Text> = match new_layout {
+    :one_file => ["recut.wav"]
+    :file_per_track => tracks.map(file_name)
+  }
+
+  tags = whole.tags.filter(tag => not is_about_old_tracks(tag))
+  Plan { sheet: Sheet { tags, files, tracks }, cuts }
+}
+
+fn ask_about(gap: UndescribedGap, whole: Concert) -> Problem {
+  name = whole.songs[gap.song].name
+  example = if gap.song == 0 { "neither" } else { "applause" }
+  problem(
+    "say what the gap before track {name} is, as in `gap {name} introduction` or `gap {name} {example}`"
+  )
+}
+
+// A player would use these to look up titles, and find them in the old order.
+fn is_about_old_tracks(tag: Tag) -> Bool {
+  tag.keyword == "CDTEXTFILE"
+    or (tag.keyword == "REM" and tag.value.upper_ascii().starts_with("DISCID "))
+}
+
+// This keeps a whole name within the 255 bytes that file systems allow.
+const max_title_bytes_in_name = 200
+
+// The number makes each name different, whatever the titles are.
+fn file_name(track: Track) -> Text {
+  title = sheet.find_tag(track.tags, "TITLE") else ""
+  var name = "{track.number.zero_pad(2)} "
+  for c in title.first_bytes(max_title_bytes_in_name).chars {
+    is_unsafe = c.is_unsafe_to_print() or c is '/' | '\\' | ':' | '*' | '?' | '"' | '<' | '>' | '|'
+    name.push_char(if is_unsafe { '_' } else { c })
+  }
+
+  "{name.trim()}.wav"
+}
+
+// Each position is given twice: as a count of frames for scripts, and as MM:SS:FF for people.
+pub fn Plan.format_ranges(self, whole: Concert) -> Text {
+  var out = csv.Writer.for_programs(',', line_ending: :lf)
+  out.write_row([
+    "track", "source", "start", "end", "target", "at", "start_time", "end_time", "at_time",
+  ])
+  for cut in @cuts {
+    for range in cut.ranges {
+      out.write_row([
+        "{cut.track.number}",
+        whole.recordings[range.recording].path,
+        "{range.start}",
+        "{range.end}",
+        @sheet.files[cut.track.start.file],
+        "{range.at}",
+        frames.format(range.start),
+        frames.format(range.end),
+        frames.format(range.at),
+      ])
+    }
+  }
+
+  out.take_text()
+}
