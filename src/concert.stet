@@ -54,7 +54,8 @@ pub fn Concert.new(sources: [Source]) -> Concert {
       fail e.at(source.path)
     }
 
-    songs.append(found)
+    credits = own_credits(source.sheet, sources[0].sheet)
+    songs.append(found.map(song => song.with_default_tags(credits)))
   }
 
   var paths = Set<Text>()
@@ -64,6 +65,19 @@ pub fn Concert.new(sources: [Source]) -> Concert {
   }
 
   Concert { tags: sources[0].sheet.tags, recordings, songs }
+}
+
+const credit_keywords: List<Text> = ["PERFORMER", "SONGWRITER", "COMPOSER", "ARRANGER"]
+
+// A credit at the top of a sheet covers all of its tracks. The concert only keeps the top of the
+// first sheet, so the credits that this returns have to move into the tracks.
+fn own_credits(source: Sheet, first: Sheet) -> List<Tag> {
+  source.tags.filter(tag => credit_keywords.has(tag.keyword) and not first.tags.has(tag))
+}
+
+fn Song.with_default_tags(self, defaults: [Tag]) -> Song {
+  missing = defaults.filter(tag => sheet.find_tag(@tags, tag.keyword) is none)
+  Song { ..self, tags: @tags + missing }
 }
 
 fn add_recording(edit recordings: List<Recording>, file: AudioFile) {

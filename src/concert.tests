@@ -45,3 +45,14 @@ test "lengths that overflow are refused" {
   expect refusal([source(one_song("a", 0), [Int.max_value()]), source(one_song("b", 0), [1])])
     == "the recordings are too long to add up"
 }
+
+test "a guest group's songs aren't credited to the group on the first sheet" {
+  hosts = source("PERFORMER Hosts\nARRANGER Al\n{one_song("a", 0)}", [10])
+  guests = source(
+    "TITLE Guests\nPERFORMER Guests\nARRANGER Al\n{one_song("b", 0)}TRACK 2 AUDIO\nPERFORMER Bo\nINDEX 1 0:0:5",
+    [10],
+  )
+
+  credits = Concert([hosts, guests]).songs.map(song => song.tags.map(tag => tag.value).join(", "))
+  expect credits == ["", "Guests", "Bo"]
+}
