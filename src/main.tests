@@ -1,0 +1,101 @@
+// These tests run the real main on a simulated machine.
+import server/scenarios {
+  CommandResult, check_all_or_nothing, check_concurrent, read_file, run_command, write_file,
+}
+
+const concert_sheet = """
+  PERFORMER "The Fermatas"
+  FILE "live.wav" WAVE
+    TRACK 01 AUDIO
+      TITLE "Opener"
+      INDEX 01 00:00:00
+    TRACK 02 AUDIO
+      TITLE "Ballad"
+      PERFORMER "Zoë"
+      INDEX 00 03:00:00
+      INDEX 01 03:20:74
+
+  """
+
+const running_order = "play 2\nplay 1\ngap 2 split 00:08:01\n"
+const cut_command = "cut live.cue --length live.wav=07:00:00 --order order.txt --out new"
+
+fn with_tool(scene: fn()) {
+  scenarios.run(
+    main,
+    autostart: false,
+    files: [("live.cue", concert_sheet), ("order.txt", running_order)],
+    scene,
+  )
+}
+
+fn refused(message: Str) -> CommandResult {
+  CommandResult { exit_code: 1, stderr: "recut: {message}\n" }
+}
+
+test "cut writes the new sheet and the ranges" with scenarios {
+  with_tool(() => {
+    expect run_command("{cut_command} --layout file-per-track").exit_code == 0
+    expect read_file("new/recut.cue") == """
+      PERFORMER "The Fermatas"
+      FILE "01 Ballad.wav" WAVE
+        TRACK 01 AUDIO
+          TITLE "Ballad"
+          PERFORMER "Zoë"
+          INDEX 00 00:00:00
+          INDEX 01 00:12:73
+      FILE "02 Opener.wav" WAVE
+        TRACK 02 AUDIO
+          TITLE "Opener"
+          INDEX 01 00:00:00
+
+      """
+    expect read_file("new/ranges.csv") == """
+      track,source,start,end,target,at,start_time,end_time,at_time
+      1,live.wav,14101,31500,01 Ballad.wav,0,03:08:01,07:00:00,00:00:00
+      2,live.wav,0,14101,02 Opener.wav,0,00:00:00,03:08:01,00:00:00
+
+      """
+  })
+}
+
+test "a mistake says which file it's in, and nothing is written" with scenarios {
+  with_tool(() => {
+    write_file("order.txt", "play 1\nplay 1")
+    expect run_command(cut_command) == refused("order.txt: line 2: track 1 is played twice")
+    write_file("live.cue", "TRACK 01 AUDIO")
+    expect run_command(cut_command) == refused("live.cue: line 1: a TRACK needs a FILE above it")
+    expect run_command("cut x.cue --order order.txt --out new")
+      == refused("x.cue: no such file or folder")
+    expect read_file("new/recut.cue") is none
+  })
+}
+
+test "a wrong --length is refused" with scenarios {
+  with_tool(() => {
+    expect run_command("{cut_command} --length {each("x", "x=1:2", "live.wav=8:0:0")}").exit_code
+      == 2
+    expect run_command("{cut_command} --length x=1:2:3")
+      == refused("--length names x, which isn't in any of the sheets")
+  })
+}
+
+test "nothing that exists is replaced" with scenarios {
+  with_tool(() => {
+    write_file("old/recut.cue", "precious")
+    out = each("old", "live.cue", ".")
+    expect run_command(cut_command.replace("--out new", "--out {out}"))
+      == refused("{out} already exists. --out has to name a new or empty folder")
+    expect read_file("old/recut.cue") == "precious" and read_file("live.cue") == concert_sheet
+  })
+}
+
+test "whatever fails, there are both files or neither" with scenarios {
+  with_tool(() => check_all_or_nothing(cut_command))
+}
+
+test "two cuts into one folder don't mix their files" with scenarios {
+  with_tool(() => check_concurrent(cut_command, "{cut_command} --layout file-per-track", busy: [
+    "busy",
+  ]))
+}
