@@ -3,6 +3,7 @@ import cli
 import file_trees
 import io
 import system
+import ./audio
 import ./concert { AudioFile, Concert, Source }
 import ./encoding
 import ./frames { Frames }
@@ -14,7 +15,7 @@ pub fn read_text(path: Path) -> Text {
   encoding.decode(bytes) catch e { fail e.at(path.display()) }
 }
 
-// `lengths` has the lengths that the user gave, by the audio files' paths.
+// `lengths` has the lengths that the user gave, by the audio files' paths. We measure the rest.
 pub fn read_concert(sheets: [cli.File], lengths: Map<Text, Frames>) -> Concert {
   var sources = List<Source>()
   for file in sheets { sources.push(read_source(file, lengths)) }
@@ -35,9 +36,9 @@ fn read_source(file: cli.File, lengths: Map<Text, Frames>) -> Source {
   var audio_files = List<AudioFile>()
   for name in parsed.files {
     path = audio_path(folder, name)
-    length = lengths.get(path) else fail problem(
-      "can't tell how long {path} is. Give its length by --length \"{path}=MM:SS:FF\""
-    )
+    length = lengths.get(path) else (measure(folder, name) catch e {
+      fail problem("can't tell how long {path} is: {e.message}. Add --length \"{path}=MM:SS:FF\"")
+    })
 
     audio_files.push(AudioFile { path, length })
   }
@@ -48,10 +49,27 @@ fn read_source(file: cli.File, lengths: Map<Text, Frames>) -> Source {
 // A sheet names its audio from its own folder. Two sheets in different folders may well use the
 // same name, so we name it from the working folder.
 fn audio_path(folder: Str, name: Str) -> Text {
-  is_absolute = name.get(0) is some('/' | '\\') or name.get(1) == ':'
-  if is_absolute { return name }
-  relative = name.replace("\\", "/")
+  relative = relative_path(name) else return name
   if folder == "." { relative } else { "{folder.trim_suffix("/")}/{relative}" }
+}
+
+// Returns none for an absolute path. The sheet may have been written on Windows.
+fn relative_path(name: Str) -> Text? {
+  if name.get(0) is some('/' | '\\') or name.get(1) == ':' { return none }
+  name.replace("\\", "/").trim_prefix("./")
+}
+
+// The sheet may be someone else's, so it can only have us open files that are in its own folder.
+fn measure(folder: system.Setting, name: Str) -> Frames {
+  outside = problem("it isn't inside the sheet's folder")
+  relative = relative_path(name) else fail outside
+  path = folder.inside(relative) else fail outside
+  {
+    file = io.open(path)
+    audio.length(file.size(), (at, count) => file.read_exact(at, count))
+  } catch io.Error(e) {
+    fail problem("{e.reason}")
+  }
 }
 
 // The folder appears with both files or not at all, and never replaces anything.

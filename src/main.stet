@@ -10,7 +10,7 @@ import ./plan
 
 // Drops and reorders the songs of a live concert's CUE sheets.
 data Options {
-  length: List<Text>,  // how long an audio file is
+  length: List<Text>,  // how long an audio file is, if its header can't tell us
   command: Command,
 }
 

@@ -2,6 +2,7 @@
 import server/scenarios {
   CommandResult, check_all_or_nothing, check_concurrent, read_file, run_command, write_file,
 }
+import ./samples { silent_wav }
 
 const concert_sheet = """
   PERFORMER "The Fermatas"
@@ -98,4 +99,40 @@ test "two cuts into one folder don't mix their files" with scenarios {
   with_tool(() => check_concurrent(cut_command, "{cut_command} --layout file-per-track", busy: [
     "busy",
   ]))
+}
+
+fn one_song(audio_name: Str) -> Text {
+  "FILE \"{audio_name}\" WAVE\r\nTRACK 01 AUDIO\r\nINDEX 01 00:00:00\r\n"
+}
+
+test "each sheet's audio is measured in that sheet's folder" with scenarios {
+  with_tool(() => {
+    write_file("fri/a.cue", one_song("live.wav"))
+    write_file("fri/live.wav", silent_wav(750, 100))
+    write_file("sat/a.cue", "\u{feff}{one_song(".\\live.wav")}")
+    write_file("sat/live.wav", silent_wav(750, 209))
+    write_file("order.txt", "play 2.1\nplay 1.1")
+    expect run_command("cut fri/a.cue sat/a.cue --order order.txt --out new").exit_code == 0
+    expect read_file("new/ranges.csv") == """
+      track,source,start,end,target,at,start_time,end_time,at_time
+      1,sat/live.wav,0,20,recut.wav,0,00:00:00,00:00:20,00:00:00
+      2,fri/live.wav,0,10,recut.wav,20,00:00:00,00:00:10,00:00:20
+
+      """
+  })
+}
+
+test "audio that can't be measured needs a --length" with scenarios {
+  with_tool(() => {
+    write_file("outside.wav", silent_wav(750, 100))
+    (name, path, reason) = each(
+      ("gone.wav", "fri/gone.wav", "no such file or folder"),
+      ("a.cue", "fri/a.cue", "it isn't a WAV or a FLAC file"),
+      ("../outside.wav", "fri/../outside.wav", "it isn't inside the sheet's folder"),
+    )
+
+    write_file("fri/a.cue", one_song(name))
+    expect run_command("cut fri/a.cue --order order.txt --out new")
+      == refused("can't tell how long {path} is: {reason}. Add --length \"{path}=MM:SS:FF\"")
+  })
 }

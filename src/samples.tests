@@ -32,3 +32,19 @@ pub fn three_songs() -> Concert {
     """
   Concert([source(text, [55, 17])])
 }
+
+pub fn chunk(name: Str, size: u32, body: [u8]) -> List<u8> { concat([name, size.le_bytes(), body]) }
+
+// The format chunk of uncompressed 16-bit stereo.
+pub fn format_chunk(rate: u32) -> List<u8> {
+  chunk("fmt ", 16, concat([[1, 0, 2, 0], rate.le_bytes(), (rate * 4).le_bytes(), [4, 0, 16, 0]]))
+}
+
+pub fn silent_wav(rate: u32, samples: u32) -> List<u8> {
+  silence = List.filled(samples * 4, u8(0))
+  chunk("RIFF", 36 + samples * 4, concat([
+    "WAVE",
+    format_chunk(rate),
+    chunk("data", samples * 4, silence),
+  ]))
+}

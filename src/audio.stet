@@ -1,0 +1,70 @@
+// Finds out how long a WAV or a FLAC file is, from its header alone.
+import ./frames { Frames, frames_per_second }
+import ./problem { problem }
+
+// `read(at, count)` returns that many of the file's bytes, or none if the file ends first.
+pub fn length<E>(file_size: Size, read: fn(Int, Int) -> List<u8>? fails E) -> Frames {
+  start = read(0, 26) else fail problem("it's too short to be audio")
+  match start[..4].utf8() else "" {
+    "fLaC" => flac_length(start)
+    "RIFF" | "RF64" | "BW64" if start[8..].starts_with("WAVE") => wav_length(file_size, read)
+    else => fail problem("it isn't a WAV or a FLAC file")
+  }
+}
+
+// Part of a frame at the end isn't counted, so no range can reach past the last sample.
+fn whole_frames(samples: Size, samples_per_second: Int) -> Frames {
+  claim if succeeds {
+    result * samples_per_second <= samples * 75 < (result + 1) * samples_per_second
+  }
+
+  // A recorder that's interrupted leaves a zero in the header.
+  if samples == 0 or samples_per_second <= 0 { fail problem("its header doesn't give a length") }
+  samples * frames_per_second / samples_per_second
+}
+
+fn flac_length(start: [u8]) -> Frames {
+  // These have the rate in 20 bits, 8 bits about the samples, and the count of samples in 36.
+  bits = start.be64(18) else panic("the caller read 26 bytes")
+  whole_frames(Int(bits & 0xf_ffff_ffff), Int(bits >> 44))
+}
+
+data WavFormat { samples_per_second: Int, bytes_per_sample: Int } where bytes_per_sample > 0
+
+fn wav_length<E>(file_size: Size, read: fn(Int, Int) -> List<u8>? fails E) -> Frames {
+  var format: WavFormat? = none, large_size: u64? = none, at = 12
+  while read(at, 8) is some(header) {
+    body = at + 8
+    size = header.le32(4) else panic("8 bytes were read")
+    match header[..4].utf8() else "" {
+      "fmt " => format = wav_format(read(body, 16) else break)
+      // RF64 keeps the audio's size here, as it may not fit in 32 bits.
+      "ds64" => large_size = (read(body, 16) else break).le64(8)
+      "data" => {
+        found = format else break
+        if large_size is none and file_size - body > u32.max_value() {
+          fail problem("it's too large for its header to be right")
+        }
+
+        bytes = large_size else u64(size)
+        if bytes > file_size - body { fail problem("it's shorter than its header says") }
+        return whole_frames(Int(bytes) / found.bytes_per_sample, found.samples_per_second)
+      }
+      else => {}
+    }
+
+    at = body + Int(size).round_up(2)
+  }
+
+  fail problem("its header is damaged")
+}
+
+fn wav_format(body: [u8]) -> WavFormat {
+  (some(rate), some(bytes_per_second), some(bytes_per_sample)) =
+    (body.le32(4), body.le32(8), body.le16(12)) else panic("the caller read 16 bytes")
+  if bytes_per_sample == 0 or Int(rate) * bytes_per_sample != bytes_per_second {
+    fail problem("it's compressed, or its header is damaged")
+  }
+
+  WavFormat { samples_per_second: rate, bytes_per_sample }
+}

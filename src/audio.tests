@@ -1,0 +1,61 @@
+import ./problem { Problem }
+import ./samples { chunk, silent_wav, format_chunk }
+
+// Measures a file that has `extra` bytes of audio after these.
+fn measure(bytes: [u8], extra: Size = 0) -> Int {
+  length(bytes.size + extra, (at, count) => bytes.slice(at, at + count).map(part => copy part))
+}
+
+fn wav(chunks: [u8]) -> List<u8> { chunk("RIFF", 0, concat(["WAVE", chunks])) }
+
+test "only a WAV file's whole frames count" {
+  expect measure(silent_wav(44_100, 588 * 3)) == 3
+  expect measure(silent_wav(44_100, 588 * 3 - 1)) == 2
+  expect measure(silent_wav(48_000, 48_000)) == 75
+}
+
+test "a recorder's own chunks are skipped, with their padding" {
+  header = wav(chunk("bext", 3, "abc\0") + format_chunk(44_100) + chunk("data", 2352, []))
+  expect measure(header, extra: 2352 + 9000) == 1
+}
+
+test "a recording of more than 4 GiB needs an RF64 header" {
+  bytes: u64 = 48_000 * 4 * 3600 * 7
+  sizes = chunk("ds64", 16, concat([u64(0).le_bytes(), bytes.le_bytes()]))
+  rest = format_chunk(48_000) + chunk("data", u32.max_value(), [])
+  expect measure(chunk("RF64", 0, concat(["WAVE", sizes, rest])), extra: Int(bytes))
+    == 75 * 3600 * 7
+  expect measure(wav(rest), extra: Int(bytes)) fails Problem {
+    message: "it's too large for its header to be right",
+  }
+}
+
+test "reads a FLAC file's length" {
+  // 44,100 Hz, 16-bit stereo, and 88,200 samples.
+  bits: u64 = 0x0ac4_42f0_0001_5888
+  expect measure(concat(["fLaC", [0, 0, 0, 34], [0; 10], bits.be_bytes()])) == 150
+}
+
+test "a header that can't be trusted gives no length" {
+  compressed = chunk("fmt ", 16, [0x55, 0, 2, 0, 0x44, 0xac, 0, 0, 0x80, 0x3e, 0, 0, 1, 0, 0, 0])
+  expect measure(wav(compressed)) fails Problem {
+    message: "it's compressed, or its header is damaged",
+  }
+
+  expect measure(silent_wav(44_100, 588)[..100]) fails Problem {
+    message: "it's shorter than its header says",
+  }
+
+  expect measure(silent_wav(44_100, 0), extra: 9000) fails Problem {
+    message: "its header doesn't give a length",
+  }
+
+  expect measure(wav(format_chunk(44_100))) fails Problem { message: "its header is damaged" }
+  expect measure("ID3".repeat(20)) fails Problem { message: "it isn't a WAV or a FLAC file" }
+}
+
+test "a damaged header doesn't cause a panic" (changes: List<(u8, u8)>) {
+  var bytes = silent_wav(75, 4)
+  for (at, byte) in changes { bytes[Int(at) % bytes.size] = byte }
+  _ = measure(bytes) catch _ { 0 }
+}
