@@ -2,6 +2,7 @@
 import cli
 import io
 import system
+import ./draft
 import ./files
 import ./frames { Frames }
 import ./layout { Layout }
@@ -15,6 +16,7 @@ data Options {
 }
 
 type Command =
+  | draft(sheet: Sheets)     // print a running order to start from
   | cut(sheet: Sheets, Cut)  // write the new sheet, and the list of audio ranges to copy
 
 type Sheets = List<cli.File> where it.size > 0
@@ -47,6 +49,10 @@ fn parse_lengths(arguments: [Text]) -> Map<Text, Frames> {
   lengths
 }
 
+fn print_draft(sheets: [cli.File], lengths: Map<Text, Frames>) {
+  Console.print(draft.format(files.read_concert(sheets, lengths)).trim_end())
+}
+
 fn cut(sheets: [cli.File], lengths: Map<Text, Frames>, options: Cut) {
   whole = files.read_concert(sheets, lengths)
   text = files.read_text(options.order.path())
@@ -61,6 +67,7 @@ fn main() -> u8 {
   options = cli.read<Options>("recut") catch e { return cli.report(e) }
   lengths = parse_lengths(options.length) catch e { return cli.report(e) }
   match options.command {
+    :draft(sheets) => print_draft(sheets, lengths)
     :cut(sheets, cut_options) => cut(sheets, lengths, cut_options)
   } catch e {
     return io.report(1, "recut: {system.unquoted_line(e.message)}")

@@ -136,3 +136,13 @@ test "audio that can't be measured needs a --length" with scenarios {
       == refused("can't tell how long {path} is: {reason}. Add --length \"{path}=MM:SS:FF\"")
   })
 }
+
+test "a draft can be cut once its gaps are described" with scenarios {
+  with_tool(() => {
+    drafted = run_command("draft live.cue --length live.wav=07:00:00").stdout
+    write_file("order.txt", drafted)
+    expect run_command(cut_command).stderr.contains("say what the gap before track 2 is")
+    write_file("order.txt", drafted.replace("gap 2 ?", "gap 2 applause"))
+    expect run_command(cut_command) == CommandResult {}
+  })
+}
