@@ -2,6 +2,7 @@
 import server/scenarios {
   CommandResult, check_all_or_nothing, check_concurrent, read_file, run_command, write_file,
 }
+import ./model { Model, Performance }
 import ./samples { silent_wav }
 
 const concert_sheet = """
@@ -144,5 +145,22 @@ test "a draft can be cut once its gaps are described" with scenarios {
     expect run_command(cut_command).stderr.contains("say what the gap before track 2 is")
     write_file("order.txt", drafted.replace("gap 2 ?", "gap 2 applause"))
     expect run_command(cut_command) == CommandResult {}
+  })
+}
+
+test "any concert comes out as the model says, frame for frame" (
+  first: Performance,
+  rest: List<Performance>,
+  is_one_file: Bool,
+) with scenarios {
+  expected = Model([first] + rest, is_one_file)
+  options =
+    "--layout {if is_one_file { "one-file" } else { "file-per-track" }} {expected.length_options()}"
+  with_tool(() => {
+    write_file("live.cue", expected.sheet)
+    write_file("order.txt", expected.order)
+    expect run_command("cut live.cue --order order.txt --out new {options}") == CommandResult {}
+    expect read_file("new/recut.cue") == expected.new_sheet
+    expect model.copy_ranges(read_file("new/ranges.csv") else "") == expected.new_audio
   })
 }

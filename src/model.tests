@@ -1,0 +1,135 @@
+// A slow model, written from SPEC.md and README.md, that calls none of the program's code. It holds
+// a concert as lists of single frames, and recuts it by joining those lists.
+
+pub type Short = Int where 0 <= it <= 100
+pub type Kind = applause | introduction | neither | split
+
+pub data Performance {
+  gap: Short,
+  kind: Kind,
+  applause: Short,  // in a split gap
+  verse: Short,     // INDEX 02 comes between the verse and the chorus
+  chorus: Short,
+  new_file_at_gap: Bool,
+  new_file_at_song: Bool,
+  new_file_in_song: Bool,
+  is_dropped: Bool,
+  rank: u8,
+}
+
+// A frame of sound: the name of the file that it was recorded in, and its position there.
+type Sound = (Text, Int)
+
+type Song { number: Int, introduction: List<Sound>, body: List<Sound>, applause: List<Sound> = [] }
+
+pub type Model {
+  pub sheet: Text = "",
+  pub order: Text = "",
+  pub lengths: List<Int> = [],
+  songs: List<Song> = [],
+  pub new_sheet: Text = "",
+  pub new_audio: Map<Text, List<Sound>> = Map(),
+}
+
+fn time(n: Int) -> Text {
+  "{(n / 4500).zero_pad(2)}:{(n % 4500 / 75).zero_pad(2)}:{(n % 75).zero_pad(2)}"
+}
+
+fn tags(number: Int) -> Text {
+  "    TITLE \"Song {number}\"\n    PERFORMER \"Soloist {number}\"\n"
+}
+
+// The first performance is always kept, as a running order can't be empty.
+pub fn Model.new(performances: [Performance], is_one_file: Bool) -> Model {
+  var model = Model {}
+  model.start_file()
+  for performance in performances { model.record_track(performance) }
+
+  kept = model.songs
+    .filter(song => song.number == 1 or not performances[song.number - 1].is_dropped)
+    .sorted_by(song => performances[song.number - 1].rank)
+  for at, song in kept {
+    model.order.add("play {song.number}\n")
+    file = if is_one_file { "recut.wav" } else { "{(at + 1).zero_pad(2)} Song {song.number}.wav" }
+    model.play(song, at + 1, file, performances[song.number - 1].verse + 1)
+  }
+
+  model
+}
+
+pub fn Model.length_options(self) -> Text {
+  List.filled_by(@lengths.size, i => "--length {i}.wav={time(@lengths[i])}").join(" ")
+}
+
+fn Model.start_file(edit self) {
+  @sheet.add("FILE \"{@lengths.size}.wav\" WAVE\n")
+  @lengths.push(0)
+}
+
+fn Model.mark(edit self, index: Int) {
+  @sheet.add("INDEX {index} {time(@lengths[@lengths.size - 1])}\n")
+}
+
+fn Model.record(edit self, count: Int) -> List<Sound> {
+  file = @lengths.size - 1
+  sounds = List.filled_by(count, i => ("{file}.wav", @lengths[file] + i))
+  @lengths[file] += count
+  sounds
+}
+
+fn Model.record_track(edit self, performance: Performance) {
+  number = @songs.size + 1
+  if performance.new_file_at_gap { @start_file() }
+  @sheet.add("TRACK {number} AUDIO\n{tags(number)}")
+  if performance.gap > 0 { @mark(0) }
+  gap = @record(performance.gap)
+  if performance.new_file_at_song { @start_file() }
+  @mark(1)
+  var body = @record(performance.verse + 1)
+  if performance.new_file_in_song { @start_file() }
+  @mark(2)
+  body.append(@record(performance.chorus + 1))
+
+  has_no_owner = number == 1 and performance.kind is :applause | :split
+  kind = if has_no_owner { Kind.introduction } else { performance.kind }
+  split = min(performance.applause, gap.size)
+  (applause, introduction) = match kind {
+    :applause => (gap.size, 0)
+    :introduction => (0, gap.size)
+    :neither => (0, 0)
+    :split => (split, gap.size - split)
+  }
+
+  if gap.size > 0 {
+    @order.add("gap {number} {kind.name} {if kind is :split { time(split) } else { "" }}\n")
+  }
+
+  if number > 1 { @songs[number - 2].applause = copy gap.first_items(applause) }
+  @songs.push(Song { number, introduction: copy gap.last_items(introduction), body })
+}
+
+fn Model.play(edit self, song: Song, number: Int, file: Str, verse: Int) {
+  if not @new_audio.has(file) { @new_sheet.add("FILE \"{file}\" WAVE\n") }
+  @new_sheet.add("  TRACK {number.zero_pad(2)} AUDIO\n{tags(song.number)}")
+  edit audio = @new_audio.get_or_insert(file, [])
+  if not song.introduction.is_empty() { @new_sheet.add("    INDEX 00 {time(audio.size)}\n") }
+  audio.extend(song.introduction)
+  @new_sheet.add("    INDEX 01 {time(audio.size)}\n    INDEX 02 {time(audio.size + verse)}\n")
+  audio.extend(song.body + song.applause)
+}
+
+// Follows a list of ranges, as its user would, and returns the new files.
+pub fn copy_ranges(ranges: Str) -> Map<Text, List<Sound>> {
+  var files = Map<Text, List<Sound>>()
+  for row in ranges.lines()[1..] {
+    [_, source, start, end, target, at, start_time, end_time, at_time] =
+      row.split(',').list() else panic("a row has nine cells")
+    (some(first), some(after)) = (start.to_int(), end.to_int()) else panic("frames are numbers")
+    edit audio = files.get_or_insert(target, [])
+    expect at.to_int() == audio.size
+    expect start_time == time(first) and end_time == time(after) and at_time == time(audio.size)
+    for frame in first..after { audio.push((source, frame)) }
+  }
+
+  files
+}
