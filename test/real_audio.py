@@ -1,0 +1,93 @@
+#!/usr/bin/env python3
+"""Runs the built program on real WAV files, and on a concert far larger than any real one."""
+import csv
+import os
+import random
+import subprocess
+import wave
+
+RATE = 48000
+BYTES_PER_FRAME = RATE // 75 * 4
+
+
+def cut(sheet, order, layout, out, *options):
+    with open("order.txt", "w") as file:
+        file.write(order)
+    command = ["cut", sheet, "--order", "order.txt", "--layout", layout, "--out", out, *options]
+    subprocess.run([os.environ["PROGRAM"], *command], check=True)
+    with open(f"{out}/ranges.csv", newline="", encoding="utf-8") as file:
+        return list(csv.DictReader(file))
+
+
+def write_wav(path, sound):
+    with wave.open(path, "wb") as file:
+        file.setparams((2, 2, RATE, 0, "NONE", ""))
+        file.writeframes(sound)
+
+
+def read_wav(path):
+    with wave.open(path) as file:
+        return file.readframes(file.getnframes())
+
+
+def frames(sound, start, end):
+    return sound[start * BYTES_PER_FRAME : end * BYTES_PER_FRAME]
+
+
+def copy_ranges(rows, out):
+    targets = {}
+    for row in rows:
+        target = targets.setdefault(row["target"], bytearray())
+        assert len(target) == int(row["at"]) * BYTES_PER_FRAME
+        target += frames(read_wav(row["source"]), int(row["start"]), int(row["end"]))
+    for name, sound in targets.items():
+        write_wav(f"{out}/{name}", sound)
+
+
+def test_there_and_back():
+    """A concert that's shuffled into a file for each track, and joined again, is the same sound."""
+    sound = random.Random(1).randbytes(900 * BYTES_PER_FRAME)
+    write_wav("live.wav", sound + bytes(40))  # It doesn't end on a whole frame.
+    with open("live.cue", "w", encoding="cp1252", newline="\r\n") as file:
+        file.write("""FILE "live.wav" WAVE
+            TRACK 01 AUDIO
+              TITLE "Hello, Zoë"
+              INDEX 01 00:00:00
+            TRACK 02 AUDIO
+              INDEX 00 00:03:01
+              INDEX 01 00:04:74
+            TRACK 03 AUDIO
+              INDEX 00 00:08:00
+              INDEX 01 00:09:00
+            """)
+
+    order = "play 3\nplay 1\nplay 2\ngap 2 split 00:01:00\ngap 3 applause\n"
+    copy_ranges(cut("live.cue", order, "file-per-track", "apart"), "apart")
+    assert read_wav("apart/01.wav") == frames(sound, 675, 900)
+    assert read_wav("apart/02 Hello, Zoë.wav") == frames(sound, 0, 301)
+    assert read_wav("apart/03.wav") == frames(sound, 301, 675)
+
+    order = "play 2\nplay 3\nplay 1\ngap 3 introduction\n"
+    copy_ranges(cut("apart/recut.cue", order, "one-file", "joined"), "joined")
+    assert read_wav("joined/recut.wav") == sound
+    with open("joined/recut.cue", encoding="utf-8") as file:
+        indexes = [line.split()[1:] for line in file if "INDEX" in line]
+    assert indexes == [["01", "00:00:00"], ["00", "00:04:01"], ["01", "00:04:74"], ["01", "00:09:00"]]
+
+
+def test_no_drift_after_a_month_of_songs():
+    count, length = 10_000, 4 * 4500 + 20 * 75 + 1
+    with open("long.cue", "w") as file:
+        for n in range(1, count + 1):
+            file.write(f'FILE "{n}.mp3" MP3\nTRACK {n} AUDIO\nINDEX 01 00:00:00\n')
+
+    order = "".join(f"play {n}\n" for n in range(count, 0, -1))
+    lengths = [f"--length={n}.mp3=04:20:01" for n in range(1, count + 1)]
+    rows = cut("long.cue", order, "one-file", "long", *lengths)
+    assert [(row["source"], int(row["at"])) for row in rows] == [
+        (f"{count - n}.mp3", n * length) for n in range(count)
+    ]
+
+
+test_there_and_back()
+test_no_drift_after_a_month_of_songs()
