@@ -1,4 +1,4 @@
-import ./samples { three_songs }
+import ./samples { source, three_songs }
 
 // The songs are at 5..20, 30..50 and 60..72.
 fn stretches(text: Str) -> List<(Int, Int)> {
@@ -24,4 +24,14 @@ test "only the gaps beside a kept song have to be described" {
   expect stretches("play 3\ngap 3 intro") == [(50, 72)]
   expect stretches("play 2\ngap 3 intro") fails UndescribedGap { song: 1 }
   expect stretches("play 2\ngap 2 intro") fails UndescribedGap { song: 2 }
+}
+
+test "applause at the start of a sheet goes with the last song of the sheet before" {
+  whole = concert.Concert([
+    source("FILE a WAVE\nTRACK 1 AUDIO\nINDEX 1 0:0:0", [10]),
+    source("FILE b WAVE\nTRACK 1 AUDIO\nINDEX 1 0:0:4", [10]),
+  ])
+
+  expect select(whole, order.parse("play 1.1\ngap 2.1 applause", whole))
+    == [Excerpt { song: 0, start: 0, end: 14 }]
 }
