@@ -13,3 +13,18 @@
 4. The ranges fill each new file with no hole and no overlap, and never reach outside a recording.
 5. Every song keeps its own title and soloist credits.
 6. Our recordings and sheets are never changed, and we never get a new sheet without the list of ranges that goes with it.
+
+## Other rules
+- Several sheets count as one concert, so applause at the start of one goes with the last song of the one before. The concert's first gap can't be applause or be split.
+- Everything before a sheet's first INDEX 01 is that track's gap, whatever its INDEX 00 says. After that, only an INDEX 00 starts a gap, and the start of a file doesn't.
+- Describing a gap that isn't there is an error, since it usually means that the number is off by one.
+- Part of a frame at the end of a recording (under 1/75 s) is left out.
+- PREGAP and POSTGAP are silence that isn't in any file. They stay with their track, and aren't gaps to describe.
+- INDEX 02 and up move with their song.
+- The top of the new sheet is that of the first sheet, without CDTEXTFILE and REM DISCID, which identify the old order. If a later sheet has a different PERFORMER, SONGWRITER, COMPOSER or ARRANGER, that moves into each of its tracks that has none. The rest of its top is left out.
+- A sheet is refused if it has an unknown command, a track that isn't AUDIO, tracks or indexes out of order, an index past the end of its audio, or a title or other tag between one track's end and the next TRACK line, just after a FILE.
+- An audio file can be used only once in a concert. A FILE line that repeats the one before it goes on with the same recording.
+- Audio is only measured if it's inside its sheet's folder. An absolute path, or a path or a link that leads out, needs a `--length`.
+- Input is UTF-8, or else is read as Windows-1252. Output is UTF-8, with LF line endings.
+- A track's new file is named "NN Title.wav", with the title cut to 200 bytes, and `_` for each character that a file system may refuse.
+- The limits of an audio CD, 99 tracks and about 80 minutes, aren't enforced.

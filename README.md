@@ -1,3 +1,79 @@
 # recut
 
-Reads the CUE sheets of a live concert, and drops and reorders its songs.
+Reads the CUE sheets of a live concert, and drops and reorders its songs. An introduction travels with the song after it, applause with the song before, and titles and credits with their tracks. It writes a new sheet and a list of audio ranges to copy. It doesn't copy the audio itself.
+
+Build it with `stet build`, which writes tmp/main. Put that on your PATH as `recut`.
+
+## Using it
+
+**1. Print a running order to start from.** It lists every song and every gap.
+
+    recut draft example/winter.cue --length example/winter.wav=12:30:00
+
+A sheet doesn't say how long its audio is, so recut reads that from the WAV or FLAC files in the sheet's folder. `--length` is for any other kind of file, or one that isn't at hand, as in this example. Times are MM:SS:FF, with 75 frames to the second.
+
+**2. Save it and edit it.** This is example/order.txt, which drops track 2:
+
+    play 3
+    play 1
+
+    gap 1 introduction
+    gap 2 applause
+    gap 3 split 00:14:00
+
+The numbers are those of the original sheet, and `gap 3` is the gap *before* track 3. A `#` starts a comment. Every gap next to a song that you keep needs one of these:
+
+| The gap is | and it goes |
+|-|-|
+| `introduction`, or `intro` | with the song after it |
+| `applause` | with the song before it |
+| `split MM:SS:FF` | both ways: that much applause, and then an introduction |
+| `neither` | nowhere |
+
+If the concert has several sheets, name them all, in the order they were recorded. Track 3 of the second one is then `2.3`.
+
+**3. Cut.**
+
+    recut cut example/winter.cue --length example/winter.wav=12:30:00 --order example/order.txt --out tmp/album
+
+The new audio is one file, unless you add `--layout file-per-track`. The sheets that you start from may have either layout. The folder has to be new or empty, and gets recut.cue:
+
+    REM DATE 2026
+    PERFORMER "The Fermatas"
+    TITLE "Winter Concert"
+    FILE "recut.wav" WAVE
+      TRACK 01 AUDIO
+        TITLE "The Parting Glass"
+        PERFORMER "Zoë Park"
+        INDEX 00 00:00:00
+        INDEX 01 00:30:31
+      TRACK 02 AUDIO
+        TITLE "Shenandoah"
+        PERFORMER "Ann Okafor"
+        INDEX 00 04:20:01
+        INDEX 01 05:01:21
+
+and ranges.csv:
+
+    track,source,start,end,target,at,start_time,end_time,at_time
+    1,example/winter.wav,36749,56250,recut.wav,0,08:09:74,12:30:00,00:00:00
+    2,example/winter.wav,0,19500,recut.wav,19501,00:00:00,04:20:00,04:20:01
+
+For each row in turn, copy the frames of `source` from `start` up to, but not including, `end`, and add them to `target`, where they land at frame `at`. A frame is 588 samples at 44.1 kHz, and 640 at 48 kHz. A `source` is named from the folder in which you ran recut, and a `target` goes beside recut.cue.
+
+The exit code is 1 for a problem with a file, and 2 for a wrong command line.
+
+## What's proved, and what isn't
+
+Proved, for any concert and running order once they've been read:
+- Converting between frames and minutes, seconds and frames is exact.
+- The songs come out in the order asked for. Each has its whole self, its introduction and its applause, and nothing else. No other song comes along, and two different songs never share a frame. A gap next to a kept song is never guessed at.
+- Every index moves exactly as far as its sound does. The ranges fill each new file with no hole or overlap, and stay within the recordings' lengths.
+- Each track keeps the title and credits that were read for it.
+
+Checked on every run: the songs and gaps that were read follow one another with no hole or overlap, and end where the audio does.
+
+Only tested:
+- Reading the sheets, the running order and the audio headers, which includes refusing a song that's played twice, and finding where each index is among several files. A `--length` is taken on trust.
+- Joining the proved steps together, naming the new files, and writing the text of the sheet and the list. The whole command is compared with a frame-by-frame model, and run on real WAV files.
+- Nothing that exists is replaced, and the two files appear together or not at all, even after a crash or a power cut.
