@@ -4,15 +4,18 @@
 pub type Short = Int where 0 <= it <= 100
 pub type Kind = applause | introduction | neither | split
 
+// A stretch of a song after its opening. It may begin with an INDEX 02 or up.
+pub data Part { length: Short, has_index: Bool, is_in_new_file: Bool }
+pub type Parts = List<Part> where it.size <= 5
+
 pub data Performance {
   gap: Short,
   kind: Kind,
   applause: Short,  // in a split gap
-  verse: Short,     // INDEX 02 comes between the verse and the chorus
-  chorus: Short,
+  opening: Short,
+  parts: Parts,
   new_file_at_gap: Bool,
   new_file_at_song: Bool,
-  new_file_in_song: Bool,
   is_dropped: Bool,
   rank: u8,
 }
@@ -20,7 +23,12 @@ pub data Performance {
 // A frame of sound: the name of the file that it was recorded in, and its position there.
 type Sound = (Text, Int)
 
-type Song { number: Int, introduction: List<Sound>, body: List<Sound>, applause: List<Sound> = [] }
+type Song {
+  number: Int,
+  introduction: List<Sound>,
+  sections: List<List<Sound>>,  // one for each index from 01 up
+  applause: List<Sound> = [],
+}
 
 pub type Model {
   pub sheet: Text = "",
@@ -51,7 +59,7 @@ pub fn Model.new(performances: [Performance], is_one_file: Bool) -> Model {
   for at, song in kept {
     model.order.add("play {song.number}\n")
     file = if is_one_file { "recut.wav" } else { "{(at + 1).zero_pad(2)} Song {song.number}.wav" }
-    model.play(song, at + 1, file, performances[song.number - 1].verse + 1)
+    model.play(song, at + 1, file)
   }
 
   model
@@ -77,6 +85,22 @@ fn Model.record(edit self, count: Int) -> List<Sound> {
   sounds
 }
 
+fn Model.record_song(edit self, performance: Performance) -> List<List<Sound>> {
+  @mark(1)
+  var sections: List<List<Sound>> = [@record(performance.opening + 1)]
+  for part in performance.parts {
+    if part.is_in_new_file { @start_file() }
+    if part.has_index {
+      sections.push([])
+      @mark(sections.size)
+    }
+
+    sections[sections.size - 1].append(@record(part.length + 1))
+  }
+
+  sections
+}
+
 fn Model.record_track(edit self, performance: Performance) {
   number = @songs.size + 1
   if performance.new_file_at_gap { @start_file() }
@@ -84,11 +108,7 @@ fn Model.record_track(edit self, performance: Performance) {
   if performance.gap > 0 { @mark(0) }
   gap = @record(performance.gap)
   if performance.new_file_at_song { @start_file() }
-  @mark(1)
-  var body = @record(performance.verse + 1)
-  if performance.new_file_in_song { @start_file() }
-  @mark(2)
-  body.append(@record(performance.chorus + 1))
+  sections = @record_song(performance)
 
   has_no_owner = number == 1 and performance.kind is :applause | :split
   kind = if has_no_owner { Kind.introduction } else { performance.kind }
@@ -105,17 +125,21 @@ fn Model.record_track(edit self, performance: Performance) {
   }
 
   if number > 1 { @songs[number - 2].applause = copy gap.first_items(applause) }
-  @songs.push(Song { number, introduction: copy gap.last_items(introduction), body })
+  @songs.push(Song { number, introduction: copy gap.last_items(introduction), sections })
 }
 
-fn Model.play(edit self, song: Song, number: Int, file: Str, verse: Int) {
+fn Model.play(edit self, song: Song, number: Int, file: Str) {
   if not @new_audio.has(file) { @new_sheet.add("FILE \"{file}\" WAVE\n") }
   @new_sheet.add("  TRACK {number.zero_pad(2)} AUDIO\n{tags(song.number)}")
   edit audio = @new_audio.get_or_insert(file, [])
   if not song.introduction.is_empty() { @new_sheet.add("    INDEX 00 {time(audio.size)}\n") }
   audio.extend(song.introduction)
-  @new_sheet.add("    INDEX 01 {time(audio.size)}\n    INDEX 02 {time(audio.size + verse)}\n")
-  audio.extend(song.body + song.applause)
+  for at, section in song.sections {
+    @new_sheet.add("    INDEX {(at + 1).zero_pad(2)} {time(audio.size)}\n")
+    audio.extend(section)
+  }
+
+  audio.extend(song.applause)
 }
 
 // Follows a list of ranges, as its user would, and returns the new files.

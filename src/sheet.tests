@@ -1,5 +1,6 @@
 const one_file = """
   REM DATE 2026
+  REM
   TITLE "Winter Concert"
   FILE "first half.wav" WAVE
     TRACK 01 AUDIO
@@ -30,7 +31,7 @@ const gaps_appended = """
 test "reads a sheet with one file" {
   sheet = parse(one_file)
   expect sheet.files == ["first half.wav"]
-  expect sheet.tags.map(tag => tag.keyword) == ["REM", "TITLE"]
+  expect sheet.tags.map(tag => tag.keyword) == ["REM", "REM", "TITLE"]
   expect sheet.tracks.map(track => track.number) == [1, 2]
   expect find_tag(sheet.tracks[0].tags, "TITLE") == "The \"Lion\" Sleeps"
   expect find_tag(sheet.tracks[0].tags, "REM") == "SOLOIST \"Zoë Park\""
@@ -96,6 +97,16 @@ test "a line that we can't be sure of is refused" {
 
 test "a sheet is written as it was read" {
   text = each(one_file, gaps_appended)
+  expect parse(text).format() == text
+}
+
+test "each later index is written with its own number" {
+  var text = "FILE \"a.wav\" WAVE\n  TRACK 01 AUDIO\n"
+  for number in 1..=12 {
+    text.add("    INDEX {number.zero_pad(2)} {number.zero_pad(2)}:00:00\n")
+  }
+
+  expect parse(text).tracks[0].later_indexes.size == 11
   expect parse(text).format() == text
 }
 
