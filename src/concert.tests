@@ -23,6 +23,12 @@ test "a second sheet follows the first, and whatever precedes its first song is 
   expect outline(whole) == ["1.1: 0 0 10", "2.1: 10 13 20"]
 }
 
+test "a sheet that follows a sheet of several files is laid on its own audio" {
+  two_files = source("{one_song("a", 0)}FILE b WAVE\nTRACK 02 AUDIO\nINDEX 01 0:0:1", [10, 20])
+  whole = Concert([two_files, source(one_song("c", 3), [30])])
+  expect outline(whole) == ["1.1: 0 0 11", "1.2: 11 11 30", "2.1: 30 33 60"]
+}
+
 test "an index has to be inside its file" {
   expect refusal([source(one_song("a", 9), [10])]) == "accepted"
   expect refusal([source(one_song("a", 10), [10])])

@@ -154,12 +154,12 @@ test "any concert comes out as the model says, frame for frame" (
   is_one_file: Bool,
 ) with scenarios {
   expected = Model([first] + rest, is_one_file)
-  options =
-    "--layout {if is_one_file { "one-file" } else { "file-per-track" }} {expected.length_options()}"
+  options = "--layout {if is_one_file { "one-file" } else { "file-per-track" }}"
   with_tool(() => {
-    write_file("live.cue", expected.sheet)
+    for at, text in expected.sheets { write_file("{at}.cue", text) }
     write_file("order.txt", expected.order)
-    expect run_command("cut live.cue --order order.txt --out new {options}") == CommandResult {}
+    expect run_command("cut {expected.arguments()} --order order.txt --out new {options}")
+      == CommandResult {}
     expect read_file("new/recut.cue") == expected.new_sheet
     expect model.copy_ranges(read_file("new/ranges.csv") else "") == expected.new_audio
   })

@@ -9,6 +9,7 @@ pub data Part { length: Short, has_index: Bool, is_in_new_file: Bool }
 pub type Parts = List<Part> where it.size <= 5
 
 pub data Performance {
+  starts_new_sheet: Bool,
   gap: Short,
   kind: Kind,
   applause: Short,  // in a split gap
@@ -24,14 +25,17 @@ pub data Performance {
 type Sound = (Text, Int)
 
 type Song {
-  number: Int,
+  number: Int,  // counted through the whole concert
+  name: Text,   // as the running order has it
   introduction: List<Sound>,
   sections: List<List<Sound>>,  // one for each index from 01 up
   applause: List<Sound> = [],
 }
 
 pub type Model {
-  pub sheet: Text = "",
+  has_several_sheets: Bool,
+  pub sheets: List<Text> = [],
+  tracks_in_sheet: Int = 0,
   pub order: Text = "",
   pub lengths: List<Int> = [],
   songs: List<Song> = [],
@@ -49,15 +53,17 @@ fn tags(number: Int) -> Text {
 
 // The first performance is always kept, as a running order can't be empty.
 pub fn Model.new(performances: [Performance], is_one_file: Bool) -> Model {
-  var model = Model {}
-  model.start_file()
-  for performance in performances { model.record_track(performance) }
+  var model = Model { has_several_sheets: performances[1..].any(next => next.starts_new_sheet) }
+  for at, performance in performances {
+    if at == 0 or performance.starts_new_sheet { model.start_sheet() }
+    model.record_track(performance)
+  }
 
   kept = model.songs
     .filter(song => song.number == 1 or not performances[song.number - 1].is_dropped)
     .sorted_by(song => performances[song.number - 1].rank)
   for at, song in kept {
-    model.order.add("play {song.number}\n")
+    model.order.add("play {song.name}\n")
     file = if is_one_file { "recut.wav" } else { "{(at + 1).zero_pad(2)} Song {song.number}.wav" }
     model.play(song, at + 1, file)
   }
@@ -65,17 +71,28 @@ pub fn Model.new(performances: [Performance], is_one_file: Bool) -> Model {
   model
 }
 
-pub fn Model.length_options(self) -> Text {
-  List.filled_by(@lengths.size, i => "--length {i}.wav={time(@lengths[i])}").join(" ")
+// The part of the command line that names the sheets, as 0.cue and up, and gives their lengths.
+pub fn Model.arguments(self) -> Text {
+  sheets = List.filled_by(@sheets.size, i => "{i}.cue")
+  lengths = List.filled_by(@lengths.size, i => "--length {i}.wav={time(@lengths[i])}")
+  (sheets + lengths).join(" ")
+}
+
+fn Model.write(edit self, text: Str) { @sheets[@sheets.size - 1].add(text) }
+
+fn Model.start_sheet(edit self) {
+  @sheets.push("")
+  @tracks_in_sheet = 0
+  @start_file()
 }
 
 fn Model.start_file(edit self) {
-  @sheet.add("FILE \"{@lengths.size}.wav\" WAVE\n")
+  @write("FILE \"{@lengths.size}.wav\" WAVE\n")
   @lengths.push(0)
 }
 
 fn Model.mark(edit self, index: Int) {
-  @sheet.add("INDEX {index} {time(@lengths[@lengths.size - 1])}\n")
+  @write("INDEX {index} {time(@lengths[@lengths.size - 1])}\n")
 }
 
 fn Model.record(edit self, count: Int) -> List<Sound> {
@@ -103,8 +120,10 @@ fn Model.record_song(edit self, performance: Performance) -> List<List<Sound>> {
 
 fn Model.record_track(edit self, performance: Performance) {
   number = @songs.size + 1
+  @tracks_in_sheet += 1
+  name: Text = if @has_several_sheets { "{@sheets.size}.{@tracks_in_sheet}" } else { "{number}" }
   if performance.new_file_at_gap { @start_file() }
-  @sheet.add("TRACK {number} AUDIO\n{tags(number)}")
+  @write("TRACK {@tracks_in_sheet} AUDIO\n{tags(number)}")
   if performance.gap > 0 { @mark(0) }
   gap = @record(performance.gap)
   if performance.new_file_at_song { @start_file() }
@@ -121,11 +140,11 @@ fn Model.record_track(edit self, performance: Performance) {
   }
 
   if gap.size > 0 {
-    @order.add("gap {number} {kind.name} {if kind is :split { time(split) } else { "" }}\n")
+    @order.add("gap {name} {kind.name} {if kind is :split { time(split) } else { "" }}\n")
   }
 
   if number > 1 { @songs[number - 2].applause = copy gap.first_items(applause) }
-  @songs.push(Song { number, introduction: copy gap.last_items(introduction), sections })
+  @songs.push(Song { number, name, introduction: copy gap.last_items(introduction), sections })
 }
 
 fn Model.play(edit self, song: Song, number: Int, file: Str) {
