@@ -41,7 +41,13 @@ fn first_word(line: Str) -> (Str, Str) {
 }
 
 // A track whose lines are still being read. It's a Track once it has an INDEX 01.
-type OpenTrack { number: Int, tags: List<Tag> = [], gap: Index? = none, indexes: List<Index> = [] }
+type OpenTrack {
+  number: Int,
+  tags: List<Tag> = [],
+  gap: Index? = none,
+  indexes: List<Index> = [],
+  has_file_after_last_index: Bool = false,
+}
 
 type Reader { sheet: Sheet = Sheet {}, track: OpenTrack? = none, last_index: Index? = none }
 
@@ -90,6 +96,10 @@ fn Reader.read_file(edit self, value: Str) {
     fail problem("expected FILE \"name\" and a type, such as WAVE")
   }
 
+  if edit @track is some(track) {
+    track.has_file_after_last_index = not track.indexes.is_empty()
+  }
+
   // Some programs repeat the FILE line for every track of one recording.
   if @sheet.files.last() != name { @sheet.files.push(name) }
 }
@@ -124,6 +134,7 @@ fn Reader.read_index(edit self, value: Str) {
   }
 
   if is_gap { track.gap = index } else { track.indexes.push(index) }
+  track.has_file_after_last_index = false
   @last_index = index
 }
 
@@ -134,7 +145,7 @@ fn Reader.add_tag(edit self, take tag: Tag) {
   }
 
   // By the format it belongs to the track above, but its author probably meant the one below.
-  if track.indexes.last() is some(last) and last.file != @sheet.files.size - 1 {
+  if track.has_file_after_last_index {
     fail problem("it isn't clear which track this line is about. Put it right below a TRACK line")
   }
 

@@ -95,6 +95,22 @@ test "a line that we can't be sure of is refused" {
     .starts_with("line 5: it isn't clear which track")
 }
 
+test "a credit below a repeated FILE line isn't given to the track above" {
+  expect refusal("{first_track}FILE a.wav WAVE\nPERFORMER Ann\nTRACK 2 AUDIO\nINDEX 01 0:2:0")
+    .starts_with("line 5: it isn't clear which track")
+}
+
+test "a credit below a FILE line in the middle of its own track is kept" {
+  file = "FILE {each("a.wav", "b.wav")} WAVE"
+  lines = each(
+    "INDEX 00 0:2:0\n{file}\nPERFORMER Ann\nINDEX 01 0:3:0",
+    "INDEX 01 0:2:0\n{file}\nINDEX 02 0:3:0\nPERFORMER Ann",
+  )
+
+  tracks = parse("{first_track}TRACK 2 AUDIO\n{lines}").tracks
+  expect tracks[0].tags.is_empty() and find_tag(tracks[1].tags, "PERFORMER") == "Ann"
+}
+
 test "a sheet is written as it was read" {
   text = each(one_file, gaps_appended)
   expect parse(text).format() == text
