@@ -5,6 +5,7 @@
 - **Can a gap be both applause and an introduction, or neither?** In a real concert it can, so the singers can also `split` a gap, or call it `neither`, which leaves it out.
 - **Is applause still a gap in the new sheet?** No. It becomes the end of its song's track, so that a player can't part the two. Only an introduction gets an INDEX 00.
 - **How long is the last song in a file?** A CUE sheet doesn't say. We read the length from the audio file's header, or the user gives it.
+- **If a later sheet credits nobody where the first one does, who gets the credit?** The first sheet's top covers the whole new sheet, so those songs are then credited as the first sheet's are. That suits a second half by the same group. A guest group's sheet has to name its own PERFORMER.
 
 ## Rules that must always hold
 1. An introduction comes right before its own song, and applause right after its own song, wherever that song goes.
@@ -21,7 +22,7 @@
 - Part of a frame at the end of a recording (under 1/75 s) is left out.
 - PREGAP and POSTGAP are silence that isn't in any file. They stay with their track, and aren't gaps to describe.
 - INDEX 02 and up move with their song.
-- The top of the new sheet is that of the first sheet, without CDTEXTFILE and REM DISCID, which identify the old order. If a later sheet has a different PERFORMER, SONGWRITER, COMPOSER or ARRANGER, that moves into each of its tracks that has none. The rest of its top is left out.
+- The top of the new sheet is that of the first sheet, without CDTEXTFILE and REM DISCID, which identify the old order. If a later sheet has a different PERFORMER, SONGWRITER, COMPOSER or ARRANGER, that moves into each of its tracks that has none. Several lines with one of those keywords are compared, and move, together. The rest of its top is left out.
 - A sheet is refused if it has an unknown command, a track that isn't AUDIO, tracks or indexes out of order, an index past the end of its audio, or a title or other tag between one track's end and the next TRACK line, just after a FILE.
 - An audio file can be used only once in a concert. A FILE line that repeats the one before it goes on with the same recording.
 - Audio is only measured if it's inside its sheet's folder. An absolute path, or a path or a link that leads out, needs a `--length`.

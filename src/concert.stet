@@ -70,9 +70,17 @@ pub fn Concert.new(sources: [Source]) -> Concert {
 const credit_keywords: List<Text> = ["PERFORMER", "SONGWRITER", "COMPOSER", "ARRANGER"]
 
 // A credit at the top of a sheet covers all of its tracks. The concert only keeps the top of the
-// first sheet, so the credits that this returns have to move into the tracks.
+// first sheet, so the credits that this returns have to move into the tracks. A track's credit
+// hides all of the top's with that keyword, so two arrangers move together or not at all.
 fn own_credits(source: Sheet, first: Sheet) -> List<Tag> {
-  source.tags.filter(tag => credit_keywords.has(tag.keyword) and not first.tags.has(tag))
+  source.tags.filter(tag => {
+    credit_keywords.has(tag.keyword)
+      and with_keyword(source.tags, tag.keyword) != with_keyword(first.tags, tag.keyword)
+  })
+}
+
+fn with_keyword(tags: [Tag], keyword: Str) -> List<Tag> {
+  tags.filter(tag => tag.keyword == keyword)
 }
 
 fn Song.with_default_tags(self, defaults: [Tag]) -> Song {

@@ -62,3 +62,25 @@ test "a guest group's songs aren't credited to the group on the first sheet" {
   credits = Concert([hosts, guests]).songs.map(song => song.tags.map(tag => tag.value).join(", "))
   expect credits == ["", "Guests", "Bo"]
 }
+
+// Gives each sheet one of these tops and one song, and returns the tags of the last sheet's song.
+fn last_song_tags(tops: [Str]) -> Text {
+  sources = List.filled_by(tops.size, i => source("{tops[i]}\n{one_song("{i}", 0)}", [10]))
+  song = Concert(sources).songs[tops.size - 1]
+  song.tags.map(tag => "{tag.keyword} {tag.value}").join("\n")
+}
+
+test "each kind of credit is compared with the first sheet's, and not the one before" {
+  keyword = each("PERFORMER", "SONGWRITER", "COMPOSER", "ARRANGER")
+  (hosts, guests) = ("{keyword} Hosts", "{keyword} Guests")
+  expect last_song_tags([hosts, guests, guests]) == guests
+  expect last_song_tags([hosts, guests, hosts]) == ""
+  expect last_song_tags(["", guests]) == guests
+}
+
+test "a song keeps all of its sheet's arrangers, and gains none" {
+  (one, both) = ("ARRANGER Al", "ARRANGER Al\nARRANGER Bo")
+  expect last_song_tags([one, both]) == both
+  expect last_song_tags([both, one]) == one
+  expect last_song_tags([both, both]) == ""
+}

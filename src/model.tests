@@ -8,8 +8,16 @@ pub type Kind = applause | introduction | neither | split
 pub data Part { length: Short, has_index: Bool, is_in_new_file: Bool }
 pub type Parts = List<Part> where it.size <= 5
 
+// With only two people, different sheets often credit the same one.
+pub type Role = performer | songwriter | composer | arranger
+pub type Person = ann | bo
+pub data Credit { role: Role, person: Person }
+pub type Credits = List<Credit> where it.size <= 4
+
 pub data Performance {
   starts_new_sheet: Bool,
+  sheet_credits: Credits,  // at the top of the new sheet, if it starts one
+  credits: Credits,
   gap: Short,
   kind: Kind,
   applause: Short,  // in a split gap
@@ -27,6 +35,8 @@ type Sound = (Text, Int)
 type Song {
   number: Int,  // counted through the whole concert
   name: Text,   // as the running order has it
+  credits: List<Credit>,
+  sheet_credits: List<Credit>,
   introduction: List<Sound>,
   sections: List<List<Sound>>,  // one for each index from 01 up
   applause: List<Sound> = [],
@@ -35,6 +45,7 @@ type Song {
 pub type Model {
   has_several_sheets: Bool,
   pub sheets: List<Text> = [],
+  sheet_credits: List<Credit> = [],
   tracks_in_sheet: Int = 0,
   pub order: Text = "",
   pub lengths: List<Int> = [],
@@ -47,18 +58,27 @@ fn time(n: Int) -> Text {
   "{(n / 4500).zero_pad(2)}:{(n % 4500 / 75).zero_pad(2)}:{(n % 75).zero_pad(2)}"
 }
 
-fn tags(number: Int) -> Text {
-  "    TITLE \"Song {number}\"\n    PERFORMER \"Soloist {number}\"\n"
+fn tags(number: Int, credits: [Credit]) -> Text {
+  "    TITLE \"Song {number}\"\n    REM SOLOIST \"No. {number}\"\n{credit_lines(credits, "    ")}"
+}
+
+fn credit_lines(credits: [Credit], indent: Str) -> Text {
+  credits.map(credit => "{indent}{credit.role.name.upper_ascii()} {credit.person.name}\n").join("")
+}
+
+fn people(credits: [Credit], role: Role) -> List<Person> {
+  credits.filter(credit => credit.role == role).map(credit => credit.person)
 }
 
 // The first performance is always kept, as a running order can't be empty.
 pub fn Model.new(performances: [Performance], is_one_file: Bool) -> Model {
   var model = Model { has_several_sheets: performances[1..].any(next => next.starts_new_sheet) }
   for at, performance in performances {
-    if at == 0 or performance.starts_new_sheet { model.start_sheet() }
+    if at == 0 or performance.starts_new_sheet { model.start_sheet(performance.sheet_credits) }
     model.record_track(performance)
   }
 
+  model.new_sheet = "TITLE \"Part 1\"\n{credit_lines(performances[0].sheet_credits, "")}"
   kept = model.songs
     .filter(song => song.number == 1 or not performances[song.number - 1].is_dropped)
     .sorted_by(song => performances[song.number - 1].rank)
@@ -80,8 +100,9 @@ pub fn Model.arguments(self) -> Text {
 
 fn Model.write(edit self, text: Str) { @sheets[@sheets.size - 1].add(text) }
 
-fn Model.start_sheet(edit self) {
-  @sheets.push("")
+fn Model.start_sheet(edit self, credits: [Credit]) {
+  @sheets.push("TITLE \"Part {@sheets.size + 1}\"\n{credit_lines(credits, "")}")
+  @sheet_credits = copy credits
   @tracks_in_sheet = 0
   @start_file()
 }
@@ -123,7 +144,7 @@ fn Model.record_track(edit self, performance: Performance) {
   @tracks_in_sheet += 1
   name: Text = if @has_several_sheets { "{@sheets.size}.{@tracks_in_sheet}" } else { "{number}" }
   if performance.new_file_at_gap { @start_file() }
-  @write("TRACK {@tracks_in_sheet} AUDIO\n{tags(number)}")
+  @write("TRACK {@tracks_in_sheet} AUDIO\n{tags(number, performance.credits)}")
   if performance.gap > 0 { @mark(0) }
   gap = @record(performance.gap)
   if performance.new_file_at_song { @start_file() }
@@ -144,12 +165,27 @@ fn Model.record_track(edit self, performance: Performance) {
   }
 
   if number > 1 { @songs[number - 2].applause = copy gap.first_items(applause) }
-  @songs.push(Song { number, name, introduction: copy gap.last_items(introduction), sections })
+  @songs.push(Song {
+    number,
+    name,
+    credits: performance.credits,
+    sheet_credits: @sheet_credits,
+    introduction: copy gap.last_items(introduction),
+    sections,
+  })
+}
+
+// A song takes its sheet's credit along, unless it has its own or the new top says the same.
+fn Model.new_credits(self, song: Song) -> List<Credit> {
+  song.credits + song.sheet_credits.filter(credit => {
+    people(song.credits, credit.role).is_empty()
+      and people(song.sheet_credits, credit.role) != people(@songs[0].sheet_credits, credit.role)
+  })
 }
 
 fn Model.play(edit self, song: Song, number: Int, file: Str) {
   if not @new_audio.has(file) { @new_sheet.add("FILE \"{file}\" WAVE\n") }
-  @new_sheet.add("  TRACK {number.zero_pad(2)} AUDIO\n{tags(song.number)}")
+  @new_sheet.add("  TRACK {number.zero_pad(2)} AUDIO\n{tags(song.number, @new_credits(song))}")
   edit audio = @new_audio.get_or_insert(file, [])
   if not song.introduction.is_empty() { @new_sheet.add("    INDEX 00 {time(audio.size)}\n") }
   audio.extend(song.introduction)
