@@ -17,8 +17,8 @@ pub fn read_text(path: Path) -> Text {
 
 // `lengths` has the lengths that the user gave, by the audio files' paths. We measure the rest.
 pub fn read_concert(sheets: [cli.File], lengths: Map<Text, Frames>) -> Concert {
-  var sources = List<Source>()
-  for file in sheets { sources.push(read_source(file, lengths)) }
+  var sources = List<Source>(), measured = Map<Identity, Text>()
+  for file in sheets { sources.push(read_source(file, lengths, edit measured)) }
   whole = Concert(sources)
   for path, _ in lengths {
     if not whole.recordings.any(recording => recording.path == path) {
@@ -29,16 +29,32 @@ pub fn read_concert(sheets: [cli.File], lengths: Map<Text, Frames>) -> Concert {
   whole
 }
 
-fn read_source(file: cli.File, lengths: Map<Text, Frames>) -> Source {
+// This is the same for one file, however its path is spelled.
+data Identity { device: Int, inode: Int }
+
+// `measured` has the path of each audio file that has been measured so far.
+fn read_source(
+  file: cli.File,
+  lengths: Map<Text, Frames>,
+  edit measured: Map<Identity, Text>,
+) -> Source {
   text = read_text(file.path())
   parsed = sheet.parse(text) catch e { fail e.at(file.text()) }
   folder = file.setting().parent_folder()
   var audio_files = List<AudioFile>()
   for name in parsed.files {
     path = audio_path(folder, name)
-    length = lengths.get(path) else (measure(folder, name) catch e {
-      fail problem("can't tell how long {path} is: {e.message}. Add --length \"{path}=MM:SS:FF\"")
-    })
+    length = lengths.get(path) else {
+      (found, identity) = measure(folder, name) catch e {
+        fail problem("can't tell how long {path} is: {e.message}. Add --length \"{path}=MM:SS:FF\"")
+      }
+
+      if measured.put(identity, path) is some(other) and other != path {
+        fail problem("{other} is used twice, the second time as {path}")
+      }
+
+      found
+    }
 
     audio_files.push(AudioFile { path, length })
   }
@@ -60,13 +76,15 @@ fn relative_path(name: Str) -> Text? {
 }
 
 // The sheet may be someone else's, so it can only have us open files that are in its own folder.
-fn measure(folder: system.Setting, name: Str) -> Frames {
+fn measure(folder: system.Setting, name: Str) -> (Frames, Identity) {
   outside = problem("it isn't inside the sheet's folder")
   relative = relative_path(name) else fail outside
   path = folder.inside(relative) else fail outside
   {
     file = io.open(path)
-    audio.length(file.size(), (at, count) => file.read_exact(at, count))
+    stat = file.stat()
+    length = audio.length(file.size(), (at, count) => file.read_exact(at, count))
+    (length, Identity { device: stat.device, inode: stat.inode })
   } catch io.Error(e) {
     fail problem("{e.reason}")
   }

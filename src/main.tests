@@ -123,6 +123,22 @@ test "each sheet's audio is measured in that sheet's folder" with scenarios {
   })
 }
 
+test "a recording can't be in the concert twice, however its path is spelled" with scenarios {
+  with_tool(() => {
+    write_file("fri/a.cue", one_song("live.wav"))
+    write_file("fri/live.wav", silent_wav(750, 100))
+    write_file("order.txt", "play 1.1\nplay 2.1")
+    (second_sheet, ending) = each(
+      ("fri/a.cue", ""),
+      ("./fri/a.cue", ", the second time as ./fri/live.wav"),
+      ("fri/../fri/a.cue", ", the second time as fri/../fri/live.wav"),
+    )
+
+    expect run_command("cut fri/a.cue {second_sheet} --order order.txt --out new")
+      == refused("fri/live.wav is used twice{ending}")
+  })
+}
+
 test "audio that can't be measured needs a --length" with scenarios {
   with_tool(() => {
     write_file("outside.wav", silent_wav(750, 100))
@@ -130,6 +146,7 @@ test "audio that can't be measured needs a --length" with scenarios {
       ("gone.wav", "fri/gone.wav", "no such file or folder"),
       ("a.cue", "fri/a.cue", "it isn't a WAV or a FLAC file"),
       ("../outside.wav", "fri/../outside.wav", "it isn't inside the sheet's folder"),
+      ("/outside.wav", "/outside.wav", "it isn't inside the sheet's folder"),
     )
 
     write_file("fri/a.cue", one_song(name))

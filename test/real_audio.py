@@ -75,6 +75,19 @@ def test_there_and_back():
     assert indexes == [["01", "00:00:00"], ["00", "00:04:01"], ["01", "00:04:74"], ["01", "00:09:00"]]
 
 
+def test_a_link_is_the_same_recording():
+    write_wav("once.wav", bytes(BYTES_PER_FRAME))
+    os.symlink("once.wav", "soft.wav")
+    os.link("once.wav", "hard.wav")
+    for link in ["soft.wav", "hard.wav"]:
+        with open("twice.cue", "w") as file:
+            for n, name in enumerate(["once.wav", link], 1):
+                file.write(f"FILE {name} WAVE\nTRACK {n} AUDIO\nINDEX 01 00:00:00\n")
+        run = subprocess.run([os.environ["PROGRAM"], "draft", "twice.cue"], capture_output=True, text=True)
+        assert run.returncode == 1
+        assert run.stderr == f"recut: once.wav is used twice, the second time as {link}\n"
+
+
 def test_no_drift_after_a_month_of_songs():
     count, length = 10_000, 4 * 4500 + 20 * 75 + 1
     with open("long.cue", "w") as file:
@@ -90,4 +103,5 @@ def test_no_drift_after_a_month_of_songs():
 
 
 test_there_and_back()
+test_a_link_is_the_same_recording()
 test_no_drift_after_a_month_of_songs()
