@@ -1,5 +1,5 @@
 import ./concert { Concert }
-import ./order { Order }
+import ./order
 import ./samples { source, three_songs }
 
 test "a draft lists the songs and the gaps" {
@@ -17,8 +17,8 @@ test "a draft lists the songs and the gaps" {
 }
 
 test "a draft is a running order that keeps everything and guesses nothing" {
-  expect order.parse(format(three_songs()), three_songs())
-    == Order { songs: [0, 1, 2], marks: [none, none, none] }
+  drafted = order.parse(format(three_songs()), three_songs())
+  expect drafted.songs == [0, 1, 2] and drafted.marks == [none, none, none]
 }
 
 test "a song may have no title and no gap" {

@@ -1,7 +1,7 @@
 // Decides which stretch of the concert travels with each song.
 import ./concert { Concert, Song, total_length }
 import ./frames { Frames }
-import ./order { Mark, Order }
+import ./order { Mark, Order, is_order_for }
 
 // A song with what travels with it. Its introduction begins at `start`, and its applause ends at
 // `end`. `song` is a position in the concert's songs.
@@ -9,17 +9,6 @@ pub data Excerpt { song: Size, start: Frames, end: Frames } where start < end
 
 // Nobody has said what the gap before this song is.
 pub data UndescribedGap { song: Size }
-
-// `order.parse` only returns orders of which this is true.
-pub fn is_order_for(order: Order, whole: Concert) -> Bool {
-  order.marks.size == whole.songs.size
-    and order.songs.all(at => at < whole.songs.size)
-    and every at, song in whole.songs { mark_fits(order.marks[at], song) }
-}
-
-fn mark_fits(mark: Mark?, song: Song) -> Bool {
-  if mark is some(:split(applause)) { applause <= song.gap_length() } else { true }
-}
 
 // The spec's rules, frame by frame.
 
@@ -57,7 +46,7 @@ pub spec fn holds_its_song(excerpt: Excerpt, whole: Concert) -> Bool {
 
 // Returns an excerpt for each song of the running order.
 pub fn select(whole: Concert, order: Order) -> List<Excerpt> {
-  require is_order_for(order, whole)
+  proved require is_order_for(order, whole)
 
   // A gap is never guessed at, and nothing else is refused.
   claim succeeds == every at in order.songs {
@@ -81,7 +70,7 @@ pub fn select(whole: Concert, order: Order) -> List<Excerpt> {
     }
   }
 
-  // Whatever the rule says, no other song comes along, and no two songs share a frame.
+  // Whatever the rule says, no other song comes along, and no frame is in two excerpts.
   claim if succeeds {
     every kept in result {
       every at, other in whole.songs {
@@ -91,8 +80,8 @@ pub fn select(whole: Concert, order: Order) -> List<Excerpt> {
   }
 
   claim if succeeds {
-    every a in result {
-      every b in result { a.song == b.song or a.end <= b.start or b.end <= a.start }
+    every i, a in result {
+      every j, b in result { i == j or a.end <= b.start or b.end <= a.start }
     }
   }
 

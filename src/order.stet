@@ -1,5 +1,5 @@
 // The running order that the singers write: which songs to play, and what each gap is.
-import ./concert { Concert }
+import ./concert { Concert, Song }
 import ./frames { Frames }
 import ./problem { problem }
 
@@ -8,30 +8,52 @@ pub type Mark = applause | introduction | neither | split(Frames)
 
 // `songs` has positions in the concert's songs, in their new order. `marks` has an item for every
 // song of the concert, which describes the gap before it.
-pub data Order { songs: List<Size>, marks: List<Mark?> }
+pub type Order { pub readonly songs: List<Size>, pub readonly marks: List<Mark?> }
+  claim @songs.size > 0 and has_no_repeats(@songs)
 
-// In the order that this returns, there's at least one song, and none is played twice.
-pub fn parse(text: Str, whole: Concert) -> Order {
-  var reader = Reader {
-    whole,
-    order: Order { songs: [], marks: List.filled(whole.songs.size, none) },
+spec fn has_no_repeats(songs: [Size]) -> Bool {
+  every j in 0..songs.size {
+    every i in 0..j { songs[i] != songs[j] }
   }
+}
 
+pub spec fn is_order_for(order: Order, whole: Concert) -> Bool {
+  all_fit(order.songs, order.marks, whole)
+}
+
+spec fn all_fit(songs: [Size], marks: [Mark?], whole: Concert) -> Bool {
+  marks.size == whole.songs.size
+    and every at in songs { at < whole.songs.size }
+    and every at, song in whole.songs { mark_fits(marks[at], song) }
+}
+
+spec fn mark_fits(mark: Mark?, song: Song) -> Bool {
+  if mark is some(:split(applause)) { applause <= song.start - song.gap_start } else { true }
+}
+
+pub fn parse(text: Str, whole: Concert) -> Order {
+  claim if succeeds { is_order_for(result, whole) }
+
+  var reader = Reader { whole, marks: List.filled(whole.songs.size, none) }
   for at, song in whole.songs { reader.positions[song.name] = at }
   for at, line in text.lines() {
     reader.read_line(line) catch e { fail e.at("line {at + 1}") }
   }
 
-  if reader.order.songs.is_empty() { fail problem("there's no `play` line") }
-  take reader.order
+  if reader.songs.is_empty() { fail problem("there's no `play` line") }
+  Order { songs: take reader.songs, marks: take reader.marks }
 }
 
 type Reader {
   whole: read Concert,
-  order: Order,
+  songs: List<Size> = [],
+  marks: List<Mark?>,
   positions: Map<Text, Size> = Map(),
   played: Set<Size> = Set(),
 }
+  claim has_no_repeats(@songs) and every at in @songs { @played.has(at) }
+  claim all_fit(@songs, @marks, @whole)
+  claim every _, at in @positions { at < @whole.songs.size }
 
 fn Reader.read_line(edit self, line: Str) {
   content = line.cut('#').0.lower_ascii()
@@ -71,17 +93,19 @@ fn Reader.find_song(self, name: Str) -> Size {
 }
 
 fn Reader.play(edit self, at: Size) {
+  proved require at < @whole.songs.size
+
   if @played.has(at) {
     fail problem("track {@whole.songs[at].name} is played twice")
   }
 
   @played.add(at)
-  @order.songs.push(at)
+  @songs.push(at)
 }
 
 fn Reader.mark_gap(edit self, at: Size, mark: Mark) {
   song = @whole.songs[at]
-  if @order.marks[at] is not none { fail problem("gap {song.name} is described twice") }
+  if @marks[at] is not none { fail problem("gap {song.name} is described twice") }
 
   // This usually means that the singers numbered a gap by the track before it.
   if song.gap_length() == 0 { fail problem("there's no gap before track {song.name}") }
@@ -93,5 +117,5 @@ fn Reader.mark_gap(edit self, at: Size, mark: Mark) {
     fail problem("gap {song.name} is only {frames.format(song.gap_length())} long")
   }
 
-  @order.marks[at] = mark
+  @marks[at] = mark
 }

@@ -4,14 +4,15 @@ import ./concert { Concert }
 import ./excerpts { UndescribedGap }
 import ./frames
 import ./layout { Cut, Layout }
-import ./order { Order }
+import ./order { Order, is_order_for }
 import ./problem { Problem, problem }
 import ./sheet { Sheet, Tag, Track }
 
 pub data Plan { sheet: Sheet, cuts: List<Cut> }
 
-// The order has to come from `order.parse`.
 pub fn make(whole: Concert, running_order: Order, new_layout: Layout) -> Plan {
+  proved require is_order_for(running_order, whole)
+
   // The sheet has the very tracks that the ranges were worked out for.
   claim if succeeds { result.sheet.tracks == result.cuts.map(cut => cut.track) }
 
