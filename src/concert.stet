@@ -41,14 +41,90 @@ pub fn total_length(recordings: [Recording]) -> Frames { recordings.last()?.end 
 
 pub fn Song.gap_length(self) -> Frames { @start - @gap_start }
 
+// The sheets' files are the concert's recordings, in order, and their tracks are its songs. So
+// these counts, of the sheets before one, say where its own begin.
+pub spec fn file_count(sources: [Source]) -> Int { sources.sum(source => source.files.size) }
+
+pub spec fn track_count(sources: [Source]) -> Int {
+  sources.sum(source => source.sheet.tracks.size)
+}
+
+// The recordings from `first` on are these files.
+pub spec fn has_files(recordings: [Recording], first: Int, files: [AudioFile]) -> Bool {
+  0 <= first <= recordings.size - files.size and every i, file in files {
+    recordings[first + i].path == file.path
+      and recordings[first + i].end - recordings[first + i].start == file.length
+  }
+}
+
+// This frame of the timeline is the one that the index names. `own` is its sheet's recordings.
+pub spec fn is_at(frame: Int, index: Index, own: [Recording]) -> Bool {
+  index.file < own.size and frame == own[index.file].start + index.frame
+}
+
+pub spec fn is_sound_at(frame: Int, index: Index, own: [Recording]) -> Bool {
+  is_at(frame, index, own) and frame < own[index.file].end
+}
+
+// A song's `end` is settled by Concert's own rule, as it's where the next gap begins.
+pub spec fn is_placed(song: Song, track: Track, is_first: Bool, own: [Recording]) -> Bool {
+  is_sound_at(song.start, track.start, own)
+    and (if is_first {
+      song.gap_start == own[0].start
+    } else {
+      is_at(song.gap_start, track.gap else track.start, own)
+    })
+    and song.later_indexes.size == track.later_indexes.size
+    and every i, index in track.later_indexes { is_sound_at(song.later_indexes[i], index, own) }
+}
+
+// The songs from `first` on are these tracks.
+pub spec fn has_tracks(songs: [Song], first: Int, tracks: [Track], own: [Recording]) -> Bool {
+  0 <= first <= songs.size - tracks.size
+    and every i, track in tracks { is_placed(songs[first + i], track, i == 0, own) }
+}
+
+pub spec fn has_sheet(recordings: [Recording], songs: [Song], sources: [Source], at: Int) -> Bool {
+  require 0 <= at < sources.size
+
+  source = sources[at]
+  first_file = file_count(sources[..at])
+  has_files(recordings, first_file, source.files)
+    and has_tracks(
+      songs,
+      track_count(sources[..at]),
+      source.sheet.tracks,
+      recordings[first_file..first_file + source.files.size],
+    )
+}
+
 // The sheets have to come from `sheet.parse`, and be in the order in which they were recorded.
 pub fn Concert.new(sources: [Source]) -> Concert {
   require sources.size > 0
+  claim if succeeds {
+    result.recordings.size == file_count(sources) and result.songs.size == track_count(sources)
+  }
+
+  // Each index is at the frame of the file that its sheet named.
+  claim if succeeds {
+    every at in 0..sources.size { has_sheet(result.recordings, result.songs, sources, at) }
+  }
+
+  // No recording is there twice.
+  claim if succeeds {
+    every i, a in result.recordings {
+      every j, b in result.recordings { i == j or a.path != b.path }
+    }
+  }
 
   var recordings = List<Recording>(), songs = List<Song>()
   for at, source in sources {
+    invariant recordings.size == file_count(sources[..at])
+    invariant songs.size == track_count(sources[..at])
+    invariant every done in 0..at { has_sheet(recordings, songs, sources, done) }
+
     first_file = recordings.size
-    for file in source.files { add_recording(edit recordings, file) }
+    add_recordings(edit recordings, source.files)
     prefix = if sources.size > 1 { "{at + 1}." } else { "" }
     found = find_songs(source.sheet, recordings[first_file..], prefix) catch e {
       fail e.at(source.path)
@@ -88,19 +164,37 @@ fn Song.with_default_tags(self, defaults: [Tag]) -> Song {
   Song { ..self, tags: @tags + missing }
 }
 
-fn add_recording(edit recordings: List<Recording>, file: AudioFile) {
-  start = total_length(recordings)
-  end = start.checked_add(file.length) else fail problem("the recordings are too long to add up")
-  recordings.push(Recording { path: file.path, start, end })
+fn add_recordings(edit recordings: List<Recording>, files: [AudioFile]) {
+  claim if succeeds {
+    recordings.size == old recordings.size + files.size
+      and (old recordings).is_prefix_of(recordings)
+      and has_files(recordings, old recordings.size, files)
+  }
+
+  for file in files {
+    start = total_length(recordings)
+    end = start.checked_add(file.length) else fail problem("the recordings are too long to add up")
+    recordings.push(Recording { path: file.path, start, end })
+  }
 }
 
 fn find_songs(source: Sheet, recordings: [Recording], prefix: Str) -> List<Song> {
+  claim if succeeds {
+    result.size == source.tracks.size and has_tracks(result, 0, source.tracks, recordings)
+  }
+
   for track in source.tracks {
     check_fits(track, recordings) catch e { fail e.at("track {track.number}") }
   }
 
   var songs = List<Song>(), gap_start = recordings[0].start
   for at, track in source.tracks {
+    invariant songs.size == at and has_tracks(songs, 0, source.tracks[..at], recordings)
+    invariant if at == 0 { gap_start == recordings[0].start }
+    invariant if 0 < at < source.tracks.size {
+      is_at(gap_start, source.tracks[at].first_index(), recordings)
+    }
+
     next = source.tracks.get(at + 1)
     end = next.map(next_track => place(next_track.first_index(), recordings))
       else total_length(recordings)
@@ -123,7 +217,17 @@ fn place(index: Index, recordings: [Recording]) -> Frames {
   recordings[index.file].start + index.frame
 }
 
+spec fn is_inside(index: Index, own: [Recording]) -> Bool {
+  index.file < own.size and own[index.file].start + index.frame < own[index.file].end
+}
+
+spec fn has_sound(track: Track, own: [Recording]) -> Bool {
+  is_inside(track.start, own) and every index in track.later_indexes { is_inside(index, own) }
+}
+
 fn check_fits(track: Track, recordings: [Recording]) {
+  claim if succeeds { has_sound(track, recordings) }
+
   // A gap may begin just as its file ends, but there has to be sound at any other index.
   if track.gap is some(gap) and gap.frame > recordings[gap.file].length() {
     fail past_the_end(gap, recordings)
