@@ -98,6 +98,49 @@ pub spec fn has_sheet(recordings: [Recording], songs: [Song], sources: [Source],
     )
 }
 
+pub spec fn lines(tags: [Tag], keyword: Str) -> [Tag] { tags.filter(tag => tag.keyword == keyword) }
+
+// What a player shows for a track: its own lines, or else those at the top of its sheet.
+pub spec fn shown(own: [Tag], top: [Tag], keyword: Str) -> [Tag] {
+  if lines(own, keyword).is_empty() { lines(top, keyword) } else { lines(own, keyword) }
+}
+
+// These are written out, so that a slip in `credit_keywords` can't change the claims.
+spec fn is_credit(keyword: Str) -> Bool {
+  keyword == "PERFORMER"
+    or keyword == "SONGWRITER"
+    or keyword == "COMPOSER"
+    or keyword == "ARRANGER"
+}
+
+// A credit that the track had from the top of its sheet is still shown under the new top. Every
+// other kind of line is just as the track had it.
+pub spec fn keeps_tags(new: [Tag], new_top: [Tag], own: [Tag], top: [Tag]) -> Bool {
+  opaque
+
+  every keyword: Text {
+    if is_credit(keyword)
+        and lines(own, keyword).is_empty()
+        and not lines(top, keyword).is_empty() {
+      shown(new, new_top, keyword) == lines(top, keyword)
+    } else {
+      lines(new, keyword) == lines(own, keyword)
+    }
+  }
+}
+
+pub spec fn has_tags(songs: [Song], new_top: [Tag], first: Int, source: Sheet) -> Bool {
+  0 <= first <= songs.size - source.tracks.size and every i, track in source.tracks {
+    keeps_tags(songs[first + i].tags, new_top, track.tags, source.tags)
+  }
+}
+
+pub spec fn are_all_different(recordings: [Recording]) -> Bool {
+  every i, a in recordings {
+    every j, b in recordings { i == j or a.path != b.path }
+  }
+}
+
 // The sheets have to come from `sheet.parse`, and be in the order in which they were recorded.
 pub fn Concert.new(sources: [Source]) -> Concert {
   require sources.size > 0
@@ -110,37 +153,79 @@ pub fn Concert.new(sources: [Source]) -> Concert {
     every at in 0..sources.size { has_sheet(result.recordings, result.songs, sources, at) }
   }
 
-  // No recording is there twice.
+  // Each song has its own track's title and credits, whichever sheet it's from.
   claim if succeeds {
-    every i, a in result.recordings {
-      every j, b in result.recordings { i == j or a.path != b.path }
+    result.tags == sources[0].sheet.tags and every at, source in sources {
+      has_tags(result.songs, result.tags, track_count(sources[..at]), source.sheet)
     }
   }
+
+  claim if succeeds { are_all_different(result.recordings) }
 
   var recordings = List<Recording>(), songs = List<Song>()
   for at, source in sources {
     invariant recordings.size == file_count(sources[..at])
     invariant songs.size == track_count(sources[..at])
     invariant every done in 0..at { has_sheet(recordings, songs, sources, done) }
+    invariant every done in 0..at {
+      has_tags(songs, sources[0].sheet.tags, track_count(sources[..done]), sources[done].sheet)
+    }
 
+    spec earlier_recordings = recordings
+    spec earlier_songs = songs
     first_file = recordings.size
     add_recordings(edit recordings, source.files)
     prefix = if sources.size > 1 { "{at + 1}." } else { "" }
-    found = find_songs(source.sheet, recordings[first_file..], prefix) catch e {
-      fail e.at(source.path)
+    songs.append(credited_songs(source, sources[0].sheet, recordings[first_file..], prefix))
+    prove recordings[first_file..] == recordings[first_file..first_file + source.files.size]
+    prove has_sheet(recordings, songs, sources, at)
+    prove every done in 0..at { has_sheet(recordings, songs, sources, done) } by {
+      a_sheet_stays_put(earlier_recordings, earlier_songs, recordings, songs, sources, done)
     }
-
-    credits = own_credits(source.sheet, sources[0].sheet)
-    songs.append(found.map(song => song.with_default_tags(credits)))
   }
+
+  check_used_once(recordings)
+  Concert { tags: sources[0].sheet.tags, recordings, songs }
+}
+
+proof fn a_sheet_stays_put(
+  recordings: [Recording],
+  songs: [Song],
+  more_recordings: [Recording],
+  more_songs: [Song],
+  sources: [Source],
+  at: Int,
+) {
+  require 0 <= at < sources.size and has_sheet(recordings, songs, sources, at)
+  require recordings.is_prefix_of(more_recordings) and songs.is_prefix_of(more_songs)
+  claim has_sheet(more_recordings, more_songs, sources, at)
+}
+
+fn check_used_once(recordings: [Recording]) {
+  claim if succeeds { are_all_different(recordings) }
 
   var paths = Set<Text>()
   for recording in recordings {
     if paths.has(recording.path) { fail problem("{recording.path} is used twice") }
     paths.add(recording.path)
   }
+}
 
-  Concert { tags: sources[0].sheet.tags, recordings, songs }
+fn credited_songs(
+  source: Source,
+  first: Sheet,
+  recordings: [Recording],
+  prefix: Str,
+) -> List<Song> {
+  claim if succeeds {
+    result.size == source.sheet.tracks.size
+      and has_tracks(result, 0, source.sheet.tracks, recordings)
+      and has_tags(result, first.tags, 0, source.sheet)
+  }
+
+  found = find_songs(source.sheet, recordings, prefix) catch e { fail e.at(source.path) }
+  credits = own_credits(source.sheet, first)
+  found.map(song => song.with_default_tags(credits))
 }
 
 const credit_keywords: List<Text> = ["PERFORMER", "SONGWRITER", "COMPOSER", "ARRANGER"]
@@ -149,17 +234,50 @@ const credit_keywords: List<Text> = ["PERFORMER", "SONGWRITER", "COMPOSER", "ARR
 // first sheet, so the credits that this returns have to move into the tracks. A track's credit
 // hides all of the top's with that keyword, so two arrangers move together or not at all.
 fn own_credits(source: Sheet, first: Sheet) -> List<Tag> {
-  source.tags.filter(tag => {
-    credit_keywords.has(tag.keyword)
-      and with_keyword(source.tags, tag.keyword) != with_keyword(first.tags, tag.keyword)
-  })
+  claim every keyword: Text {
+    if is_credit(keyword) and lines(source.tags, keyword) != lines(first.tags, keyword) {
+      lines(result, keyword) == lines(source.tags, keyword)
+    } else {
+      lines(result, keyword).is_empty()
+    }
+  }
+
+  credits = source.tags.filter(tag => is_own_credit(tag.keyword, source, first))
+  prove every keyword: Text {
+    lines(credits, keyword)
+      == if is_own_credit(keyword, source, first) { lines(source.tags, keyword) } else { [] }
+  } by {
+    lines_of_filter(source.tags, word => is_own_credit(word, source, first), keyword)
+  }
+
+  credits
+}
+
+fn is_own_credit(keyword: Str, source: Sheet, first: Sheet) -> Bool {
+  claim result == (is_credit(keyword) and lines(source.tags, keyword) != lines(first.tags, keyword))
+
+  credit_keywords.has(keyword)
+    and with_keyword(source.tags, keyword) != with_keyword(first.tags, keyword)
+}
+
+proof fn lines_of_filter(tags: [Tag], keep: fn(Str) -> Bool, keyword: Str) {
+  claim lines(tags.filter(tag => keep(tag.keyword)), keyword)
+    == if keep(keyword) { lines(tags, keyword) } else { [] }
 }
 
 fn with_keyword(tags: [Tag], keyword: Str) -> List<Tag> {
+  claim result == lines(tags, keyword)
+
   tags.filter(tag => tag.keyword == keyword)
 }
 
 fn Song.with_default_tags(self, defaults: [Tag]) -> Song {
+  claim every keyword: Text {
+    lines(result.tags, keyword) == shown(@tags, defaults, keyword)
+  }
+
+  claim result == Song { ..self, tags: result.tags }
+
   missing = defaults.filter(tag => sheet.find_tag(@tags, tag.keyword) is none)
   Song { ..self, tags: @tags + missing }
 }
@@ -181,6 +299,10 @@ fn add_recordings(edit recordings: List<Recording>, files: [AudioFile]) {
 fn find_songs(source: Sheet, recordings: [Recording], prefix: Str) -> List<Song> {
   claim if succeeds {
     result.size == source.tracks.size and has_tracks(result, 0, source.tracks, recordings)
+  }
+
+  claim if succeeds {
+    every i, song in result { song.tags == source.tracks[i].tags }
   }
 
   for track in source.tracks {
