@@ -28,7 +28,7 @@ spec fn is_applause(frame: Int, song_after: Song, mark: Mark?) -> Bool {
   }
 }
 
-spec fn travels_with(frame: Int, at: Int, songs: [Song], marks: [Mark?]) -> Bool {
+pub spec fn travels_with(frame: Int, at: Int, songs: [Song], marks: [Mark?]) -> Bool {
   songs[at].start <= frame < songs[at].end
     or is_introduction(frame, songs[at], marks[at])
     or (at + 1 < songs.size and is_applause(frame, songs[at + 1], marks[at + 1]))
@@ -36,6 +36,13 @@ spec fn travels_with(frame: Int, at: Int, songs: [Song], marks: [Mark?]) -> Bool
 
 spec fn is_settled(gap: Int, songs: [Song], marks: [Mark?]) -> Bool {
   gap == songs.size or songs[gap].gap_start == songs[gap].start or marks[gap] is not none
+}
+
+// The gaps on both sides of every kept song are described, or else are empty.
+pub spec fn leaves_no_doubt(order: Order, whole: Concert) -> Bool {
+  every at in order.songs {
+    is_settled(at, whole.songs, order.marks) and is_settled(at + 1, whole.songs, order.marks)
+  }
 }
 
 pub spec fn holds_its_song(excerpt: Excerpt, whole: Concert) -> Bool {
@@ -49,9 +56,7 @@ pub fn select(whole: Concert, order: Order) -> List<Excerpt> {
   proved require is_order_for(order, whole)
 
   // A gap is never guessed at, and nothing else is refused.
-  claim succeeds == every at in order.songs {
-    is_settled(at, whole.songs, order.marks) and is_settled(at + 1, whole.songs, order.marks)
-  }
+  claim succeeds == leaves_no_doubt(order, whole)
 
   claim if succeeds {
     result.size == order.songs.size and every i, kept in result { kept.song == order.songs[i] }

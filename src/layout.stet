@@ -26,7 +26,7 @@ spec fn reproduces(cut: Cut, file: Int, excerpt: Excerpt, whole: Concert) -> Boo
     }
 }
 
-spec fn points_at(index: Index, file: Int, frame: Int) -> Bool {
+pub spec fn points_at(index: Index, file: Int, frame: Int) -> Bool {
   index.file == file and index.frame == frame
 }
 

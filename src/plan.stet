@@ -1,20 +1,91 @@
 // Puts the whole recut together: the new sheet, and the list of ranges to copy.
 import csv
 import ./concert { Concert }
-import ./excerpts { UndescribedGap }
+import ./credits
+import ./excerpts { UndescribedGap, travels_with }
 import ./frames
-import ./layout { Cut, Layout }
-import ./order { Order, is_order_for }
+import ./layout { Cut, Layout, points_at }
+import ./order { Mark, Order, is_order_for }
 import ./problem { Problem, problem }
+import ./ranges { Range }
 import ./sheet { Sheet, Tag, Track }
 
 pub data Plan { sheet: Sheet, cuts: List<Cut> }
+
+// The cut holds the song at `at` and what travels with it, in the order that they were recorded,
+// and nothing else. Its indexes have moved just as far as that sound has.
+pub spec fn plays(cut: Cut, file: Int, at: Int, whole: Concert, marks: [Mark?]) -> Bool {
+  require 0 <= at < whole.songs.size and marks.size == whole.songs.size
+
+  song = whole.songs[at]
+  track = cut.track
+  shift = track.start.frame - song.start
+  ranges.fill(cut.ranges, cut.start, cut.end)
+    and ranges.move_by(cut.ranges, whole.recordings, shift)
+    and every frame: Int {
+      (cut.start <= frame + shift < cut.end) == travels_with(frame, at, whole.songs, marks)
+    }
+    and cut.start <= track.start.frame
+    and song.end + shift <= cut.end
+    and track.start.file == file
+    and (if track.gap is some(gap) {
+      points_at(gap, file, cut.start) and cut.start < track.start.frame
+    } else {
+      cut.start == track.start.frame
+    })
+    and track.later_indexes.size == song.later_indexes.size
+    and every i, index in track.later_indexes {
+      points_at(index, file, song.later_indexes[i] + shift)
+    }
+}
 
 pub fn make(whole: Concert, running_order: Order, new_layout: Layout) -> Plan {
   proved require is_order_for(running_order, whole)
 
   // The sheet has the very tracks that the ranges were worked out for.
   claim if succeeds { result.sheet.tracks == result.cuts.map(cut => cut.track) }
+
+  // A gap is never guessed at, and nothing else is refused.
+  claim succeeds == excerpts.leaves_no_doubt(running_order, whole)
+
+  // The tracks are the songs of the running order, each with its own sound, title and credits.
+  claim if succeeds {
+    result.cuts.size == running_order.songs.size and every i, cut in result.cuts {
+      cut.track.number == i + 1 and cut.track.tags == whole.songs[running_order.songs[i]].tags
+    }
+  }
+
+  claim if succeeds {
+    every i, cut in result.cuts {
+      plays(
+        cut,
+        if new_layout is :one_file { 0 } else { i },
+        running_order.songs[i],
+        whole,
+        running_order.marks,
+      )
+    }
+  }
+
+  // There's one new file, or one for each track, and each is filled with no hole and no overlap.
+  claim if succeeds {
+    result.sheet.files.size == if new_layout is :one_file { 1 } else { result.cuts.size }
+  }
+
+  claim if succeeds {
+    every i, cut in result.cuts {
+      cut.start == if new_layout is :one_file and i > 0 { result.cuts[i - 1].end } else { 0 }
+    }
+  }
+
+  // The top of the sheet keeps the concert's title and credits.
+  claim if succeeds {
+    every keyword: Text {
+      keyword == "REM"
+        or keyword == "CDTEXTFILE"
+        or credits.lines(result.sheet.tags, keyword) == credits.lines(whole.tags, keyword)
+    }
+  }
 
   kept = excerpts.select(whole, running_order) catch gap { fail ask_about(gap, whole) }
   cuts = layout.arrange(whole, kept, new_layout)
