@@ -39,6 +39,29 @@ pub spec fn plays(cut: Cut, file: Int, at: Int, whole: Concert, marks: [Mark?]) 
     }
 }
 
+// No frame of a recording is in two ranges, whether of one cut or of two.
+spec fn repeats_nothing(cuts: [Cut]) -> Bool {
+  every i, cut in cuts {
+    every j, other in cuts {
+      every m, a in cut.ranges {
+        every n, b in other.ranges { (i == j and m == n) or are_apart(a, b) }
+      }
+    }
+  }
+}
+
+spec fn are_apart(a: Range, b: Range) -> Bool {
+  a.recording != b.recording or a.end <= b.start or b.end <= a.start
+}
+
+spec fn keeps_top(new: [Tag], top: [Tag]) -> Bool {
+  every keyword: Text {
+    keyword == "REM"
+      or keyword == "CDTEXTFILE"
+      or credits.lines(new, keyword) == credits.lines(top, keyword)
+  }
+}
+
 pub fn make(whole: Concert, running_order: Order, new_layout: Layout) -> Plan {
   proved require is_order_for(running_order, whole)
 
@@ -67,6 +90,9 @@ pub fn make(whole: Concert, running_order: Order, new_layout: Layout) -> Plan {
     }
   }
 
+  // Whatever the rules above say, nothing is heard twice.
+  claim if succeeds { repeats_nothing(result.cuts) }
+
   // There's one new file, or one for each track, and each is filled with no hole and no overlap.
   claim if succeeds {
     result.sheet.files.size == if new_layout is :one_file { 1 } else { result.cuts.size }
@@ -79,24 +105,33 @@ pub fn make(whole: Concert, running_order: Order, new_layout: Layout) -> Plan {
   }
 
   // The top of the sheet keeps the concert's title and credits.
-  claim if succeeds {
-    every keyword: Text {
-      keyword == "REM"
-        or keyword == "CDTEXTFILE"
-        or credits.lines(result.sheet.tags, keyword) == credits.lines(whole.tags, keyword)
-    }
-  }
+  claim if succeeds { keeps_top(result.sheet.tags, whole.tags) }
 
   kept = excerpts.select(whole, running_order) catch gap { fail ask_about(gap, whole) }
   cuts = layout.arrange(whole, kept, new_layout)
+  prove every cut in cuts {
+    every n, b in cut.ranges {
+      cut.start <= b.at
+        and ranges.end_in_new_file(b) <= cut.end
+        and every m in 0..n { ranges.end_in_new_file(cut.ranges[m]) <= b.at }
+    }
+  } by {
+    ranges.filled_in_order(cut.ranges, cut.start, cut.end)
+  }
+
   tracks = cuts.map(cut => cut.track)
   files: List<Text> = match new_layout {
     :one_file => ["recut.wav"]
     :file_per_track => tracks.map(file_name)
   }
 
-  tags = whole.tags.filter(tag => not is_about_old_tracks(tag))
-  Plan { sheet: Sheet { tags, files, tracks }, cuts }
+  Plan { sheet: Sheet { tags: new_top(whole.tags), files, tracks }, cuts }
+}
+
+fn new_top(top: [Tag]) -> List<Tag> {
+  claim keeps_top(result, top)
+
+  top.filter(tag => not is_about_old_tracks(tag))
 }
 
 fn ask_about(gap: UndescribedGap, whole: Concert) -> Problem {

@@ -16,6 +16,18 @@ pub spec fn fill(ranges: [Range], start: Int, end: Int) -> Bool {
     and every i in 1..ranges.size { ranges[i].at == end_in_new_file(ranges[i - 1]) }
 }
 
+// Each range starts after all of the earlier ones have ended, and not just the last of them.
+pub proof fn filled_in_order(ranges: [Range], start: Int, end: Int) {
+  require fill(ranges, start, end)
+  claim every range in ranges { start <= range.at and end_in_new_file(range) <= end }
+  claim every j in 0..ranges.size {
+    every i in 0..j { end_in_new_file(ranges[i]) <= ranges[j].at }
+  }
+
+  last = ranges.size - 1
+  if last > 0 { filled_in_order(ranges[..last], start, ranges[last].at) }
+}
+
 // Each range is inside its recording, and moves its frames `shift` later than on the timeline.
 pub spec fn move_by(ranges: [Range], recordings: [Recording], shift: Int) -> Bool {
   every range in ranges {
