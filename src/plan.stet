@@ -98,6 +98,13 @@ pub fn make(whole: Concert, running_order: Order, new_layout: Layout) -> Plan {
     result.sheet.files.size == if new_layout is :one_file { 1 } else { result.cuts.size }
   }
 
+  // Two files with one name would be copied over each other.
+  claim if succeeds {
+    every i, a in result.sheet.files {
+      every j, b in result.sheet.files { i == j or a != b }
+    }
+  }
+
   claim if succeeds {
     every i, cut in result.cuts {
       cut.start == if new_layout is :one_file and i > 0 { result.cuts[i - 1].end } else { 0 }
@@ -123,6 +130,19 @@ pub fn make(whole: Concert, running_order: Order, new_layout: Layout) -> Plan {
   files: List<Text> = match new_layout {
     :one_file => ["recut.wav"]
     :file_per_track => tracks.map(file_name)
+  }
+
+  prove if new_layout is :file_per_track {
+    every i, a in files {
+      every j, b in files { i == j or a != b }
+    }
+  } by {
+    prove every i, a in files { is_numbered(a.bytes, i + 1) }
+    prove every i, a in files {
+      every j, b in files { i == j or a != b }
+    } by {
+      has_one_number(a.bytes, i + 1, j + 1)
+    }
   }
 
   Plan { sheet: Sheet { tags: new_top(whole.tags), files, tracks }, cuts }
@@ -151,11 +171,32 @@ fn is_about_old_tracks(tag: Tag) -> Bool {
 // This keeps a whole name within the 255 bytes that file systems allow.
 const max_title_bytes_in_name = 200
 
+// The name begins with this number, and no other digit follows it.
+spec fn is_numbered(name: [u8], number: Int) -> Bool {
+  digits = zero_padded(number, 2)
+  digits.is_prefix_of(name) and name.size > digits.size and name[digits.size] is ' ' | '.'
+}
+
+proof fn has_one_number(name: [u8], a: Int, b: Int) {
+  require a > 0 and b > 0
+  claim if is_numbered(name, a) and is_numbered(name, b) { a == b }
+
+  int_reads_back(a, 2)
+  int_reads_back(b, 2)
+  prove every c in zero_padded(a, 2) { '0' <= c <= '9' }
+  prove every c in zero_padded(b, 2) { '0' <= c <= '9' }
+  prove if is_numbered(name, a) and is_numbered(name, b) { zero_padded(a, 2) == zero_padded(b, 2) }
+}
+
 // The number makes each name different, whatever the titles are.
 fn file_name(track: Track) -> Text {
+  claim if track.number > 0 { is_numbered(result.bytes, track.number) }
+
   title = sheet.find_tag(track.tags, "TITLE") else ""
   var name = "{track.number.zero_pad(2)} "
   for c in title.first_bytes(max_title_bytes_in_name).chars {
+    invariant (zero_padded(track.number, 2) + [' ']).is_prefix_of(name.bytes)
+
     is_unsafe = c.is_unsafe_to_print() or c is '/' | '\\' | ':' | '*' | '?' | '"' | '<' | '>' | '|'
     name.push_char(if is_unsafe { '_' } else { c })
   }
