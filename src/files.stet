@@ -92,6 +92,14 @@ fn measure(folder: system.Setting, name: Str) -> (Frames, Identity) {
 
 // The folder appears with both files or not at all, and never replaces anything.
 pub fn save(folder: Path, sheet_text: Str, ranges_text: Str) {
+  claim never uses files except [
+    files.read,
+    file_trees.save_tree_with,
+    file_trees.TreeWriter.add_file,
+  ]
+  claim before file_trees.save_tree_with(_, tree_options, _) { not tree_options.replace_target }
+  claim if succeeds { file_trees.save_tree_with returned _ }
+
   // The save would refuse too, but for some names, such as `.`, it gives a confusing reason.
   is_taken = holds_anything(folder) catch e { fail problem(e.unquoted()) }
   if is_taken {

@@ -9,6 +9,9 @@ import ./layout { Layout }
 import ./order
 import ./plan
 
+// Only `files.save` changes the disk, and it only makes a new folder.
+claim never uses files except [files.read, files.save]
+
 // Drops and reorders the songs of a live concert's CUE sheets.
 data Options {
   length: List<Text>,  // how long an audio file is, if its header can't tell us
@@ -54,6 +57,21 @@ fn print_draft(sheets: [cli.File], lengths: Map<Text, Frames>) {
 }
 
 fn cut(sheets: [cli.File], lengths: Map<Text, Frames>, options: Cut) {
+  // Both files are written from one plan, which was made from this run's sheets, order and layout.
+  claim before files.save(folder, sheet_text, ranges_text) {
+    folder == options.out.path()
+      and last files.read_concert returned concert
+      and last order.parse returned running_order
+      and last plan.make(planned, planned_order, new_layout) returned made
+      and planned == concert
+      and planned_order == running_order
+      and new_layout == options.layout
+      and sheet_text == made.sheet.format()
+      and ranges_text == made.format_ranges(concert)
+  }
+
+  claim if succeeds { files.save returned _ }
+
   whole = files.read_concert(sheets, lengths)
   text = files.read_text(options.order.path())
   recut = plan.make(whole, order.parse(text, whole), options.layout) catch e {
