@@ -51,6 +51,7 @@ test "a header that can't be trusted gives no length" {
   }
 
   expect measure(wav(format_chunk(44_100))) fails Problem { message: "its header is damaged" }
+  expect measure("RIFF") fails Problem { message: "it's too short to be audio" }
   expect measure("ID3".repeat(20)) fails Problem { message: "it isn't a WAV or a FLAC file" }
 }
 

@@ -84,3 +84,56 @@ test "a song keeps all of its sheet's arrangers, and gains none" {
   expect last_song_tags([both, one]) == one
   expect last_song_tags([both, both]) == ""
 }
+
+// With so few frames, indexes often tie, go backwards or land on the end of a file.
+type Frame = Int where 0 <= it <= 3
+
+type Line =
+  | file(is_new: Bool)
+  | track(gap: Frame?, is_in_next_file: Bool, start: Frame)
+  | index(Frame)
+
+type Lines = List<Line> where it.size <= 6
+
+fn sheet_text(lines: [Line]) -> Text {
+  var text = one_song("0", 0), file = 0, number = 1, next_index = 2
+  for line in lines {
+    match line {
+      :file(is_new) => {
+        if is_new { file += 1 }
+        text.add("FILE {file} WAVE\n")
+      }
+      :track(gap, is_in_next_file, start) => {
+        number += 1
+        text.add("TRACK {number} AUDIO\n")
+        if gap is some(frame) { text.add("INDEX 0 0:0:{frame}\n") }
+        if is_in_next_file { file += 1 }
+        text.add("FILE {file} WAVE\nINDEX 1 0:0:{start}\n")
+        next_index = 2
+      }
+      :index(frame) => {
+        text.add("INDEX {next_index} 0:0:{frame}\n")
+        next_index += 1
+      }
+    }
+  }
+
+  text
+}
+
+// A Song's and a Concert's rules are checked as they're built, and a broken one is a panic.
+test "any sheet that's read is either laid out or refused" (lines: Lines, length: Frame) {
+  parsed = sheet.parse(sheet_text(lines)) catch e {
+    expect e.message.contains("this index has to be later")
+    return
+  }
+
+  expect sheet.parse(parsed.format()) == parsed
+  message = refusal([source(sheet_text(lines), List.filled(parsed.files.size, length))])
+  fits = parsed.tracks.all(track => {
+    (track.gap?.frame else 0) <= length
+      and ([track.start] + track.later_indexes).all(index => index.frame < length)
+  })
+
+  expect if fits { message == "accepted" } else { message.contains("there's an index at") }
+}

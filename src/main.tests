@@ -65,11 +65,22 @@ test "a mistake says which file it's in, and nothing is written" with scenarios 
   with_tool(() => {
     write_file("order.txt", "play 1\nplay 1")
     expect run_command(cut_command) == refused("order.txt: line 2: track 1 is played twice")
+    write_file("order.txt", "p\0l\0")
+    expect run_command(cut_command)
+      == refused("order.txt: this isn't plain text. If it's in UTF-16, save it as UTF-8")
     write_file("live.cue", "TRACK 01 AUDIO")
     expect run_command(cut_command) == refused("live.cue: line 1: a TRACK needs a FILE above it")
     expect run_command("cut x.cue --order order.txt --out new")
       == refused("x.cue: no such file or folder")
     expect read_file("new/recut.cue") is none
+  })
+}
+
+test "a wrong command line exits with 2" with scenarios {
+  with_tool(() => {
+    expect run_command(
+      each("draft", "cut live.cue --out new", "{cut_command} --layout x")
+    ).exit_code == 2
   })
 }
 

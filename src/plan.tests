@@ -42,6 +42,10 @@ test "a gap that isn't described is asked about" {
   expect plan_for(three_songs(), "play 3", :one_file) fails Problem {
     message: "say what the gap before track 3 is, as in `gap 3 introduction` or `gap 3 applause`",
   }
+
+  expect plan_for(three_songs(), "play 1", :one_file) fails Problem {
+    message: "say what the gap before track 1 is, as in `gap 1 introduction` or `gap 1 neither`",
+  }
 }
 
 fn one_song(header: Str, tags: Str) -> Concert {

@@ -72,6 +72,8 @@ test "a sheet that lacks something is refused" {
   expect refusal("") == "there are no tracks"
   expect refusal("TRACK 1 AUDIO") == "line 1: a TRACK needs a FILE above it"
   expect refusal("INDEX 01 0:0:0") == "line 1: INDEX has to be inside a TRACK"
+  expect refusal("{first_track}TRACK two AUDIO") == "line 4: expected TRACK, a number and AUDIO"
+  expect refusal("{first_track}INDEX 0:2:0") == "line 4: expected INDEX, a number and a time"
   expect refusal("PREGAP 0:0:0") == "line 1: PREGAP has to be inside a TRACK"
   expect refusal("{first_track}TRACK 2 AUDIO\nINDEX 00 0:2:0") == "track 2 has no INDEX 01"
   expect refusal(
