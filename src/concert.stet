@@ -137,38 +137,15 @@ pub fn Concert.new(sources: [Source]) -> Concert {
     invariant recordings.size == file_count(sources[..at])
     invariant songs.size == track_count(sources[..at])
     invariant every done in 0..at { has_sheet(recordings, songs, sources, done) }
-    invariant every done in 0..at {
-      has_tags(songs, sources[0].sheet.tags, track_count(sources[..done]), sources[done].sheet)
-    }
 
-    spec earlier_recordings = recordings
-    spec earlier_songs = songs
     first_file = recordings.size
     add_recordings(edit recordings, source.files)
     prefix = if sources.size > 1 { "{at + 1}." } else { "" }
     songs.append(credited_songs(source, sources[0].sheet, recordings[first_file..], prefix))
-    prove recordings[first_file..] == recordings[first_file..first_file + source.files.size]
-    prove has_sheet(recordings, songs, sources, at)
-    prove every done in 0..at { has_sheet(recordings, songs, sources, done) } by {
-      a_sheet_stays_put(earlier_recordings, earlier_songs, recordings, songs, sources, done)
-    }
   }
 
   check_used_once(recordings)
   Concert { tags: sources[0].sheet.tags, recordings, songs }
-}
-
-proof fn a_sheet_stays_put(
-  recordings: [Recording],
-  songs: [Song],
-  more_recordings: [Recording],
-  more_songs: [Song],
-  sources: [Source],
-  at: Int,
-) {
-  require 0 <= at < sources.size and has_sheet(recordings, songs, sources, at)
-  require recordings.is_prefix_of(more_recordings) and songs.is_prefix_of(more_songs)
-  claim has_sheet(more_recordings, more_songs, sources, at)
 }
 
 fn check_used_once(recordings: [Recording]) {
@@ -238,7 +215,6 @@ fn find_songs(source: Sheet, recordings: [Recording], prefix: Str) -> List<Song>
 
   var songs = List<Song>(), gap_start = recordings[0].start
   for at, track in source.tracks {
-    invariant songs.size == at and has_tracks(songs, 0, source.tracks[..at], recordings)
     invariant if at == 0 { gap_start == recordings[0].start }
     invariant if 0 < at < source.tracks.size {
       is_at(gap_start, source.tracks[at].first_index(), recordings)

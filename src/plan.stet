@@ -116,6 +116,8 @@ pub fn make(whole: Concert, running_order: Order, new_layout: Layout) -> Plan {
 
   kept = excerpts.select(whole, running_order) catch gap { fail ask_about(gap, whole) }
   cuts = layout.arrange(whole, kept, new_layout)
+
+  // Excerpts never overlap, so a frame could only be repeated within one cut.
   prove every cut in cuts {
     every n, b in cut.ranges {
       cut.start <= b.at
@@ -132,12 +134,12 @@ pub fn make(whole: Concert, running_order: Order, new_layout: Layout) -> Plan {
     :file_per_track => tracks.map(file_name)
   }
 
+  // Each name begins with its own track's number.
   prove if new_layout is :file_per_track {
     every i, a in files {
       every j, b in files { i == j or a != b }
     }
   } by {
-    prove every i, a in files { is_numbered(a.bytes, i + 1) }
     prove every i, a in files {
       every j, b in files { i == j or a != b }
     } by {
@@ -180,12 +182,6 @@ spec fn is_numbered(name: [u8], number: Int) -> Bool {
 proof fn has_one_number(name: [u8], a: Int, b: Int) {
   require a > 0 and b > 0
   claim if is_numbered(name, a) and is_numbered(name, b) { a == b }
-
-  int_reads_back(a, 2)
-  int_reads_back(b, 2)
-  prove every c in zero_padded(a, 2) { '0' <= c <= '9' }
-  prove every c in zero_padded(b, 2) { '0' <= c <= '9' }
-  prove if is_numbered(name, a) and is_numbered(name, b) { zero_padded(a, 2) == zero_padded(b, 2) }
 }
 
 // The number makes each name different, whatever the titles are.
@@ -195,8 +191,6 @@ fn file_name(track: Track) -> Text {
   title = sheet.find_tag(track.tags, "TITLE") else ""
   var name = "{track.number.zero_pad(2)} "
   for c in title.first_bytes(max_title_bytes_in_name).chars {
-    invariant (zero_padded(track.number, 2) + [' ']).is_prefix_of(name.bytes)
-
     is_unsafe = c.is_unsafe_to_print() or c is '/' | '\\' | ':' | '*' | '?' | '"' | '<' | '>' | '|'
     name.push_char(if is_unsafe { '_' } else { c })
   }

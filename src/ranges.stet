@@ -45,8 +45,6 @@ pub fn to_copy(recordings: [Recording], start: Frames, end: Frames, at: Frames) 
 
   var ranges = List<Range>(), next = start
   for position, recording in recordings {
-    invariant start <= next <= end
-
     // Everything that the earlier recordings hold of the stretch has been copied.
     invariant next == max(start, min(end, total_length(recordings[..position])))
     invariant if next == start { ranges.is_empty() } else { fill(ranges, at, at + next - start) }

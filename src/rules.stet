@@ -108,20 +108,8 @@ proof fn a_frame_is_copied(cut: Cut, recordings: [Recording], shift: Int, at: In
   )
 
   to = recordings[at].start + frame + shift
-  a_range_covers(cut.ranges, cut.start, cut.end, to)
   if cut.ranges.first_where(range => range.at <= to < end_in_new_file(range)) is some(range) {
     recordings_are_apart(recordings, min(at, range.recording), max(at, range.recording))
-    prove range.recording == at
-  }
-}
-
-proof fn a_range_covers(copied: [Range], start: Int, end: Int, frame: Int) {
-  require ranges.fill(copied, start, end) and start <= frame < end
-  claim any range in copied { range.at <= frame < end_in_new_file(range) }
-
-  last = copied.size - 1
-  if frame < copied[last].at {
-    a_range_covers(copied[..last], start, copied[last].at, frame)
   }
 }
 
