@@ -65,15 +65,22 @@ The exit code is 1 for a problem with a file, and 2 for a wrong command line.
 
 ## What's proved, and what isn't
 
-Proved, for any concert and running order once they've been read:
+The proofs begin once the sheets, the audio's lengths and the running order have been read. They end at the new tracks and ranges, before those are turned into text.
+
+Proved, for any concert and running order:
 - Converting between frames and minutes, seconds and frames is exact.
-- The songs come out in the order asked for. Each has its whole self, its introduction and its applause, and nothing else. No other song comes along, and two different songs never share a frame. A gap next to a kept song is never guessed at.
-- Every index moves exactly as far as its sound does. The ranges fill each new file with no hole or overlap, and stay within the recordings' lengths.
-- Each track keeps the title and credits that were read for it.
+- The songs come out in the order asked for. Each has its whole self, its introduction and its applause, and nothing else. No other song comes along.
+- A gap next to a kept song is never guessed at. Once the concert and the order have been accepted, such a gap is the only reason for which a recut isn't worked out.
+- Follow the ranges back from any INDEX 01 or later, and you reach the very frame of the very file that the old sheet named, however many sheets and files there are. A track has an INDEX 00 just if it has an introduction, at that introduction's first frame.
+- No song is played twice, no two recordings have the same path, and no frame of a recording is copied twice.
+- The ranges fill each new file with no hole or overlap, and stay within the lengths that were read. No two new files have the same name.
+- Each track keeps its own title, credits and other lines. A PERFORMER, SONGWRITER, COMPOSER or ARRANGER that it had from the top of its sheet still applies to it in the new sheet. A track that had none may gain the first sheet's (see NOTES.md).
+- The sheet and the list that are saved come from one and the same recut. The only change to the disk is a call to Stet's library to make the `--out` folder, which isn't given leave to replace one that holds anything.
 
 Checked on every run: the songs and gaps that were read follow one another with no hole or overlap, and end where the audio does.
 
 Only tested:
-- Reading the sheets, the running order and the audio headers, which includes refusing a song that's played twice, and finding where each index is among several files. A `--length` is taken on trust.
-- Joining the proved steps together, naming the new files, and writing the text of the sheet and the list. The whole command is compared with a frame-by-frame model, and run on real WAV files.
-- Nothing that exists is replaced, and the two files appear together or not at all, even after a crash or a power cut.
+- Reading the sheets, the running order and the audio headers. That includes which song `play 2.3` names, which file and length a FILE line stands for, and that good input is accepted.
+- Noticing that two paths lead to one recording. A `--length` is taken on trust, and its file isn't opened, so that file is known only by its path.
+- Writing the text of the sheet and the list, and making a file's name from a title. The whole command is compared with a frame-by-frame model, on concerts of several sheets and files, and is run on real WAV files.
+- That the library then replaces nothing, and that the two files appear together or not at all, even after a crash or a power cut.
