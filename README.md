@@ -70,7 +70,7 @@ The proofs begin once the sheets, the audio's lengths and the running order have
 Proved, for any concert and running order:
 - Converting between frames and minutes, seconds and frames is exact.
 - The songs come out in the order asked for. Each has its whole self, its introduction and its applause, and nothing else. No other song comes along.
-- A gap next to a kept song is never guessed at. Once the concert and the order have been accepted, such a gap is the only reason for which a recut isn't worked out.
+- A gap next to a kept song is never guessed at. Once the concert and the order have been accepted, a gap that isn't described is the only thing in them that can still be refused.
 - Follow the ranges back from any INDEX 01 or later, and you reach the very frame of the very file that the old sheet named, however many sheets and files there are. A track has an INDEX 00 just if it has an introduction, at that introduction's first frame.
 - No song is played twice, no two recordings have the same path, and no frame of a recording is copied twice.
 - The ranges fill each new file with no hole or overlap, and stay within the lengths that were read. No two new files have the same name.
