@@ -176,6 +176,24 @@ test "a draft can be cut once its gaps are described" with scenarios {
   })
 }
 
+test "a line break that isn't LF doesn't hide the next line" with scenarios {
+  with_tool(() => {
+    end = each("\r", "\u{2028}")
+    write_file("order.txt", "gap 2 intro\nplay 2  # Ballad{end}play 1\n")
+    if each(false, true) {
+      write_file("live.cue", concert_sheet.replace("Zoë\"\n", "Zoë\"{end}"))
+    }
+
+    expect run_command(cut_command) == CommandResult {}
+    expect read_file("new/ranges.csv") == """
+      track,source,start,end,target,at,start_time,end_time,at_time
+      1,live.wav,13500,31500,recut.wav,0,03:00:00,07:00:00,00:00:00
+      2,live.wav,0,13500,recut.wav,18000,00:00:00,03:00:00,04:00:00
+
+      """
+  })
+}
+
 test "any concert comes out as the model says, frame for frame" (
   first: Performance,
   rest: List<Performance>,
