@@ -194,16 +194,33 @@ test "a line break that isn't LF doesn't hide the next line" with scenarios {
   })
 }
 
+table LineBreak       | characters: Str {
+  lf                  | "\n"
+  cr_lf               | "\r\n"
+  cr                  | "\r"
+  line_separator      | "\u{2028}"
+  paragraph_separator | "\u{2029}"
+}
+
+// Ends the lines with each of these breaks in turn, or with LF if there are none.
+fn with_breaks(text: Str, breaks: [LineBreak]) -> Text {
+  if breaks.is_empty() { return text }
+  var result = ""
+  for at, line in text.lines() { result.add("{line}{breaks[at % breaks.size].characters}") }
+  result
+}
+
 test "any concert comes out as the model says, frame for frame" (
   first: Performance,
   rest: List<Performance>,
   is_one_file: Bool,
+  line_breaks: List<LineBreak>,
 ) with scenarios {
   expected = Model([first] + rest, is_one_file)
   options = "--layout {if is_one_file { "one-file" } else { "file-per-track" }}"
   with_tool(() => {
-    for at, text in expected.sheets { write_file("{at}.cue", text) }
-    write_file("order.txt", expected.order)
+    for at, text in expected.sheets { write_file("{at}.cue", with_breaks(text, line_breaks)) }
+    write_file("order.txt", with_breaks(expected.order.replace("\n", " # ok\n"), line_breaks))
     expect run_command("cut {expected.arguments()} --order order.txt --out new {options}")
       == CommandResult {}
     expect read_file("new/recut.cue") == expected.new_sheet
