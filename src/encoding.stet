@@ -22,6 +22,15 @@ pub fn decode(bytes: [u8]) -> Text {
   text
 }
 
+// An editor shows each of these as a line break, so a comment or a title has to end there.
+pub fn with_plain_line_breaks(text: Str) -> Text {
+  text.replace("\r\n", "\n").replace("\r", "\n").replace("\u{2028}", "\n").replace("\u{2029}", "\n")
+}
+
+test "CR LF is one line break, so that lines are counted as an editor counts them" {
+  expect with_plain_line_breaks("a\r\nb\n\rc") == "a\nb\n\nc"
+}
+
 test "reads UTF-8 and Windows-1252" {
   expect decode("Zoë’s") == "Zoë’s"
   expect decode(['Z', 'o', 0xeb, 0x92, 's', 0x80, 0x9f, 0xa1]) == "Zoë’s€Ÿ¡"

@@ -12,7 +12,8 @@ import ./sheet
 
 pub fn read_text(path: Path) -> Text {
   bytes = io.read(path) catch e { fail problem(e.unquoted()) }
-  encoding.decode(bytes) catch e { fail e.at(path.display()) }
+  text = encoding.decode(bytes) catch e { fail e.at(path.display()) }
+  encoding.with_plain_line_breaks(text)
 }
 
 // `lengths` has the lengths that the user gave, by the audio files' paths. We measure the rest.
