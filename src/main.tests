@@ -150,6 +150,17 @@ test "a recording can't be in the concert twice, however its path is spelled" wi
   })
 }
 
+test "a --length doesn't let a recording into the concert twice" with scenarios {
+  with_tool(() => {
+    write_file("fri/a.cue", one_song("live.mp3"))
+    if each(true, false) { write_file("fri/live.mp3", "sound") }
+    write_file("order.txt", "play 1.1\nplay 2.1")
+    lengths = "--length fri/live.mp3=1:0:0 --length ./fri/live.mp3=1:0:0"
+    expect run_command("cut fri/a.cue ./fri/a.cue {lengths} --order order.txt --out new")
+      == refused("fri/live.mp3 is used twice, the second time as ./fri/live.mp3")
+  })
+}
+
 test "audio that can't be measured needs a --length" with scenarios {
   with_tool(() => {
     write_file("outside.wav", silent_wav(750, 100))
