@@ -1,6 +1,7 @@
 #!/usr/bin/env python3
 """Runs the built program on real WAV files, and on a concert far larger than any real one."""
 import csv
+import itertools
 import os
 import random
 import subprocess
@@ -88,6 +89,35 @@ def test_a_link_is_the_same_recording():
         assert run.stderr == f"recut: once.wav is used twice, the second time as {link}\n"
 
 
+def routes_to(folder, turn):
+    """Makes a recording, and a sheet for each way of reaching it. Yields their command lines."""
+    for made in [folder, "other"]:
+        os.makedirs(made, exist_ok=True)
+    audio, hard, soft = f"{folder}/live.wav", f"hard-{folder}-{turn}.wav", f"soft-{folder}-{turn}.wav"
+    write_wav(audio, bytes(BYTES_PER_FRAME))
+    os.link(audio, f"other/{hard}")
+    os.symlink(f"../{audio}", f"other/{soft}")
+    inside = [(folder, "live.wav"), (f"./{folder}", "live.wav"), (f"other/../{folder}", "live.wav"), ("other", hard)]
+    outside = [("other", f"../{audio}"), ("other", soft), ("other", os.path.abspath(audio))]
+    for n, (home, name) in enumerate(inside + outside):
+        sheet, path = f"{home}/{folder}-{turn}-{n}.cue", os.path.join(home, name)
+        with open(sheet, "w") as file:
+            file.write(f'FILE "{name}" WAVE\nTRACK 1 AUDIO\nINDEX 01 00:00:00\n')
+        yield [sheet, f"--length={path}=00:00:01"]
+        if (home, name) in inside:
+            yield [sheet]
+
+
+def test_two_sheets_are_refused_just_if_they_share_a_recording():
+    firsts = list(routes_to("fri", 1))
+    for folder in ["fri", "sat"]:
+        for first, second in itertools.product(firsts, routes_to(folder, 2)):
+            arguments = dict.fromkeys(first + second)  # A --length can only be given once.
+            run = subprocess.run([os.environ["PROGRAM"], "draft", *arguments], capture_output=True, text=True)
+            expected = (1, True) if folder == "fri" else (0, False)
+            assert (run.returncode, "is used twice" in run.stderr) == expected, (first, second, run.stderr)
+
+
 def test_no_drift_after_a_month_of_songs():
     count, length = 10_000, 4 * 4500 + 20 * 75 + 1
     with open("long.cue", "w") as file:
@@ -104,4 +134,5 @@ def test_no_drift_after_a_month_of_songs():
 
 test_there_and_back()
 test_a_link_is_the_same_recording()
+test_two_sheets_are_refused_just_if_they_share_a_recording()
 test_no_drift_after_a_month_of_songs()
