@@ -81,6 +81,6 @@ Checked on every run: the songs and gaps that were read follow one another with 
 
 Only tested:
 - Reading the sheets, the running order and the audio headers. That includes which song `play 2.3` names, which file and length a FILE line stands for, and that good input is accepted.
-- Noticing that two paths lead to one recording. A `--length` is taken on trust, and its file isn't opened, so that file is known only by its path.
+- Noticing that two paths lead to one recording. A file that isn't at hand is known only by its path. A `--length` is taken on trust.
 - Writing the text of the sheet and the list, and making a file's name from a title. The whole command is compared with a frame-by-frame model, on concerts of several sheets and files, and is run on real WAV files.
 - That the library then replaces nothing, and that the two files appear together or not at all, even after a crash or a power cut.

@@ -18,8 +18,8 @@ pub fn read_text(path: Path) -> Text {
 
 // `lengths` has the lengths that the user gave, by the audio files' paths. We measure the rest.
 pub fn read_concert(sheets: [cli.File], lengths: Map<Text, Frames>) -> Concert {
-  var sources = List<Source>(), measured = Map<Identity, Text>()
-  for file in sheets { sources.push(read_source(file, lengths, edit measured)) }
+  var sources = List<Source>(), seen = Map<Identity, Text>()
+  for file in sheets { sources.push(read_source(file, lengths, edit seen)) }
   whole = Concert(sources)
   for path, _ in lengths {
     if not whole.recordings.any(recording => recording.path == path) {
@@ -30,14 +30,15 @@ pub fn read_concert(sheets: [cli.File], lengths: Map<Text, Frames>) -> Concert {
   whole
 }
 
-// This is the same for one file, however its path is spelled.
-data Identity { device: Int, inode: Int }
+// This is the same for one file, however its path is spelled. A file that isn't at hand can only be
+// known by the names in its path.
+type Identity = on_disk(device: Int, inode: Int) | absent(is_absolute: Bool, names: List<Text>)
 
-// `measured` has the path of each audio file that has been measured so far.
+// `seen` has the path of each audio file so far.
 fn read_source(
   file: cli.File,
   lengths: Map<Text, Frames>,
-  edit measured: Map<Identity, Text>,
+  edit seen: Map<Identity, Text>,
 ) -> Source {
   text = read_text(file.path())
   parsed = sheet.parse(text) catch e { fail e.at(file.text()) }
@@ -45,16 +46,16 @@ fn read_source(
   var audio_files = List<AudioFile>()
   for name in parsed.files {
     path = audio_path(folder, name)
-    length = lengths.get(path) else {
-      (found, identity) = measure(folder, name) catch e {
+    (length, identity) = if lengths.get(path) is some(given) {
+      (given, identify(path))
+    } else {
+      measure(folder, name) catch e {
         fail problem("can't tell how long {path} is: {e.message}. Add --length \"{path}=MM:SS:FF\"")
       }
+    }
 
-      if measured.put(identity, path) is some(other) and other != path {
-        fail problem("{other} is used twice, the second time as {path}")
-      }
-
-      found
+    if seen.put(identity, path) is some(other) and other != path {
+      fail problem("{other} is used twice, the second time as {path}")
     }
 
     audio_files.push(AudioFile { path, length })
@@ -76,6 +77,19 @@ fn relative_path(name: Str) -> Text? {
   name.replace("\\", "/").trim_prefix("./")
 }
 
+// Returns the names in a path, without those that lead nowhere, as in a/./b and a//b.
+fn names_in(path: Str) -> List<Text> {
+  path.split('/').filter(name => name != "" and name != ".").map(name => "{name}")
+}
+
+// Looks a file up without opening it. It may be anywhere, so only pass a path that the user has
+// typed after --length. That option is for files that we can't reach, whatever the reason is.
+fn identify(typed_path: Str) -> Identity {
+  found = io.stat(system.any_path(typed_path)) catch _ { none }
+  stat = found else return :absent(typed_path.starts_with("/"), names_in(typed_path))
+  :on_disk(stat.device, stat.inode)
+}
+
 // The sheet may be someone else's, so it can only have us open files that are in its own folder.
 fn measure(folder: system.Setting, name: Str) -> (Frames, Identity) {
   outside = problem("it isn't inside the sheet's folder")
@@ -85,7 +99,7 @@ fn measure(folder: system.Setting, name: Str) -> (Frames, Identity) {
     file = io.open(path)
     stat = file.stat()
     length = audio.length(file.size(), (at, count) => file.read_exact(at, count))
-    (length, Identity { device: stat.device, inode: stat.inode })
+    (length, Identity.on_disk(stat.device, stat.inode))
   } catch io.Error(e) {
     fail problem("{e.reason}")
   }
