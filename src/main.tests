@@ -134,6 +134,17 @@ test "each sheet's audio is measured in that sheet's folder" with scenarios {
   })
 }
 
+test "audio in the sheet's folder is found, and listed by its real path" with scenarios {
+  with_tool(() => {
+    (name, path) = each(("1: Opener.wav", "fri/1: Opener.wav"), ("wav/./a.wav", "fri/wav/a.wav"))
+    write_file("fri/a.cue", one_song(name))
+    write_file(path, silent_wav(750, 100))
+    write_file("order.txt", "play 1")
+    expect run_command("cut fri/a.cue --order order.txt --out new") == CommandResult {}
+    expect (read_file("new/ranges.csv") else "").contains("\n1,{path},0,10,")
+  })
+}
+
 test "a recording can't be in the concert twice, however its path is spelled" with scenarios {
   with_tool(() => {
     write_file("fri/a.cue", one_song("live.wav"))
