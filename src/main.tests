@@ -145,6 +145,44 @@ test "audio in the sheet's folder is found, and listed by its real path" with sc
   })
 }
 
+type Letters = List<Letter> where 1 <= it.size <= 3
+type Route = List<(Separator, Letters)> where 1 <= it.size <= 3
+
+table Letter | character: Str {
+  capital    | "C"
+  digit      | "1"
+  colon      | ":"
+  dot        | "."
+  space      | " "
+  equals     | "="
+  accented   | "ë"
+}
+
+table Separator | characters: Str | at_start: Str {
+  slash         | "/"             | ""
+  backslash     | "\\"            | ".\\"
+  doubled       | "//"            | ".//"
+  dotted        | "/./"           | "././"
+}
+
+test "a range's source is the file that its sheet leads to" (route: Route) with scenarios {
+  var name = "", path = "fri"
+  for at, (separator, letters) in route {
+    // The last letter keeps a name from being ., .. or a drive, which aren't in the folder.
+    part = "{letters.map(letter => letter.character).join("")}x"
+    name.add("{if at == 0 { separator.at_start } else { separator.characters }}{part}")
+    path.add("/{part}")
+  }
+
+  with_tool(() => {
+    write_file("fri/a.cue", one_song(name))
+    write_file(path, silent_wav(750, 100))
+    write_file("order.txt", "play 1")
+    expect run_command("cut fri/a.cue --order order.txt --out new") == CommandResult {}
+    expect (read_file("new/ranges.csv") else "").contains("\n1,{path},0,10,")
+  })
+}
+
 test "a recording can't be in the concert twice, however its path is spelled" with scenarios {
   with_tool(() => {
     write_file("fri/a.cue", one_song("live.wav"))
