@@ -73,8 +73,10 @@ fn audio_path(folder: Str, name: Str) -> Text {
 
 // Returns none for an absolute path. The sheet may have been written on Windows.
 fn relative_path(name: Str) -> Text? {
-  if name.get(0) is some('/' | '\\') or name.get(1) == ':' { return none }
-  name.replace("\\", "/").trim_prefix("./")
+  path = name.replace("\\", "/")
+  is_on_a_drive = path.bytes is [letter, ':', '/', ..] and letter.is_letter()
+  if path.starts_with("/") or is_on_a_drive { return none }
+  names_in(path).join("/")
 }
 
 // Returns the names in a path, without those that lead nowhere, as in a/./b and a//b.
