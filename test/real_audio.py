@@ -118,6 +118,20 @@ def test_two_sheets_are_refused_just_if_they_share_a_recording():
             assert (run.returncode, "is used twice" in run.stderr) == expected, (first, second, run.stderr)
 
 
+def test_a_folder_that_the_list_cannot_name_is_refused():
+    os.mkdir(b"caf\xe9")
+    with open(b"caf\xe9/a.cue", "w") as file:
+        file.write("FILE a.wav WAVE\nTRACK 1 AUDIO\nINDEX 01 00:00:00\n")
+    with open(b"caf\xe9/a.wav", "wb") as file:
+        write_wav(file, bytes(BYTES_PER_FRAME))
+    with open("order.txt", "w") as file:
+        file.write("play 1")
+    command = ["cut", b"caf\xe9/a.cue", "--order", "order.txt", "--out", "cafe"]
+    run = subprocess.run([os.environ["PROGRAM"], *command], capture_output=True)
+    assert run.returncode == 1 and b"its folder's name isn't UTF-8" in run.stderr
+    assert not os.path.exists("cafe")
+
+
 def test_no_drift_after_a_month_of_songs():
     count, length = 10_000, 4 * 4500 + 20 * 75 + 1
     with open("long.cue", "w") as file:
@@ -135,4 +149,5 @@ def test_no_drift_after_a_month_of_songs():
 test_there_and_back()
 test_a_link_is_the_same_recording()
 test_two_sheets_are_refused_just_if_they_share_a_recording()
+test_a_folder_that_the_list_cannot_name_is_refused()
 test_no_drift_after_a_month_of_songs()
