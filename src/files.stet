@@ -43,6 +43,11 @@ fn read_source(
   text = read_text(file.path())
   parsed = sheet.parse(text) catch e { fail e.at(file.text()) }
   folder = file.setting().parent_folder()
+  if folder.exact_bytes().utf8() is none {
+    fail problem("its folder's name isn't UTF-8, so the list of ranges couldn't name its audio")
+      .at(file.text())
+  }
+
   var audio_files = List<AudioFile>()
   for name in parsed.files {
     path = audio_path(folder, name)
