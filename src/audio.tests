@@ -1,3 +1,4 @@
+import codec
 import ./problem { Problem }
 import ./samples { chunk, silent_wav, format_chunk }
 
@@ -34,6 +35,19 @@ test "reads a FLAC file's length" {
   // 44,100 Hz, 16-bit stereo, and 88,200 samples.
   bits: u64 = 0x0ac4_42f0_0001_5888
   expect measure(concat(["fLaC", [0, 0, 0, 34], [0; 10], bits.be_bytes()])) == 150
+}
+
+// The first example in RFC 9639, which has one sample.
+fn smallest_flac() -> List<u8> {
+  metadata = "664c6143800000221000100000000f00000f0ac442f0000000013e84b41807dc690307586a3dad1a2e0f"
+  codec.from_hex("{metadata}fff869180000bf0358fd03128baa9a") else panic("it's hex")
+}
+
+test "a FLAC file that's cut short gives no length" {
+  expect measure(smallest_flac()) == 0
+  expect measure(smallest_flac()[..each(42, 56)]) fails Problem {
+    message: "it doesn't end where its header says",
+  }
 }
 
 test "a header that can't be trusted gives no length" {
