@@ -50,6 +50,59 @@ test "a FLAC file that's cut short gives no length" {
   }
 }
 
+// This goes a bit at a time, so that it shares nothing with the code.
+fn checksum(bytes: [u8], polynomial: Int, width: u8) -> Int {
+  var sum = 0
+  for byte in bytes {
+    sum = sum ^ (Int(byte) << (width - 8))
+    for _ in 0..8 {
+      sum = if sum >> (width - 1) == 1 { (sum << 1) ^ polynomial } else { sum << 1 }
+    }
+  }
+
+  sum
+}
+
+// A block of 16-bit mono, whose samples are all the same.
+fn flac_block(number: Int, size: Int, is_numbered_by_sample: Bool) -> List<u8> {
+  (code, spelled_out): (u8, List<u8>) = match size {
+    192 => (1, [])
+    576 => (2, [])
+    256 => (8, [])
+    1..=255 => (6, [u8(size - 1)])
+    else => (7, concat([u16(size - 1).be_bytes()]))
+  }
+
+  start: List<u8> = [0xff, if is_numbered_by_sample { 0xf9 } else { 0xf8 }, code << 4, 0x08]
+  var block = concat([start, "{Char.of(u32(number)) else panic("it's small")}", spelled_out])
+  block.push(u8(checksum(block, 0x107, 8)))
+  block.extend([0, 0xff, 0xf8])  // The sample looks like the start of a block.
+  block.put_be16(u16(checksum(block, 0x1_8005, 16)))
+  block
+}
+
+// There are 750 samples to the second, and so 10 to the frame.
+fn flac(samples: Int, block_size: u16, is_numbered_by_sample: Bool) -> List<u8> {
+  bits = (u64(750) << 44) | (u64(15) << 36) | u64(samples)
+  sizes = concat([block_size.be_bytes(), block_size.be_bytes()])
+  var bytes = concat(["fLaC", [0x80, 0, 0, 34], sizes, [0; 6], bits.be_bytes(), [0; 16]])
+  for at in 0..samples.ceil_div(block_size) {
+    first = at * block_size
+    number = if is_numbered_by_sample { first } else { at }
+    bytes.extend(flac_block(number, min(block_size, samples - first), is_numbered_by_sample))
+  }
+
+  bytes
+}
+
+test "a recording is measured exactly if it's whole, and not at all wherever it's cut short" {
+  samples: u32 = each(1, 192, 576, 1000, 2309)
+  block_size: u16 = each(16, 192, 256, 576, 1000)
+  bytes = each(silent_wav(750, samples), flac(samples, block_size, each(false, true)))
+  expect measure(bytes) == samples / 10
+  for size in 0..bytes.size { expect measure(bytes[..size]) fails Problem { .. } }
+}
+
 test "a header that can't be trusted gives no length" {
   compressed = chunk("fmt ", 16, [0x55, 0, 2, 0, 0x44, 0xac, 0, 0, 0x80, 0x3e, 0, 0, 1, 0, 0, 0])
   expect measure(wav(compressed)) fails Problem {
