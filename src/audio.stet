@@ -1,4 +1,5 @@
-// Finds out how long a WAV or a FLAC file is, from its header alone.
+// Finds out how long a WAV or a FLAC file is, from its header, without decoding it.
+import ./flac
 import ./frames { Frames, frames_per_second }
 import ./problem { problem }
 
@@ -6,7 +7,7 @@ import ./problem { problem }
 pub fn length<E>(file_size: Size, read: fn(Int, Int) -> List<u8>? fails E) -> Frames {
   start = read(0, 26) else fail problem("it's too short to be audio")
   match start[..4].utf8() else "" {
-    "fLaC" => flac_length(start)
+    "fLaC" => flac_length(start, file_size, read)
     "RIFF" | "RF64" | "BW64" if start[8..].starts_with("WAVE") => wav_length(file_size, read)
     else => fail problem("it isn't a WAV or a FLAC file")
   }
@@ -23,10 +24,20 @@ fn whole_frames(samples: Size, samples_per_second: Int) -> Frames {
   samples * frames_per_second / samples_per_second
 }
 
-fn flac_length(start: [u8]) -> Frames {
-  // These have the rate in 20 bits, 8 bits about the samples, and the count of samples in 36.
-  bits = start.be64(18) else panic("the caller read 26 bytes")
-  whole_frames(Int(bits & 0xf_ffff_ffff), Int(bits >> 44))
+fn flac_length<E>(start: [u8], file_size: Size, read: fn(Int, Int) -> List<u8>? fails E) -> Frames {
+  // `bits` has the rate in 20 bits, 8 bits about the samples, and the count of samples in 36.
+  (some(block_size), some(bits)) =
+    (start.be16(10), start.be64(18)) else panic("the caller read 26 bytes")
+  samples = Int(bits & 0xf_ffff_ffff)
+  frames = whole_frames(samples, Int(bits >> 44))
+
+  count = min(file_size, flac.max_ending_bytes)
+  if not (read(file_size - count, count) is some(ending)
+      and flac.is_complete(ending, samples, block_size)) {
+    fail problem("it doesn't end where its header says")
+  }
+
+  frames
 }
 
 data WavFormat { samples_per_second: Int, bytes_per_sample: Int } where bytes_per_sample > 0

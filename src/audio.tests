@@ -34,7 +34,10 @@ test "a recording of more than 4 GiB needs an RF64 header" {
 test "reads a FLAC file's length" {
   // 44,100 Hz, 16-bit stereo, and 88,200 samples.
   bits: u64 = 0x0ac4_42f0_0001_5888
-  expect measure(concat(["fLaC", [0, 0, 0, 34], [0; 10], bits.be_bytes()])) == 150
+  header = concat(["fLaC", [0, 0, 0, 34], [0x10, 0, 0x10, 0], [0; 6], bits.be_bytes()])
+  earlier_blocks = List.filled(each(0, 4_000_000), u8(0xff))
+  tag = each("", "TAG".pad_end(128))
+  expect measure(concat([header, earlier_blocks, flac_block(21, 2184, false), tag])) == 150
 }
 
 // The first example in RFC 9639, which has one sample.
@@ -82,7 +85,7 @@ fn flac_block(number: Int, size: Int, is_numbered_by_sample: Bool) -> List<u8> {
 }
 
 // There are 750 samples to the second, and so 10 to the frame.
-fn flac(samples: Int, block_size: u16, is_numbered_by_sample: Bool) -> List<u8> {
+fn flac_file(samples: Int, block_size: u16, is_numbered_by_sample: Bool) -> List<u8> {
   bits = (u64(750) << 44) | (u64(15) << 36) | u64(samples)
   sizes = concat([block_size.be_bytes(), block_size.be_bytes()])
   var bytes = concat(["fLaC", [0x80, 0, 0, 34], sizes, [0; 6], bits.be_bytes(), [0; 16]])
@@ -98,7 +101,7 @@ fn flac(samples: Int, block_size: u16, is_numbered_by_sample: Bool) -> List<u8> 
 test "a recording is measured exactly if it's whole, and not at all wherever it's cut short" {
   samples: u32 = each(1, 192, 576, 1000, 2309)
   block_size: u16 = each(16, 192, 256, 576, 1000)
-  bytes = each(silent_wav(750, samples), flac(samples, block_size, each(false, true)))
+  bytes = each(silent_wav(750, samples), flac_file(samples, block_size, each(false, true)))
   expect measure(bytes) == samples / 10
   for size in 0..bytes.size { expect measure(bytes[..size]) fails Problem { .. } }
 }
@@ -123,7 +126,7 @@ test "a header that can't be trusted gives no length" {
 }
 
 test "a damaged header doesn't cause a panic" (changes: List<(u8, u8)>) {
-  var bytes = silent_wav(75, 4)
+  var bytes = each(silent_wav(75, 4), flac_file(40, 16, false))
   for (at, byte) in changes { bytes[Int(at) % bytes.size] = byte }
   _ = measure(bytes) catch _ { 0 }
 }
