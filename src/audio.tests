@@ -125,6 +125,24 @@ test "a header that can't be trusted gives no length" {
   expect measure("ID3".repeat(20)) fails Problem { message: "it isn't a WAV or a FLAC file" }
 }
 
+// Reads a file that has these bytes and then 2 GiB of one other byte, and counts the reads.
+fn reads_to_measure(start: [u8], filler: u8) -> Int {
+  var reads = 0
+  _ = length(start.size + (1 << 31), (at, count) => {
+    reads += 1
+    if reads > 1000 or at + count > start.size + (1 << 31) { return none }
+    List.filled_by(count, i => start.get(at + i) else filler)
+  }) catch _ {
+    0
+  }
+
+  reads
+}
+
+test "a WAV file that's blank after its format is given up on at once" {
+  expect reads_to_measure(wav(format_chunk(44_100)), 0) <= 4
+}
+
 test "a damaged header doesn't cause a panic" (changes: List<(u8, u8)>) {
   var bytes = each(silent_wav(75, 4), flac_file(40, 16, false))
   for (at, byte) in changes { bytes[Int(at) % bytes.size] = byte }
