@@ -131,7 +131,9 @@ fn reads_to_measure(start: [u8], filler: u8) -> Int {
   _ = length(start.size + (1 << 31), (at, count) => {
     reads += 1
     if reads > 1000 or at + count > start.size + (1 << 31) { return none }
-    List.filled_by(count, i => start.get(at + i) else filler)
+    var bytes = copy start[min(at, start.size)..].first_items(count)
+    bytes.grow_to(count, filler)
+    bytes
   }) catch _ {
     0
   }
@@ -141,6 +143,12 @@ fn reads_to_measure(start: [u8], filler: u8) -> Int {
 
 test "a WAV file that's blank after its format is given up on at once" {
   expect reads_to_measure(wav(format_chunk(44_100)), 0) <= 4
+}
+
+test "wherever a header is cut off, the sound after it isn't read through" {
+  start = each(silent_wav(75, 4), flac_file(40, 16, false))
+  filler: u8 = each(0, 1, ' ', 0x80, 0xff)
+  for kept in 0..=start.size { expect reads_to_measure(start[..kept], filler) <= 10 }
 }
 
 test "a damaged header doesn't cause a panic" (changes: List<(u8, u8)>) {
