@@ -45,6 +45,9 @@ data WavFormat { samples_per_second: Int, bytes_per_sample: Int } where bytes_pe
 fn wav_length<E>(file_size: Size, read: fn(Int, Int) -> List<u8>? fails E) -> Frames {
   var format: WavFormat? = none, large_size: u64? = none, at = 12
   while read(at, 8) is some(header) {
+    // A chunk's name is printable. Silence would otherwise pass for millions of empty chunks.
+    if not header[..4].all(byte => byte is ' '..='~') { break }
+
     body = at + 8
     size = header.le32(4) else panic("8 bytes were read")
     match header[..4].utf8() else "" {
