@@ -102,6 +102,12 @@ test "a credit below a repeated FILE line isn't given to the track above" {
     .starts_with("line 5: it isn't clear which track")
 }
 
+test "the top of a second sheet that's pasted in isn't given to the track above" {
+  first_half = "FILE a.wav WAVE\nTRACK 1 AUDIO\nTITLE One\nINDEX 01 0:0:0\n"
+  second_half = "PERFORMER Guests\nTITLE Encores\nFILE b.wav WAVE\nTRACK 2 AUDIO\nINDEX 01 0:0:0"
+  expect refusal("{first_half}{second_half}").starts_with("line 6: track 1 already has a TITLE")
+}
+
 test "a credit below a FILE line in the middle of its own track is kept" {
   file = "FILE {each("a.wav", "b.wav")} WAVE"
   lines = each(
