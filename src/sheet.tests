@@ -108,6 +108,21 @@ test "the top of a second sheet that's pasted in isn't given to the track above"
   expect refusal("{first_half}{second_half}").starts_with("line 6: track 1 already has a TITLE")
 }
 
+test "wherever a stray title is, no song comes out with any title but its own" {
+  file_per_track =
+    "FILE a.wav WAVE\nTRACK 1 AUDIO\nINDEX 01 0:0:0\nFILE b.wav WAVE\nTRACK 2 AUDIO\nINDEX 01 0:0:0"
+  text = each(gaps_appended, file_per_track).replace("AUDIO", "AUDIO\nTITLE Own")
+  var lines = text.lines()
+  lines.insert(each(0..=lines.size), "title Stray")
+  sheet = parse(lines.join("\n")) catch e {
+    expect e.message.contains("already has a TITLE")
+      or e.message.contains("isn't clear which track")
+    return
+  }
+
+  expect sheet.tracks.all(track => track.tags == [Tag { keyword: "TITLE", value: "Own" }])
+}
+
 test "a credit below a FILE line in the middle of its own track is kept" {
   file = "FILE {each("a.wav", "b.wav")} WAVE"
   lines = each(
