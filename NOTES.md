@@ -23,7 +23,7 @@
 - PREGAP and POSTGAP are silence that isn't in any file. They stay with their track, and aren't gaps to describe.
 - INDEX 02 and up move with their song.
 - The top of the new sheet is that of the first sheet, without CDTEXTFILE and REM DISCID, which identify the old order. If a later sheet has a different PERFORMER, SONGWRITER, COMPOSER or ARRANGER, that moves into each of its tracks that has none. Several lines with one of those keywords are compared, and move, together. The rest of its top is left out.
-- A sheet is refused if it has an unknown command, a track that isn't AUDIO, tracks or indexes out of order, an index past the end of its audio, or a title or other tag between one track's end and the next TRACK line, just after a FILE.
+- A sheet is refused if it has an unknown command, a track that isn't AUDIO or has two titles, tracks or indexes out of order, an index past the end of its audio, or a title or other tag between one track's end and the next TRACK line, just after a FILE.
 - An audio file can be used only once in a concert, even under two spellings or through a link. A file that isn't at hand is known only by its path, in which `./` and doubled slashes don't count. A FILE line that repeats the one before it goes on with the same recording.
 - A WAV or FLAC file that ends before its header says isn't measured, and needs a `--length`. Nor is a FLAC file with anything but an ID3v1 tag after its sound.
 - Audio is only measured if it's inside its sheet's folder. An absolute path (such as `/a.wav` or `C:\a.wav`), a path with `..` in it, or a link that leads out, needs a `--length`.

@@ -149,6 +149,13 @@ fn Reader.add_tag(edit self, take tag: Tag) {
     fail problem("it isn't clear which track this line is about. Put it right below a TRACK line")
   }
 
+  // This is most likely the top of another sheet, whose credits aren't this track's either.
+  if tag.keyword == "TITLE" and find_tag(track.tags, "TITLE") is not none {
+    fail problem(
+      "track {track.number} already has a TITLE. If another sheet begins here, give it its own file"
+    )
+  }
+
   track.tags.push(tag)
 }
 
