@@ -167,7 +167,7 @@ fn ask_about(gap: UndescribedGap, whole: Concert) -> Problem {
 // A player would use these to look up titles, and find them in the old order.
 fn is_about_old_tracks(tag: Tag) -> Bool {
   tag.keyword == "CDTEXTFILE"
-    or (tag.keyword == "REM" and tag.value.upper_ascii().starts_with("DISCID "))
+    or (tag.keyword == "REM" and tag.value.upper_ascii().words().first() == "DISCID")
 }
 
 // This keeps a whole name within the 255 bytes that file systems allow.
