@@ -119,7 +119,10 @@ pub fn save(folder: Path, sheet_text: Str, ranges_text: Str) {
     file_trees.save_tree_with,
     file_trees.TreeWriter.add_file,
   ]
-  claim before file_trees.save_tree_with(_, tree_options, _) { not tree_options.replace_target }
+  claim before file_trees.save_tree_with(target, tree_options, _) {
+    target == folder and not tree_options.replace_target
+  }
+
   claim if succeeds { file_trees.save_tree_with returned _ }
 
   // The save would refuse too, but for some names, such as `.`, it gives a confusing reason.

@@ -60,8 +60,14 @@ fn cut(sheets: [cli.File], lengths: Map<Text, Frames>, options: Cut) {
   // Both files are written from one plan, which was made from this run's sheets, order and layout.
   claim before files.save(folder, sheet_text, ranges_text) {
     folder == options.out.path()
-      and last files.read_concert returned concert
-      and last order.parse returned running_order
+      and last files.read_concert(sheets_read, lengths_used) returned concert
+      and sheets_read == sheets
+      and lengths_used == lengths
+      and last files.read_text(order_path) returned order_text
+      and order_path == options.order.path()
+      and last order.parse(parsed_text, parsed_for) returned running_order
+      and parsed_text == order_text
+      and parsed_for == concert
       and last plan.make(planned, planned_order, new_layout) returned made
       and planned == concert
       and planned_order == running_order
