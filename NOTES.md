@@ -5,7 +5,12 @@
 - **Can a gap be both applause and an introduction, or neither?** In a real concert it can, so the singers can also `split` a gap, or call it `neither`, which leaves it out.
 - **Is applause still a gap in the new sheet?** No. It becomes the end of its song's track, so that a player can't part the two. Only an introduction gets an INDEX 00.
 - **How long is the last song in a file?** A CUE sheet doesn't say. We read the length from the audio file's header, or the user gives it.
-- **If a later sheet credits nobody where the first one does, who gets the credit?** The first sheet's top covers the whole new sheet, so those songs are then credited as the first sheet's are. That suits a second half by the same group. A guest group's sheet has to name its own PERFORMER.
+- **If a later sheet credits nobody where the first one does, who gets the credit?** The first sheet's top covers the whole new sheet, so those songs are then credited as the first sheet's are. That suits a second half by the same group. A guest group's sheet has to name its own PERFORMER, and a COMPOSER at the top of the first sheet is shown for later sheets' songs too. The alternative is to move such a credit from the top into the first sheet's own tracks.
+- **Is a `REM SOLOIST` or `REM COMPOSER` at the top of a sheet a credit?** We take it for a comment. Inside a track it follows that track, but at the top of a later sheet it's left out, and the first sheet's stays. The alternative is to name the REM lines that should move as a PERFORMER does.
+- **What is the sound before a sheet's first INDEX 00?** We count it as part of that gap, so an introduction there begins with the recording, and its INDEX 00 moves. That's an exception to rule 3. The alternative is to leave that sound out, or in a later sheet to give it to the song before.
+- **Should a `--length` be checked against the file?** It's trusted, so one that's too long gives a range that reaches past the end. Checking it would stop it from overruling a header that's wrong.
+- **What if a WAV file holds more sound than its header says,** as when a recorder loses power? We believe the header, as a player does, so the last song ends there. The alternative is to ask for a `--length`, which files that are merely padded would then need too.
+- **May recordings differ in sample rate?** We don't compare them, so whoever copies the ranges into one file has to convert them. The alternative is to refuse.
 
 ## Rules that must always hold
 1. An introduction comes right before its own song, and applause right after its own song, wherever that song goes.

@@ -36,7 +36,7 @@ If the concert has several sheets, name them all, in the order they were recorde
 
     recut cut example/winter.cue --length example/winter.wav=12:30:00 --order example/order.txt --out tmp/album
 
-The new audio is one file, unless you add `--layout file-per-track`. The sheets that you start from may have either layout. The folder has to be new or empty, and gets recut.cue:
+The new audio is one file, unless you add `--layout file-per-track`. The sheets that you start from may have either layout. The folder has to be new or empty, and named by its own name, not by `.` or a link. It gets recut.cue:
 
     REM DATE 2026
     PERFORMER "The Fermatas"
@@ -75,12 +75,13 @@ Proved, for any concert and running order:
 - No song is played twice, no two recordings have the same path, and no frame of a recording is copied twice.
 - The ranges fill each new file with no hole or overlap, and stay within the lengths that were read. No two new files have the same name.
 - Each track keeps its own title, credits and other lines. A PERFORMER, SONGWRITER, COMPOSER or ARRANGER that it had from the top of its sheet still applies to it in the new sheet. A track that had none may gain the first sheet's (see NOTES.md).
-- The sheet and the list that are saved come from one and the same recut. The only change to the disk is a call to Stet's library to make the `--out` folder, which isn't given leave to replace one that holds anything.
+- The sheet and the list that are saved come from one and the same recut, of the sheets and the running order that you named. The only change to the disk is a call to Stet's library to make the `--out` folder, which isn't given leave to replace one that holds anything.
 
 Checked on every run: the songs and gaps that were read follow one another with no hole or overlap, and end where the audio does.
 
 Only tested:
 - Reading the sheets, the running order and the audio headers. That includes which song `play 2.3` names, which file and length a FILE line stands for, and that good input is accepted.
 - Noticing that two paths lead to one recording. A file that isn't at hand is known only by its path. A `--length` is taken on trust.
-- Writing the text of the sheet and the list, and making a file's name from a title. The whole command is compared with a frame-by-frame model, on concerts of several sheets and files, and is run on real WAV files.
+- Noticing that a WAV or FLAC file was cut short. The sound isn't decoded, so damage in the middle of a file isn't noticed.
+- Writing the text of the sheet and the list, putting each in its own file, and making a file's name from a title. The whole command is compared with a frame-by-frame model, on concerts of several sheets and files, and is run on real WAV files.
 - That the library then replaces nothing, and that the two files appear together or not at all, even after a crash or a power cut.
