@@ -236,6 +236,95 @@ test "a draft can be cut once its gaps are described" with scenarios {
   })
 }
 
+const guests_sheet = """
+  PERFORMER "Guest Choir"
+  REM COMPOSER "Byrd"
+  TITLE "Spring Sing"
+  FILE "g.wav" WAVE
+    TRACK 01 AUDIO
+      TITLE "Ave Verum"
+      INDEX 01 00:00:00
+    TRACK 02 AUDIO
+      TITLE "Lullaby"
+      PERFORMER "Ann Okafor"
+      INDEX 01 03:00:00
+  """
+
+const our_sheet = """
+  REM COMPOSER "Trad."
+  FILE "o.wav" WAVE
+    TRACK 01 AUDIO
+      TITLE "Shenandoah"
+      INDEX 01 00:00:00
+  """
+
+const guests_then_ours = "guests.cue ours.cue --length g.wav=05:00:00 --length o.wav=04:00:00"
+
+fn drafted_songs(arguments: Str) -> List<Text> {
+  drafted = run_command("draft {arguments}")
+  expect drafted.exit_code == 0
+  drafted.stdout.lines().filter(line => line.starts_with("play")).map(line => "{line}")
+}
+
+test "a song isn't credited to the people at the top of another sheet" with scenarios {
+  with_tool(() => {
+    write_file("guests.cue", guests_sheet)
+    write_file("ours.cue", our_sheet)
+    write_file("order.txt", "play 2.1\nplay 1.1\nplay 1.2\n")
+    expect run_command("cut {guests_then_ours} --order order.txt --out new") == CommandResult {}
+    expect read_file("new/recut.cue") == """
+      TITLE "Spring Sing"
+      FILE "recut.wav" WAVE
+        TRACK 01 AUDIO
+          TITLE "Shenandoah"
+          REM COMPOSER "Trad."
+          INDEX 01 00:00:00
+        TRACK 02 AUDIO
+          TITLE "Ave Verum"
+          PERFORMER "Guest Choir"
+          REM COMPOSER "Byrd"
+          INDEX 01 04:00:00
+        TRACK 03 AUDIO
+          TITLE "Lullaby"
+          PERFORMER "Ann Okafor"
+          REM COMPOSER "Byrd"
+          INDEX 01 07:00:00
+
+      """
+    expect drafted_songs("new/recut.cue --length new/recut.wav=09:00:00") == [
+      `play 1      # 04:00:00  "Shenandoah"`,
+      `play 2      # 03:00:00  "Ave Verum" (Guest Choir)`,
+      `play 3      # 02:00:00  "Lullaby" (Ann Okafor)`,
+    ]
+  })
+}
+
+test "a draft names a performer who has left the top, in every sheet" with scenarios {
+  with_tool(() => {
+    write_file("guests.cue", guests_sheet)
+    write_file("ours.cue", our_sheet)
+    write_file("encore.cue", "PERFORMER \"Guest Choir\"\n{one_song("e.wav")}TITLE \"Encore\"")
+    expect drafted_songs("{guests_then_ours} encore.cue --length e.wav=01:00:00") == [
+      `play 1.1    # 03:00:00  "Ave Verum" (Guest Choir)`,
+      `play 1.2    # 02:00:00  "Lullaby" (Ann Okafor)`,
+      `play 2.1    # 04:00:00  "Shenandoah"`,
+      `play 3.1    # 01:00:00  "Encore" (Guest Choir)`,
+    ]
+  })
+}
+
+test "a draft doesn't name a performer who stays on top" with scenarios {
+  with_tool(() => {
+    write_file("guests.cue", guests_sheet)
+    write_file("ours.cue", our_sheet.replace("INDEX", "PERFORMER \"Jo Park\"\nINDEX"))
+    expect drafted_songs(guests_then_ours) == [
+      `play 1.1    # 03:00:00  "Ave Verum"`,
+      `play 1.2    # 02:00:00  "Lullaby" (Ann Okafor)`,
+      `play 2.1    # 04:00:00  "Shenandoah" (Jo Park)`,
+    ]
+  })
+}
+
 test "a line break that isn't LF doesn't hide the next line" with scenarios {
   with_tool(() => {
     end = each("\r", "\u{2028}")
