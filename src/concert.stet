@@ -176,13 +176,13 @@ fn credited_songs(
 }
 
 fn Song.with_default_tags(self, defaults: [Tag]) -> Song {
-  claim every keyword: Text {
-    credits.lines(result.tags, keyword) == credits.shown(@tags, defaults, keyword)
+  claim every kind: Text {
+    credits.lines(result.tags, kind) == credits.shown(@tags, defaults, kind)
   }
 
-  claim result == Song { ..self, tags: result.tags }
+  claim result == Song { ..self, tags: result.tags } and @tags.is_prefix_of(result.tags)
 
-  missing = defaults.filter(tag => sheet.find_tag(@tags, tag.keyword) is none)
+  missing = defaults.filter(tag => not @tags.any(own => own.kind == tag.kind))
   Song { ..self, tags: @tags + missing }
 }
 

@@ -8,10 +8,21 @@ pub type Kind = applause | introduction | neither | split
 pub data Part { length: Short, has_index: Bool, is_in_new_file: Bool }
 pub type Parts = List<Part> where it.size <= 5
 
+// The last is only a comment, though it begins like a credit.
+pub table Role | words: Str {
+  performer    | "PERFORMER"
+  rem_composer | "REM COMPOSER"
+  composer     | "COMPOSER"
+  songwriter   | "SONGWRITER"
+  arranger     | "ARRANGER"
+  rem_soloist  | "REM SOLOIST"
+  rem_arranger | "REM ARRANGER"
+  comment      | "REM COMPOSERS"
+}
+
 // With only two people, different sheets often credit the same one.
-pub type Role = performer | songwriter | composer | arranger
 pub type Person = ann | bo
-pub data Credit { role: Role, person: Person }
+pub data Credit { role: Role, person: Person, is_lowercase: Bool }
 pub type Credits = List<Credit> where it.size <= 4
 
 pub data Performance {
@@ -35,6 +46,7 @@ type Sound = (Text, Int)
 type Song {
   number: Int,  // counted through the whole concert
   name: Text,   // as the running order has it
+  is_in_later_sheet: Bool,
   credits: List<Credit>,
   sheet_credits: List<Credit>,
   introduction: List<Sound>,
@@ -59,15 +71,24 @@ fn time(n: Int) -> Text {
 }
 
 fn tags(number: Int, credits: [Credit]) -> Text {
-  "    TITLE \"Song {number}\"\n    REM SOLOIST \"No. {number}\"\n{credit_lines(credits, "    ")}"
+  "    TITLE \"Song {number}\"\n    REM TAKE \"No. {number}\"\n{credit_lines(credits, "    ")}"
 }
 
 fn credit_lines(credits: [Credit], indent: Str) -> Text {
-  credits.map(credit => "{indent}{credit.role.name.upper_ascii()} {credit.person.name}\n").join("")
+  credits.map(credit => "{indent}{credit.line()}\n").join("")
 }
 
-fn people(credits: [Credit], role: Role) -> List<Person> {
-  credits.filter(credit => credit.role == role).map(credit => credit.person)
+// A keyword is always written out in capitals, so only the word after a REM varies.
+fn Credit.line(self) -> Text {
+  if @is_lowercase and @role.words.strip_prefix("REM ") is some(word) {
+    "REM {word.lower_ascii()} {@person.name}"
+  } else {
+    "{@role.words} {@person.name}"
+  }
+}
+
+fn lines_for(credits: [Credit], role: Role) -> List<Text> {
+  credits.filter(credit => credit.role == role).map(credit => credit.line())
 }
 
 // The first performance is always kept, as a running order can't be empty.
@@ -78,7 +99,8 @@ pub fn Model.new(performances: [Performance], is_one_file: Bool) -> Model {
     model.record_track(performance)
   }
 
-  model.new_sheet = "TITLE \"Part 1\"\n{credit_lines(performances[0].sheet_credits, "")}"
+  top = performances[0].sheet_credits.filter(credit => not model.leaves_top(credit.role))
+  model.new_sheet = "TITLE \"Part 1\"\n{credit_lines(top, "")}"
   kept = model.songs
     .filter(song => song.number == 1 or not performances[song.number - 1].is_dropped)
     .sorted_by(song => performances[song.number - 1].rank)
@@ -168,6 +190,7 @@ fn Model.record_track(edit self, performance: Performance) {
   @songs.push(Song {
     number,
     name,
+    is_in_later_sheet: @sheets.size > 1,
     credits: performance.credits,
     sheet_credits: @sheet_credits,
     introduction: copy gap.last_items(introduction),
@@ -175,11 +198,20 @@ fn Model.record_track(edit self, performance: Performance) {
   })
 }
 
+fn Model.leaves_top(self, role: Role) -> Bool {
+  role is not :comment and @songs.any(song => {
+    song.is_in_later_sheet and lines_for(song.credits + song.sheet_credits, role).is_empty()
+  })
+}
+
 // A song takes its sheet's credit along, unless it has its own or the new top says the same.
 fn Model.new_credits(self, song: Song) -> List<Credit> {
   song.credits + song.sheet_credits.filter(credit => {
-    people(song.credits, credit.role).is_empty()
-      and people(song.sheet_credits, credit.role) != people(@songs[0].sheet_credits, credit.role)
+    role = credit.role
+    differs = lines_for(song.sheet_credits, role) != lines_for(@songs[0].sheet_credits, role)
+    role is not :comment
+      and lines_for(song.credits, role).is_empty()
+      and (differs or @leaves_top(role))
   })
 }
 

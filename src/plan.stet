@@ -55,10 +55,10 @@ spec fn are_apart(a: Range, b: Range) -> Bool {
 }
 
 spec fn keeps_top(new: [Tag], top: [Tag]) -> Bool {
-  every keyword: Text {
-    keyword == "REM"
-      or keyword == "CDTEXTFILE"
-      or credits.lines(new, keyword) == credits.lines(top, keyword)
+  every kind: Text {
+    kind == "REM DISCID"
+      or kind == "CDTEXTFILE"
+      or credits.lines(new, kind) == credits.lines(top, kind)
   }
 }
 
@@ -165,10 +165,7 @@ fn ask_about(gap: UndescribedGap, whole: Concert) -> Problem {
 }
 
 // A player would use these to look up titles, and find them in the old order.
-fn is_about_old_tracks(tag: Tag) -> Bool {
-  tag.keyword == "CDTEXTFILE"
-    or (tag.keyword == "REM" and tag.value.upper_ascii().words().first() == "DISCID")
-}
+fn is_about_old_tracks(tag: Tag) -> Bool { tag.kind == "CDTEXTFILE" or tag.kind == "REM DISCID" }
 
 // This keeps a whole name within the 255 bytes that file systems allow.
 const max_title_bytes_in_name = 200

@@ -64,6 +64,5 @@ test "any title makes a usable file name" {
 
 test "tags that identify the old order of tracks are left out" {
   whole = one_song("REM DISCID{each(" ", "\t")}0A0B\nCDTEXTFILE a.cdt\nREM DATE 2026", "")
-  expect plan_for(whole, "play 1", :one_file).sheet.tags
-    == [Tag { keyword: "REM", value: "DATE 2026" }]
+  expect plan_for(whole, "play 1", :one_file).sheet.tags == [Tag("REM", "DATE 2026")]
 }

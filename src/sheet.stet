@@ -2,9 +2,20 @@
 import ./frames { Frames }
 import ./problem { Problem, problem }
 
-// A line that describes a track or the whole sheet, such as a TITLE or a REM. The keyword is in
-// capitals, and the value is exactly as it was written, with any quotes.
-pub data Tag { keyword: Text, value: Text }
+// A line that describes a track or the whole sheet, such as a TITLE or a REM.
+pub type Tag {
+  pub readonly keyword: Text,  // in capitals
+  pub readonly value: Text,    // exactly as it was written, with any quotes
+  pub readonly kind: Text,     // the keyword, and after a REM the next word too, in capitals
+}
+
+pub fn Tag.new(keyword: Str, value: Str) -> Tag {
+  if keyword == "REM" and value.words().first() is some(word) {
+    Tag { keyword, value, kind: "REM {word.upper_ascii()}" }
+  } else {
+    Tag { keyword, value, kind: keyword }
+  }
+}
 
 // `file` is a position in the sheet's `files`, and `frame` counts from the start of that file.
 pub data Index { file: Size, frame: Frames }
@@ -74,11 +85,11 @@ fn Reader.read_line(edit self, line: Str) {
     "PREGAP" | "POSTGAP" => {
       if @track is none { fail problem("{keyword} has to be inside a TRACK") }
       _ = read_time(value)
-      @add_tag(Tag { keyword, value })
+      @add_tag(Tag(keyword, value))
     }
     "TITLE" | "PERFORMER" | "SONGWRITER" | "COMPOSER" | "ARRANGER" | "MESSAGE" | "GENRE" | "REM"
       | "ISRC" | "FLAGS" | "CATALOG" | "CDTEXTFILE" | "UPC_EAN" | "DISC_ID" =>
-        @add_tag(Tag { keyword, value })
+        @add_tag(Tag(keyword, value))
     // To skip the line would be risky, since it may be a misspelled INDEX.
     else => fail problem("{word} isn't a CUE command. To keep it as a comment, put REM before it")
   }

@@ -120,7 +120,7 @@ test "wherever a stray title is, no song comes out with any title but its own" {
     return
   }
 
-  expect sheet.tracks.all(track => track.tags == [Tag { keyword: "TITLE", value: "Own" }])
+  expect sheet.tracks.all(track => track.tags == [Tag("TITLE", "Own")])
 }
 
 test "a credit below a FILE line in the middle of its own track is kept" {
