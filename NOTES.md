@@ -1,8 +1,6 @@
 # Notes
 
 ## Open questions about the spec
-- **If a later sheet credits nobody where the first one does, who gets the credit?** The first sheet's top covers the whole new sheet, so those songs are then credited as the first sheet's are. That suits a second half by the same group. A guest group's sheet has to name its own PERFORMER, and a COMPOSER at the top of the first sheet is shown for later sheets' songs too. The alternative is to move such a credit from the top into the first sheet's own tracks.
-- **Is a `REM SOLOIST` or `REM COMPOSER` at the top of a sheet a credit?** We take it for a comment. Inside a track it follows that track, but at the top of a later sheet it's left out, and the first sheet's stays. The alternative is to name the REM lines that should move as a PERFORMER does.
 - **Should a `--length` be checked against the file?** It's trusted, so one that's too long gives a range that reaches past the end. Checking it would stop it from overruling a header that's wrong.
 
 ## Rules that must always hold
@@ -10,7 +8,7 @@
 2. The songs that we listed come out whole and in our order. Nothing of a dropped song comes along, and nothing is heard twice.
 3. Every index in the new sheet points at the very frame of sound that it pointed at before, however long the concert is. The one exception is a sheet's first INDEX 00: any sound before it is part of that gap, so an introduction there can begin earlier, and its INDEX 00 moves with it.
 4. The ranges fill each new file with no hole and no overlap, and never reach outside a recording.
-5. Every song keeps its own title and soloist credits.
+5. Every song keeps its own title, and shows exactly the credits that it showed before: none lost, and none gained.
 6. Our recordings and sheets are never changed, and we never get a new sheet without the list of ranges that goes with it.
 
 ## Other rules
@@ -24,7 +22,11 @@
 - Part of a frame at the end of a recording (under 1/75 s) is left out.
 - PREGAP and POSTGAP are silence that isn't in any file. They stay with their track, and aren't gaps to describe.
 - INDEX 02 and up move with their song.
-- The top of the new sheet is that of the first sheet, without CDTEXTFILE and REM DISCID, which identify the old order. If a later sheet has a different PERFORMER, SONGWRITER, COMPOSER or ARRANGER, that moves into each of its tracks that has none. Several lines with one of those keywords are compared, and move, together. The rest of its top is left out.
+- The top of the new sheet is that of the first sheet, without CDTEXTFILE and REM DISCID, which identify the old order. Of a later sheet's top, only the credits are kept.
+- A kind of credit leaves the new top exactly when some track of a later sheet, kept or not, shows nothing of that kind. Each track that had it from its own sheet's top then gets those lines.
+- Otherwise the first sheet's lines stay on top. If a later sheet's differ, they move into each of its tracks that has none of that kind. Several lines of one kind are compared, and move, together. All that follows the keyword is compared as it's written, so `REM Composer X` differs from `REM COMPOSER X`.
+- Moved lines follow the track's own, in the order that they had at the top.
+- `draft` names a performer for just the songs that would have a PERFORMER line of their own in the new sheet.
 - A sheet is refused if it has an unknown command, a track that isn't AUDIO or has two titles, tracks or indexes out of order, an index past the end of its audio, or a title or other tag between one track's end and the next TRACK line, just after a FILE.
 - Each sheet needs its own file. The top of a sheet that's pasted below another is read as part of the track above, and is only noticed if both have a TITLE.
 - An audio file can be used only once in a concert, even under two spellings or through a link. A file that isn't at hand is known only by its path, in which `./` and doubled slashes don't count, so it can get in twice by `..`, a link or an absolute path. A FILE line that repeats the one before it goes on with the same recording.

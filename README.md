@@ -61,6 +61,8 @@ and ranges.csv:
 
 For each row in turn, copy the frames of `source` from `start` up to, but not including, `end`, and add them to `target`, where they land at frame `at`. A frame is 588 samples at 44.1 kHz, and 640 at 48 kHz. A `source` is named from the folder in which you ran recut, and a `target` goes beside recut.cue.
 
+There are seven kinds of credit: PERFORMER, SONGWRITER, COMPOSER, ARRANGER, REM SOLOIST, REM COMPOSER and REM ARRANGER, in any case of letters. Other REM lines are comments. For each kind, a song shows its own lines, or else those at the top of its sheet, or else nothing. It shows the same in the new sheet, so where the sheets disagree, lines move from the top into the tracks.
+
 The exit code is 1 for a problem with a file, and 2 for a wrong command line.
 
 ## What's proved, and what isn't
@@ -74,13 +76,13 @@ Proved, for any concert and running order:
 - Follow the ranges back from any INDEX 01 or later, and you reach the very frame of the very file that the old sheet named, however many sheets and files there are. A track has an INDEX 00 just if it has an introduction, at that introduction's first frame.
 - No song is played twice, no two recordings have the same path, and no frame of a recording is copied twice.
 - The ranges fill each new file with no hole or overlap, and stay within the lengths that were read. No two new files have the same name.
-- Each track keeps its own title, credits and other lines. A PERFORMER, SONGWRITER, COMPOSER or ARRANGER that it had from the top of its sheet still applies to it in the new sheet. A track that had none may gain the first sheet's (see NOTES.md).
+- Each track keeps its own title, credits and other lines. For each kind of credit, it shows in the new sheet just what it showed in its own, with nothing lost and nothing gained. A credit leaves the top only if a song of a later sheet shows none of that kind.
 - The sheet and the list that are saved come from one and the same recut, of the sheets and the running order that you named. The only change to the disk is a call to Stet's library to make the `--out` folder, which isn't given leave to replace one that holds anything.
 
 Checked on every run: the songs and gaps that were read follow one another with no hole or overlap, and end where the audio does.
 
 Only tested:
-- Reading the sheets, the running order and the audio headers. That includes which song `play 2.3` names, which file and length a FILE line stands for, and that good input is accepted.
+- Reading the sheets, the running order and the audio headers. That includes which song `play 2.3` names, which kind of credit a line is, which file and length a FILE line stands for, and that good input is accepted.
 - Noticing that two paths lead to one recording. A file that isn't at hand is known only by its path. A `--length` is taken on trust.
 - Noticing that a WAV or FLAC file was cut short. The sound isn't decoded, so damage in the middle of a file isn't noticed.
 - Writing the text of the sheet and the list, putting each in its own file, and making a file's name from a title. The whole command is compared with a frame-by-frame model, on concerts of several sheets and files, and is run on real WAV files.

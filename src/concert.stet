@@ -123,15 +123,22 @@ pub fn Concert.new(sources: [Source]) -> Concert {
     every at in 0..sources.size { has_sheet(result.recordings, result.songs, sources, at) }
   }
 
+  // The top is the first sheet's, without the credits that a later sheet's song would gain from it.
+  claim if succeeds {
+    sheets = sources.map(source => source.sheet)
+    result.tags == sheets[0].tags.filter(tag => not credits.leaves_top(tag.kind, sheets))
+  }
+
   // Each song has its own track's title and credits, whichever sheet it's from.
   claim if succeeds {
-    result.tags == sources[0].sheet.tags and every at, source in sources {
+    every at, source in sources {
       has_tags(result.songs, result.tags, track_count(sources[..at]), source.sheet)
     }
   }
 
   claim if succeeds { are_all_different(result.recordings) }
 
+  top = credits.shared_top(sources.map(source => source.sheet))
   var recordings = List<Recording>(), songs = List<Song>()
   for at, source in sources {
     invariant recordings.size == file_count(sources[..at])
@@ -141,11 +148,11 @@ pub fn Concert.new(sources: [Source]) -> Concert {
     first_file = recordings.size
     add_recordings(edit recordings, source.files)
     prefix = if sources.size > 1 { "{at + 1}." } else { "" }
-    songs.append(credited_songs(source, sources[0].sheet, recordings[first_file..], prefix))
+    songs.append(credited_songs(source, top, recordings[first_file..], prefix))
   }
 
   check_used_once(recordings)
-  Concert { tags: sources[0].sheet.tags, recordings, songs }
+  Concert { tags: top, recordings, songs }
 }
 
 fn check_used_once(recordings: [Recording]) {
@@ -158,20 +165,16 @@ fn check_used_once(recordings: [Recording]) {
   }
 }
 
-fn credited_songs(
-  source: Source,
-  first: Sheet,
-  recordings: [Recording],
-  prefix: Str,
-) -> List<Song> {
+fn credited_songs(source: Source, top: [Tag], recordings: [Recording], prefix: Str) -> List<Song> {
+  proved require credits.lends_nothing(top, source.sheet)
   claim if succeeds {
     result.size == source.sheet.tracks.size
       and has_tracks(result, 0, source.sheet.tracks, recordings)
-      and has_tags(result, first.tags, 0, source.sheet)
+      and has_tags(result, top, 0, source.sheet)
   }
 
   found = find_songs(source.sheet, recordings, prefix) catch e { fail e.at(source.path) }
-  defaults = credits.own_credits(source.sheet, first)
+  defaults = credits.own_credits(source.sheet, top)
   found.map(song => song.with_default_tags(defaults))
 }
 
@@ -182,7 +185,7 @@ fn Song.with_default_tags(self, defaults: [Tag]) -> Song {
 
   claim result == Song { ..self, tags: result.tags } and @tags.is_prefix_of(result.tags)
 
-  missing = defaults.filter(tag => not @tags.any(own => own.kind == tag.kind))
+  missing = defaults.filter(tag => not credits.has_kind(@tags, tag.kind))
   Song { ..self, tags: @tags + missing }
 }
 

@@ -66,12 +66,17 @@ test "a guest group's songs aren't credited to the group on the first sheet" {
 // Gives each sheet one of these tops and one song, and returns the tags of the last sheet's song.
 fn last_song_tags(tops: [Str]) -> Text {
   sources = List.filled_by(tops.size, i => source("{tops[i]}\n{one_song("{i}", 0)}", [10]))
-  song = Concert(sources).songs[tops.size - 1]
-  song.tags.map(tag => "{tag.keyword} {tag.value}").join("\n")
+  written(Concert(sources).songs[tops.size - 1].tags)
 }
 
+fn written(tags: [Tag]) -> Text { tags.map(tag => "{tag.keyword} {tag.value}").join("\n") }
+
+const kinds: List<Text> = [
+  "PERFORMER", "SONGWRITER", "COMPOSER", "ARRANGER", "REM SOLOIST", "REM COMPOSER", "REM ARRANGER",
+]
+
 test "each kind of credit is compared with the first sheet's, and not the one before" {
-  keyword = each("PERFORMER", "SONGWRITER", "COMPOSER", "ARRANGER")
+  keyword = each(kinds)
   (hosts, guests) = ("{keyword} Hosts", "{keyword} Guests")
   expect last_song_tags([hosts, guests, guests]) == guests
   expect last_song_tags([hosts, guests, hosts]) == ""
@@ -83,6 +88,35 @@ test "a song keeps all of its sheet's arrangers, and gains none" {
   expect last_song_tags([one, both]) == both
   expect last_song_tags([both, one]) == one
   expect last_song_tags([both, both]) == ""
+}
+
+// Returns the lines at the top, and then each song's. The later sheet has two songs.
+fn lines_of_two_sheets(first_top: Str, later_top: Str, second: Str, third: Str) -> List<Text> {
+  whole = Concert([
+    source("{first_top}\n{one_song("a", 0)}", [10]),
+    source("{later_top}\n{one_song("b", 0)}{second}\nTRACK 2 AUDIO\n{third}\nINDEX 1 0:0:5", [10]),
+  ])
+
+  [written(whole.tags)] + whole.songs.map(song => written(song.tags))
+}
+
+test "a credit leaves the top just if a later song shows none of its kind" {
+  kind = each(kinds)
+  (al, bo) = ("{kind} Al", "{kind} Bo")
+  expect lines_of_two_sheets(al, "", bo, "") == ["", al, bo, ""]
+  expect lines_of_two_sheets(al, "", "", bo) == ["", al, "", bo]
+  expect lines_of_two_sheets(al, "", bo, bo) == [al, "", bo, bo]
+  expect lines_of_two_sheets(al, al, bo, "") == [al, "", bo, ""]
+}
+
+test "a REM credit is known in any case, and moves as it was written" {
+  top = "rem Soloist\tAl\nREM SOLOISTS Bo\nREM\nREM composer Cy\nCOMPOSER Di"
+  expect lines_of_two_sheets(top, "composer Di\nREM DATE 2026", "REM SOLOIST Ed", "") == [
+    "REM SOLOISTS Bo\nREM \nCOMPOSER Di",
+    "REM Soloist\tAl\nREM composer Cy",
+    "REM SOLOIST Ed",
+    "",
+  ]
 }
 
 // With so few frames, indexes often tie, go backwards or land on the end of a file.

@@ -33,35 +33,64 @@ pub spec fn keeps_tags(new: [Tag], new_top: [Tag], own: [Tag], top: [Tag]) -> Bo
   }
 }
 
-const credit_kinds: List<Text> = ["PERFORMER", "SONGWRITER", "COMPOSER", "ARRANGER"]
+// Left on top, a credit of this kind would be shown for a track of a later sheet that has none.
+pub spec fn leaves_top(kind: Str, sheets: [Sheet]) -> Bool {
+  is_credit(kind) and any at in 1..sheets.size { has_uncredited_track(sheets[at], kind) }
+}
 
-// A credit at the top of a sheet covers all of its tracks. The concert only keeps the top of the
-// first sheet, so the credits that this returns have to move into the tracks. A track's credit
-// hides all of the top's of that kind, so two arrangers move together or not at all.
-pub fn own_credits(source: Sheet, first: Sheet) -> List<Tag> {
+spec fn has_uncredited_track(source: Sheet, kind: Str) -> Bool {
+  any track in source.tracks { shown(track.tags, source.tags, kind).is_empty() }
+}
+
+// No track of the sheet would get a credit from this top, of a kind that it shows nothing of.
+pub spec fn lends_nothing(top: [Tag], source: Sheet) -> Bool {
+  every kind: Text {
+    if is_credit(kind) and has_uncredited_track(source, kind) { lines(top, kind).is_empty() }
+  }
+}
+
+const credit_kinds: List<Text> = [
+  "PERFORMER", "SONGWRITER", "COMPOSER", "ARRANGER", "REM SOLOIST", "REM COMPOSER", "REM ARRANGER",
+]
+
+// Returns the lines at the top of the first sheet that can stand above the tracks of them all.
+pub fn shared_top(sheets: [Sheet]) -> List<Tag> {
+  require sheets.size > 0
+  claim result == sheets[0].tags.filter(tag => not leaves_top(tag.kind, sheets))
+  claim every source in sheets { lends_nothing(result, source) }
+
+  leaving =
+    credit_kinds.filter(kind => sheets[1..].any(later => not credits_every_track(later, kind)))
+  sheets[0].tags.filter(tag => not leaving.has(tag.kind))
+}
+
+fn credits_every_track(source: Sheet, kind: Str) -> Bool {
+  claim result == not has_uncredited_track(source, kind)
+
+  has_kind(source.tags, kind) or source.tracks.all(track => has_kind(track.tags, kind))
+}
+
+// A credit at the top of a sheet covers all of its tracks. The concert only has `new_top`, so the
+// credits that this returns have to move into the tracks. A track's credit hides all of the top's
+// of that kind, so two arrangers move together or not at all.
+pub fn own_credits(source: Sheet, new_top: [Tag]) -> List<Tag> {
   claim every kind: Text {
-    if is_credit(kind) and lines(source.tags, kind) != lines(first.tags, kind) {
+    if is_credit(kind) and lines(source.tags, kind) != lines(new_top, kind) {
       lines(result, kind) == lines(source.tags, kind)
     } else {
       lines(result, kind).is_empty()
     }
   }
 
-  credits = source.tags.filter(tag => is_own_credit(tag.kind, source, first))
+  moving = credit_kinds.filter(kind => of_kind(source.tags, kind) != of_kind(new_top, kind))
+  credits = source.tags.filter(tag => moving.has(tag.kind))
   prove every kind: Text {
-    lines(credits, kind)
-      == if is_own_credit(kind, source, first) { lines(source.tags, kind) } else { [] }
+    lines(credits, kind) == if moving.has(kind) { lines(source.tags, kind) } else { [] }
   } by {
-    lines_of_filter(source.tags, word => is_own_credit(word, source, first), kind)
+    lines_of_filter(source.tags, word => moving.has(word), kind)
   }
 
   credits
-}
-
-fn is_own_credit(kind: Str, source: Sheet, first: Sheet) -> Bool {
-  claim result == (is_credit(kind) and lines(source.tags, kind) != lines(first.tags, kind))
-
-  credit_kinds.has(kind) and of_kind(source.tags, kind) != of_kind(first.tags, kind)
 }
 
 proof fn lines_of_filter(tags: [Tag], keep: fn(Str) -> Bool, kind: Str) {
@@ -73,4 +102,10 @@ fn of_kind(tags: [Tag], kind: Str) -> List<Tag> {
   claim result == lines(tags, kind)
 
   tags.filter(tag => tag.kind == kind)
+}
+
+pub fn has_kind(tags: [Tag], kind: Str) -> Bool {
+  claim result == not lines(tags, kind).is_empty()
+
+  tags.any(tag => tag.kind == kind)
 }

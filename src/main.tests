@@ -273,6 +273,7 @@ test "a song isn't credited to the people at the top of another sheet" with scen
     write_file("order.txt", "play 2.1\nplay 1.1\nplay 1.2\n")
     expect run_command("cut {guests_then_ours} --order order.txt --out new") == CommandResult {}
     expect read_file("new/recut.cue") == """
+      REM COMPOSER "Byrd"
       TITLE "Spring Sing"
       FILE "recut.wav" WAVE
         TRACK 01 AUDIO
@@ -282,12 +283,10 @@ test "a song isn't credited to the people at the top of another sheet" with scen
         TRACK 02 AUDIO
           TITLE "Ave Verum"
           PERFORMER "Guest Choir"
-          REM COMPOSER "Byrd"
           INDEX 01 04:00:00
         TRACK 03 AUDIO
           TITLE "Lullaby"
           PERFORMER "Ann Okafor"
-          REM COMPOSER "Byrd"
           INDEX 01 07:00:00
 
       """
