@@ -3,7 +3,7 @@ import server/scenarios {
   CommandResult, check_all_or_nothing, check_concurrent, read_file, run_command, write_file,
 }
 import ./model { Model, Performance }
-import ./samples { silent_wav }
+import ./samples { chunk, silent_wav }
 
 const concert_sheet = """
   PERFORMER "The Fermatas"
@@ -223,6 +223,52 @@ test "audio that can't be measured needs a --length" with scenarios {
     write_file("fri/a.cue", one_song(name))
     expect run_command("cut fri/a.cue --order order.txt --out new")
       == refused("can't tell how long {path} is: {reason}. Add --length \"{path}=MM:SS:FF\"")
+  })
+}
+
+// It holds 00:01:15 of 8-bit mono, at one sample to the frame, whatever size its header gives.
+fn warm_up(stated_size: u32) -> List<u8> {
+  format = chunk("fmt ", 16, [1, 0, 1, 0, 75, 0, 0, 0, 75, 0, 0, 0, 1, 0, 8, 0])
+  sound = chunk("data", stated_size, "~".repeat(90))
+  chunk("RIFF", 36 + stated_size, concat(["WAVE", format, sound]))
+}
+
+fn too_long(path: Str, given: Str, most: Str) -> CommandResult {
+  refused("the --length of {path} is {given}, but it holds at most {most}")
+}
+
+test "a --length that's longer than its file is refused" with scenarios {
+  with_tool(() => {
+    write_file("a.cue", one_song("a.wav"))
+    write_file("a.wav", warm_up(90))
+    write_file("order.txt", "play 1")
+    expect run_command("cut a.cue --length a.wav=01:15:00 --order order.txt --out new")
+      == too_long("a.wav", "01:15:00", "00:01:15")
+    expect read_file("new/ranges.csv") is none
+    write_file("a.wav", warm_up(30))
+    expect run_command("draft a.cue --length a.wav=00:01:16")
+      == too_long("a.wav", "00:01:16", "00:01:15")
+  })
+}
+
+test "a --length rescues a recording whose header was never finished" with scenarios {
+  with_tool(() => {
+    write_file("a.cue", one_song("a.wav"))
+    write_file("a.wav", warm_up(0))
+    expect drafted_songs("a.cue --length a.wav=00:01:15") == ["play 1      # 00:01:15  track 1"]
+  })
+}
+
+test "a --length is trusted if we can't tell what its file holds" with scenarios {
+  with_tool(() => {
+    write_file("fri/a.wav", "This is not audio that recut can read at all.\n")
+    write_file("fri/folder/a.wav", warm_up(90))
+    write_file("fri/damaged.wav", warm_up(90)[..40])
+    write_file("outside.wav", warm_up(90))
+    name = each("a.wav", "folder", "damaged.wav", "gone.wav", "../outside.wav")
+    write_file("fri/a.cue", one_song(name))
+    expect drafted_songs("fri/a.cue --length fri/{name}=10:00:00")
+      == ["play 1      # 10:00:00  track 1"]
   })
 }
 
