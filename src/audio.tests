@@ -1,6 +1,6 @@
 import codec
 import ./problem { Problem }
-import ./samples { chunk, silent_wav, format_chunk }
+import ./samples { chunk, flac_block, flac_file, format_chunk, silent_wav }
 
 // Measures a file that has `extra` bytes of audio after these.
 fn measure(bytes: [u8], extra: Size = 0) -> Int {
@@ -51,51 +51,6 @@ test "a FLAC file that's cut short gives no length" {
   expect measure(smallest_flac()[..each(42, 56)]) fails Problem {
     message: "it doesn't end where its header says",
   }
-}
-
-// This goes a bit at a time, so that it shares nothing with the code.
-fn checksum(bytes: [u8], polynomial: Int, width: u8) -> Int {
-  var sum = 0
-  for byte in bytes {
-    sum = sum ^ (Int(byte) << (width - 8))
-    for _ in 0..8 {
-      sum = if sum >> (width - 1) == 1 { (sum << 1) ^ polynomial } else { sum << 1 }
-    }
-  }
-
-  sum
-}
-
-// A block of 16-bit mono, whose samples are all the same.
-fn flac_block(number: Int, size: Int, is_numbered_by_sample: Bool) -> List<u8> {
-  (code, spelled_out): (u8, List<u8>) = match size {
-    192 => (1, [])
-    576 => (2, [])
-    256 => (8, [])
-    1..=255 => (6, [u8(size - 1)])
-    else => (7, concat([u16(size - 1).be_bytes()]))
-  }
-
-  start: List<u8> = [0xff, if is_numbered_by_sample { 0xf9 } else { 0xf8 }, code << 4, 0x08]
-  var block = concat([start, "{Char.of(u32(number)) else panic("it's small")}", spelled_out])
-  block.push(u8(checksum(block, 0x107, 8)))
-  block.extend([0, 0xff, 0xf8])  // The sample looks like the start of a block.
-  block.put_be16(u16(checksum(block, 0x1_8005, 16)))
-  block
-}
-
-// There are 750 samples to the second, and so 10 to the frame.
-fn flac_file(samples: Int, block_size: u16, is_numbered_by_sample: Bool) -> List<u8> {
-  bits = (u64(750) << 44) | (u64(15) << 36) | u64(samples)
-  sizes = concat([block_size.be_bytes(), block_size.be_bytes()])
-  var bytes = concat(["fLaC", [0x80, 0, 0, 34], sizes, [0; 6], bits.be_bytes(), [0; 16]])
-  for at in 0..samples.ceil_div(block_size) {
-    first = at * block_size
-    number = if is_numbered_by_sample { first } else { at }
-    bytes.extend(flac_block(number, min(block_size, samples - first), is_numbered_by_sample))
-  }
-
-  bytes
 }
 
 test "a recording is measured exactly if it's whole, and not at all wherever it's cut short" {

@@ -2,8 +2,9 @@
 import server/scenarios {
   CommandResult, check_all_or_nothing, check_concurrent, read_file, run_command, write_file,
 }
-import ./model { Model, Performance }
-import ./samples { chunk, silent_wav }
+import ./frames
+import ./model { Model, Performance, Short }
+import ./samples { chunk, flac_file, format_chunk, silent_wav }
 
 const concert_sheet = """
   PERFORMER "The Fermatas"
@@ -269,6 +270,63 @@ test "a --length is trusted if we can't tell what its file holds" with scenarios
     write_file("fri/a.cue", one_song(name))
     expect drafted_songs("fri/a.cue --length fri/{name}=10:00:00")
       == ["play 1      # 10:00:00  track 1"]
+  })
+}
+
+// The sizes are in bytes, and a header may give more sound or less than there is.
+type Recorded =
+  | wav(size: u8, stated_size: u32, has_notes: Bool, is_rf64: Bool)
+  | flac(samples: Samples)
+
+type Samples = Int where 1 <= it <= 100
+
+// Returns a file with 10 samples to the frame, and how many whole frames it holds.
+fn Recorded.file(self) -> (List<u8>, Int) {
+  match self {
+    :flac(samples) => (flac_file(samples, 16, false), samples / 10)
+    :wav(size, stated_size, has_notes, is_rf64) => {
+      var bytes = chunk(if is_rf64 { "RF64" } else { "RIFF" }, 0, "WAVE")
+      if is_rf64 {
+        bytes.extend(chunk("ds64", 16, concat([[0; 8], u64(stated_size).le_bytes()])))
+      }
+
+      bytes.extend(format_chunk(750))
+      if has_notes { bytes.extend(chunk("bext", 99, [0; 100])) }
+      bytes.extend(chunk("data", stated_size, List.filled(size, u8(0))))
+      (bytes, Int(size) / 40)
+    }
+  }
+}
+
+// Returns the end of the range that was saved for a concert of one song.
+fn saved_end(folder: Str) -> Int? {
+  row = (try read_file("{folder}/ranges.csv")).lines()[1]
+  (try row.split(',').get(3)).to_int()
+}
+
+test "no range reaches past the end of a recording that's at hand" (
+  recorded: Recorded,
+  any_length: Short,
+) with scenarios {
+  (bytes, most) = recorded.file()
+  with_tool(() => {
+    write_file("fri/a.cue", one_song("wav\\a"))
+    write_file("fri/wav/a", bytes)
+    write_file("order.txt", "play 1")
+    _ = run_command("cut fri/a.cue --order order.txt --out measured")
+    if saved_end("measured") is some(end) { expect end <= most }
+    for at, length in [max(most, 1), most + 1, any_length + 1] {
+      arguments = "fri/a.cue --length fri/wav/a={frames.format(length)}"
+      drafted = run_command("draft {arguments}")
+      ran = run_command("cut {arguments} --order order.txt --out new{at}")
+      if length <= most {
+        expect drafted.exit_code == 0 and ran.exit_code == 0 and saved_end("new{at}") == length
+      } else {
+        expect saved_end("new{at}") is none
+        expect ran == too_long("fri/wav/a", frames.format(length), frames.format(most))
+        expect drafted == ran
+      }
+    }
   })
 }
 
