@@ -1,13 +1,13 @@
 # Notes
 
 ## Open questions about the spec
-- **Should a `--length` be checked against the file?** It's trusted, so one that's too long gives a range that reaches past the end. Checking it would stop it from overruling a header that's wrong.
+None.
 
 ## Rules that must always hold
 1. An introduction comes right before its own song, and applause right after its own song, wherever that song goes.
 2. The songs that we listed come out whole and in our order. Nothing of a dropped song comes along, and nothing is heard twice.
 3. Every index in the new sheet points at the very frame of sound that it pointed at before, however long the concert is. The one exception is a sheet's first INDEX 00: any sound before it is part of that gap, so an introduction there can begin earlier, and its INDEX 00 moves with it.
-4. The ranges fill each new file with no hole and no overlap, and never reach outside a recording.
+4. The ranges fill each new file with no hole and no overlap, and never reach past the end of a recording whose size recut can see, or past the `--length` of any other.
 5. Every song keeps its own title, and shows exactly the credits that it showed before: none lost, and none gained.
 6. Our recordings and sheets are never changed, and we never get a new sheet without the list of ranges that goes with it.
 
@@ -31,7 +31,7 @@
 - Each sheet needs its own file. The top of a sheet that's pasted below another is read as part of the track above, and is only noticed if both have a TITLE.
 - An audio file can be used only once in a concert, even under two spellings or through a link. A file that isn't at hand is known only by its path, in which `./` and doubled slashes don't count, so it can get in twice by `..`, a link or an absolute path. A FILE line that repeats the one before it goes on with the same recording.
 - A WAV or FLAC file that ends before its header says isn't measured, and needs a `--length`. Nor is a FLAC file with anything but an ID3v1 tag after its sound.
-- Audio is only measured if it's inside its sheet's folder. An absolute path (such as `/a.wav` or `C:\a.wav`), a path with `..` in it, or a link that leads out, needs a `--length`.
+- Audio is only measured if it's inside its sheet's folder. An absolute path (such as `/a.wav` or `C:\a.wav`), a path with `..` in it, or a link that leads out, needs a `--length`. That's checked against the file if the path leads into the folder, however it's spelled.
 - Input is UTF-8, or else is read as Windows-1252. A line ends with LF, CR LF, CR, or Unicode's line or paragraph separator. Output is UTF-8, with LF line endings, so a sheet is refused if the path to its folder isn't UTF-8.
 - A track's new file is named "NN Title.wav", with the title cut to 200 bytes, and `_` for each character that a file system may refuse.
 - `--out .`, or a link, is refused even if the folder is empty.

@@ -12,6 +12,8 @@ Build it with `stet build`, which writes tmp/main. Put that on your PATH as `rec
 
 A sheet doesn't say how long its audio is, so recut reads that from the WAV or FLAC files in the sheet's folder. `--length` is for any other kind of file, or one that isn't at hand, as in this example. Times are MM:SS:FF, with 75 frames to the second.
 
+Both commands refuse a `--length` that's longer than a file in the sheet's folder can hold, and say how much that is. An uncompressed WAV file can hold the whole frames from the start of its sound to the end of the file, whatever its header says, so a `--length` rescues a recording whose header was never finished. A FLAC file that can be measured holds its measured length. For any other file, or one that can't be read or is outside the folder, the `--length` is trusted, and one that's too long gives a range past the end.
+
 **2. Save it and edit it.** This is example/order.txt, which drops track 2:
 
     play 3
@@ -83,7 +85,8 @@ Checked on every run: the songs and gaps that were read follow one another with 
 
 Only tested:
 - Reading the sheets, the running order and the audio headers. That includes which song `play 2.3` names, which kind of credit a line is, which file and length a FILE line stands for, and that good input is accepted.
-- Noticing that two paths lead to one recording. A file that isn't at hand is known only by its path. A `--length` is taken on trust.
+- Noticing that two paths lead to one recording. A file that isn't at hand is known only by its path.
+- Refusing a `--length` that's longer than its file can hold.
 - Noticing that a WAV or FLAC file was cut short. The sound isn't decoded, so damage in the middle of a file isn't noticed.
 - Writing the text of the sheet and the list, putting each in its own file, and making a file's name from a title. The whole command is compared with a frame-by-frame model, on concerts of several sheets and files, and is run on real WAV files.
 - That the library then replaces nothing, and that the two files appear together or not at all, even after a crash or a power cut.

@@ -6,11 +6,22 @@ import ./problem { problem }
 // `read(at, count)` returns that many of the file's bytes, or none if the file ends first.
 pub fn length<E>(file_size: Size, read: fn(Int, Int) -> List<u8>? fails E) -> Frames {
   start = read(0, 26) else fail problem("it's too short to be audio")
-  match start[..4].utf8() else "" {
-    "fLaC" => flac_length(start, file_size, read)
-    "RIFF" | "RF64" | "BW64" if start[8..].starts_with("WAVE") => wav_length(file_size, read)
-    else => fail problem("it isn't a WAV or a FLAC file")
-  }
+  if is_wav(start) { return wav_length(wav_header(read), file_size) }
+  if not start.starts_with("fLaC") { fail problem("it isn't a WAV or a FLAC file") }
+  flac_length(start, file_size, read)
+}
+
+// The most that the file can hold. A WAV file's header may never have been finished, so all that
+// follows the start of its sound counts.
+pub fn capacity<E>(file_size: Size, read: fn(Int, Int) -> List<u8>? fails E) -> Frames {
+  if not (read(0, 12) is some(start) and is_wav(start)) { return length(file_size, read) }
+  header = wav_header(read)
+  samples = (file_size - header.sound_at) / header.format.bytes_per_sample
+  if samples > 0 { whole_frames(samples, header.format.samples_per_second) } else { 0 }
+}
+
+fn is_wav(start: [u8]) -> Bool {
+  (start[..4].utf8() else "") is "RIFF" | "RF64" | "BW64" and start[8..].starts_with("WAVE")
 }
 
 // Part of a frame at the end isn't counted, so no range can reach past the last sample.
@@ -42,7 +53,21 @@ fn flac_length<E>(start: [u8], file_size: Size, read: fn(Int, Int) -> List<u8>? 
 
 data WavFormat { samples_per_second: Int, bytes_per_sample: Int } where bytes_per_sample > 0
 
-fn wav_length<E>(file_size: Size, read: fn(Int, Int) -> List<u8>? fails E) -> Frames {
+// The sizes are those that the header gives for the sound, in bytes.
+data WavHeader { format: WavFormat, sound_at: Int, size: u32, large_size: u64? }
+
+fn wav_length(header: WavHeader, file_size: Size) -> Frames {
+  room = file_size - header.sound_at
+  if header.large_size is none and room > u32.max_value() {
+    fail problem("it's too large for its header to be right")
+  }
+
+  bytes = header.large_size else u64(header.size)
+  if bytes > room { fail problem("it's shorter than its header says") }
+  whole_frames(Int(bytes) / header.format.bytes_per_sample, header.format.samples_per_second)
+}
+
+fn wav_header<E>(read: fn(Int, Int) -> List<u8>? fails E) -> WavHeader {
   var format: WavFormat? = none, large_size: u64? = none, at = 12
   while read(at, 8) is some(header) {
     // A chunk's name is printable. Silence would otherwise pass for millions of empty chunks.
@@ -54,16 +79,7 @@ fn wav_length<E>(file_size: Size, read: fn(Int, Int) -> List<u8>? fails E) -> Fr
       "fmt " => format = wav_format(read(body, 16) else break)
       // RF64 keeps the audio's size here, as it may not fit in 32 bits.
       "ds64" => large_size = (read(body, 16) else break).le64(8)
-      "data" => {
-        found = format else break
-        if large_size is none and file_size - body > u32.max_value() {
-          fail problem("it's too large for its header to be right")
-        }
-
-        bytes = large_size else u64(size)
-        if bytes > file_size - body { fail problem("it's shorter than its header says") }
-        return whole_frames(Int(bytes) / found.bytes_per_sample, found.samples_per_second)
-      }
+      "data" => return WavHeader { format: format else break, sound_at: body, size, large_size }
       else => {}
     }
 

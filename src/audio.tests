@@ -7,6 +7,10 @@ fn measure(bytes: [u8], extra: Size = 0) -> Int {
   length(bytes.size + extra, (at, count) => bytes.slice(at, at + count).map(part => copy part))
 }
 
+fn most_in(bytes: [u8], extra: Size = 0) -> Int {
+  capacity(bytes.size + extra, (at, count) => bytes.slice(at, at + count).map(part => copy part))
+}
+
 fn wav(chunks: [u8]) -> List<u8> { chunk("RIFF", 0, concat(["WAVE", chunks])) }
 
 test "only a WAV file's whole frames count" {
@@ -29,6 +33,11 @@ test "a recording of more than 4 GiB needs an RF64 header" {
   expect measure(wav(rest), extra: Int(bytes)) fails Problem {
     message: "it's too large for its header to be right",
   }
+}
+
+test "a WAV file holds all of its sound, even past 4 GiB" {
+  header = wav(format_chunk(48_000) + chunk("data", each(0, 4, u32.max_value()), []))
+  expect most_in(header, extra: 48_000 * 4 * 3600 * 7 - 1) == 75 * 3600 * 7 - 1
 }
 
 test "reads a FLAC file's length" {
@@ -110,4 +119,5 @@ test "a damaged header doesn't cause a panic" (changes: List<(u8, u8)>) {
   var bytes = each(silent_wav(75, 4), flac_file(40, 16, false))
   for (at, byte) in changes { bytes[Int(at) % bytes.size] = byte }
   _ = measure(bytes) catch _ { 0 }
+  _ = most_in(bytes) catch _ { 0 }
 }

@@ -52,6 +52,7 @@ fn read_source(
   for name in parsed.files {
     path = audio_path(folder, name)
     (length, identity) = if lengths.get(path) is some(given) {
+      check_length(given, path, folder)
       (given, identify(path))
     } else {
       measure(folder, name) catch e {
@@ -89,12 +90,32 @@ fn names_in(path: Str) -> List<Text> {
   path.split('/').filter(name => name != "" and name != ".").map(name => "{name}")
 }
 
-// Looks a file up without opening it. It may be anywhere, so only pass a path that the user has
-// typed after --length. That option is for files that we can't reach, whatever the reason is.
+// The file may be anywhere, so only pass a path that the user has typed after --length.
+fn as_path(typed_path: Str) -> Path { system.any_path(typed_path) }
+
+// Looks a file up without opening it. --length is also for files that we can't reach, whatever the
+// reason is.
 fn identify(typed_path: Str) -> Identity {
-  found = io.stat(system.any_path(typed_path)) catch _ { none }
+  found = io.stat(as_path(typed_path)) catch _ { none }
   stat = found else return :absent(typed_path.starts_with("/"), names_in(typed_path))
   :on_disk(stat.device, stat.inode)
+}
+
+// A length is trusted if we can't tell what its file holds, whatever the reason is.
+fn check_length(given: Frames, typed_path: Str, folder: system.Setting) {
+  found = capacity(as_path(typed_path), "{folder}") catch _ { none }
+  if found is some(most) and given > most {
+    (typed, held) = (frames.format(given), frames.format(most))
+    fail problem("the --length of {typed_path} is {typed}, but it holds at most {held}")
+  }
+}
+
+// Only a plain file in the sheet's folder is opened. To read a pipe would wait for its writer.
+fn capacity(path: Path, folder: Path) -> Frames? {
+  stat = try io.stat(path)
+  if stat.kind is not :file or not io.is_within(path, folder) { return none }
+  file = io.open(path)
+  audio.capacity(file.size(), (at, count) => file.read_exact(at, count))
 }
 
 // The sheet may be someone else's, so it can only have us open files that are in its own folder.

@@ -265,8 +265,18 @@ test "a --length is trusted if we can't tell what its file holds" with scenarios
     write_file("fri/a.wav", "This is not audio that recut can read at all.\n")
     write_file("fri/folder/a.wav", warm_up(90))
     write_file("fri/damaged.wav", warm_up(90)[..40])
+    write_file("fri/compressed.wav", warm_up(90).replace([1, 0, 8, 0], [64, 0, 4, 0]))
+    write_file("fri/short.flac", flac_file(100, 16, false)[..60])
     write_file("outside.wav", warm_up(90))
-    name = each("a.wav", "folder", "damaged.wav", "gone.wav", "../outside.wav")
+    name = each(
+      "a.wav",
+      "folder",
+      "damaged.wav",
+      "compressed.wav",
+      "short.flac",
+      "gone.wav",
+      "../outside.wav",
+    )
     write_file("fri/a.cue", one_song(name))
     expect drafted_songs("fri/a.cue --length fri/{name}=10:00:00")
       == ["play 1      # 10:00:00  track 1"]

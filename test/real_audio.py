@@ -118,6 +118,24 @@ def test_two_sheets_are_refused_just_if_they_share_a_recording():
             assert (run.returncode, "is used twice" in run.stderr) == expected, (first, second, run.stderr)
 
 
+def test_a_length_is_only_checked_against_a_file_in_the_folder():
+    os.mkdir("home")
+    for path in ["home/near.wav", "far.wav"]:
+        write_wav(path, bytes(750 * BYTES_PER_FRAME))
+    os.symlink("near.wav", "home/in.wav")
+    os.symlink("../far.wav", "home/out.wav")
+    os.mkfifo("home/pipe.wav")
+    checked = ["near.wav", "in.wav", "../home/near.wav", os.path.abspath("home/near.wav")]
+    for name in checked + ["out.wav", "../far.wav", os.path.abspath("far.wav"), "pipe.wav"]:
+        path = os.path.join("home", name)
+        with open("home/a.cue", "w") as file:
+            file.write(f'FILE "{name}" WAVE\nTRACK 1 AUDIO\nINDEX 01 00:00:00\n')
+        command = ["draft", "home/a.cue", f"--length={path}=10:00:00"]
+        run = subprocess.run([os.environ["PROGRAM"], *command], capture_output=True, text=True, timeout=30)
+        refusal = f"recut: the --length of {path} is 10:00:00, but it holds at most 00:10:00\n"
+        assert (run.returncode, run.stderr) == ((1, refusal) if name in checked else (0, "")), run
+
+
 def test_a_folder_that_the_list_cannot_name_is_refused():
     os.mkdir(b"caf\xe9")
     with open(b"caf\xe9/a.cue", "w") as file:
@@ -149,5 +167,6 @@ def test_no_drift_after_a_month_of_songs():
 test_there_and_back()
 test_a_link_is_the_same_recording()
 test_two_sheets_are_refused_just_if_they_share_a_recording()
+test_a_length_is_only_checked_against_a_file_in_the_folder()
 test_a_folder_that_the_list_cannot_name_is_refused()
 test_no_drift_after_a_month_of_songs()
