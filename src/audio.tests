@@ -1,6 +1,9 @@
 import codec
+import random
 import ./problem { Problem }
-import ./samples { chunk, flac_block, flac_file, format_chunk, silent_wav }
+import ./samples {
+  FlacFormat, chunk, flac_block, flac_file, flac_header, format_chunk, silent_wav, steady_sound,
+}
 
 // Measures a file that has `extra` bytes of audio after these.
 fn measure(bytes: [u8], extra: Size = 0) -> Int {
@@ -68,6 +71,41 @@ test "a recording is measured exactly if it's whole, and not at all wherever it'
   bytes = each(silent_wav(750, samples), flac_file(samples, block_size, each(false, true)))
   expect measure(bytes) == samples / 10
   for size in 0..bytes.size { expect measure(bytes[..size]) fails Problem { .. } }
+}
+
+const cd = FlacFormat { rate: 44_100, channels: 2, bits: 16 }
+
+// Noise can't be compressed, so each channel's samples are stored as they are.
+fn noisy_flac(blocks: Int, block_size: u16, format: FlacFormat) -> List<u8> {
+  var rng = random.new(1), sound = List<u8>()
+  for _ in 0..format.channels {
+    sound.push(2)
+    for _ in 0..Int(block_size) * format.bits / 8 { sound.push(u8(rng.below(256))) }
+  }
+
+  flac_file(blocks * block_size, block_size, false, format, sound)
+}
+
+test "a FLAC file of noise is measured" {
+  expect frames.format(measure(noisy_flac(147, 4096, cd))) == "00:13:49"
+}
+
+test "a FLAC file that ends with the largest block is measured" {
+  expect measure(noisy_flac(1, 65_535, FlacFormat { rate: 65_535, channels: 8, bits: 32 })) == 75
+}
+
+test "a two-hour FLAC file is measured" {
+  bytes = flac_file(44_100 * 7200, 4096, false, cd, steady_sound + steady_sound)
+  expect frames.format(measure(bytes)) == "120:00:00"
+}
+
+// The earlier blocks aren't read, and are too many to build.
+test "every bit of a FLAC file's count of samples is read" {
+  samples = (1 << each(1..=36)) - 1
+  header = flac_header(samples, 4096, FlacFormat { rate: 75, channels: 1, bits: 16 })
+  size = samples % 4096
+  last_block = each(flac_block(samples / 4096, size, false), flac_block(samples - size, size, true))
+  expect measure(header + last_block) == samples
 }
 
 test "a header that can't be trusted gives no length" {
