@@ -125,8 +125,7 @@ pub fn Concert.new(sources: [Source]) -> Concert {
 
   // The top is the first sheet's, without the credits that a later sheet's song would gain from it.
   claim if succeeds {
-    sheets = sources.map(source => source.sheet)
-    result.tags == sheets[0].tags.filter(tag => not credits.leaves_top(tag.kind, sheets))
+    result.tags == sources[0].sheet.tags.filter(tag => not credits.leaves_top(tag.kind, sources))
   }
 
   // Each song has its own track's title and credits, whichever sheet it's from.
@@ -138,7 +137,7 @@ pub fn Concert.new(sources: [Source]) -> Concert {
 
   claim if succeeds { are_all_different(result.recordings) }
 
-  top = credits.shared_top(sources.map(source => source.sheet))
+  top = credits.shared_top(sources)
   var recordings = List<Recording>(), songs = List<Song>()
   for at, source in sources {
     invariant recordings.size == file_count(sources[..at])

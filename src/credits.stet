@@ -1,4 +1,5 @@
 // Decides which credits at the top of a sheet have to move into its tracks.
+import ./concert { Source }
 import ./sheet { Sheet, Tag }
 
 pub spec fn lines(tags: [Tag], kind: Str) -> [Tag] { tags.filter(tag => tag.kind == kind) }
@@ -34,8 +35,8 @@ pub spec fn keeps_tags(new: [Tag], new_top: [Tag], own: [Tag], top: [Tag]) -> Bo
 }
 
 // Left on top, a credit of this kind would be shown for a track of a later sheet that has none.
-pub spec fn leaves_top(kind: Str, sheets: [Sheet]) -> Bool {
-  is_credit(kind) and any at in 1..sheets.size { has_uncredited_track(sheets[at], kind) }
+pub spec fn leaves_top(kind: Str, sources: [Source]) -> Bool {
+  is_credit(kind) and any at in 1..sources.size { has_uncredited_track(sources[at].sheet, kind) }
 }
 
 spec fn has_uncredited_track(source: Sheet, kind: Str) -> Bool {
@@ -54,14 +55,15 @@ const credit_kinds: List<Text> = [
 ]
 
 // Returns the lines at the top of the first sheet that can stand above the tracks of them all.
-pub fn shared_top(sheets: [Sheet]) -> List<Tag> {
-  require sheets.size > 0
-  claim result == sheets[0].tags.filter(tag => not leaves_top(tag.kind, sheets))
-  claim every source in sheets { lends_nothing(result, source) }
+pub fn shared_top(sources: [Source]) -> List<Tag> {
+  require sources.size > 0
+  claim result == sources[0].sheet.tags.filter(tag => not leaves_top(tag.kind, sources))
+  claim every source in sources { lends_nothing(result, source.sheet) }
 
-  leaving =
-    credit_kinds.filter(kind => sheets[1..].any(later => not credits_every_track(later, kind)))
-  sheets[0].tags.filter(tag => not leaving.has(tag.kind))
+  leaving = credit_kinds.filter(
+    kind => sources[1..].any(later => not credits_every_track(later.sheet, kind))
+  )
+  sources[0].sheet.tags.filter(tag => not leaving.has(tag.kind))
 }
 
 fn credits_every_track(source: Sheet, kind: Str) -> Bool {
