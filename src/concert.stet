@@ -142,6 +142,8 @@ pub fn Concert.new(sources: [Source]) -> Concert {
   for at, source in sources {
     invariant recordings.size == file_count(sources[..at])
     invariant songs.size == track_count(sources[..at])
+
+    // Adding a sheet leaves the earlier ones where they were.
     invariant every done in 0..at { has_sheet(recordings, songs, sources, done) }
 
     first_file = recordings.size
