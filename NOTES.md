@@ -1,7 +1,8 @@
 # Notes
 
 ## Open questions about the spec
-None.
+- Is it a splice if all that's left out between two tracks is part of a frame at the end of a recording, or sound past its `--length`? For now it isn't, as neither is part of the concert. Otherwise nearly every change of sheet would be one.
+- What are the "bits" of an extensible WAV file that uses fewer than it stores, such as 24 in 32? For now it qualifies by the stored size, it only joins recordings that agree in both numbers, and a fade rounds to the bits that are used.
 
 ## Rules that must always hold
 1. An introduction comes right before its own song, and applause right after its own song, wherever that song goes.
@@ -9,7 +10,9 @@ None.
 3. Every index in the new sheet points at the very frame of sound that it pointed at before, however long the concert is. The one exception is a sheet's first INDEX 00: any sound before it is part of that gap, so an introduction there can begin earlier, and its INDEX 00 moves with it.
 4. The ranges fill each new file with no hole and no overlap, and never reach past the end of a recording whose size recut can see, or past the `--length` of any other.
 5. Every song keeps its own title, and shows exactly the credits that it showed before: none lost, and none gained.
-6. Our recordings and sheets are never changed, and we never get a new sheet without the list of ranges that goes with it.
+6. Our recordings and sheets are never changed, and we never get a new sheet without the list of ranges that goes with it. With `--audio`, the folder appears with its sheet, its list and all of its audio, or not at all.
+7. Outside a fade, every sample that's written is the very one that ranges.csv names, bit for bit.
+8. A fade never touches a song.
 
 ## Other rules
 - A gap is never guessed at. If one that's next to a kept song isn't described as an introduction, applause, `split` or `neither`, the command stops and asks.
@@ -18,7 +21,7 @@ None.
 - Everything before a sheet's first INDEX 01 is that track's gap, whatever its INDEX 00 says. After that, only an INDEX 00 starts a gap, and the start of a file doesn't.
 - Describing a gap that isn't there is an error, since it usually means that the number is off by one.
 - The last song of a sheet ends where its audio does, by the file's header or its `--length`. If a WAV file holds more sound than its header says and has no `--length`, the header is believed.
-- Recordings may differ in sample rate. They aren't compared, so whoever copies the ranges into one file has to convert them.
+- Recordings may differ in sample rate. Without `--audio` they aren't compared, so whoever copies the ranges into one file has to convert them.
 - Part of a frame at the end of a recording (under 1/75 s) is left out.
 - PREGAP and POSTGAP are silence that isn't in any file. They stay with their track, and aren't gaps to describe.
 - INDEX 02 and up move with their song.
@@ -36,3 +39,15 @@ None.
 - A track's new file is named "NN Title.wav", with the title cut to 200 bytes, and `_` for each character that a file system may refuse.
 - `--out .`, or a link, is refused even if the folder is empty.
 - The limits of an audio CD, 99 tracks and about 80 minutes, aren't enforced.
+
+### With `--audio`
+- Each WAV file that recut.cue names is written beside it, and holds just its ranges' samples. PREGAP and POSTGAP add none. Memory doesn't grow with the audio's length.
+- Each recording that a range uses has to be a WAV, RF64 or BW64 file that really lies in its sheet's folder, however its path is spelled. Its samples are integers of 8, 16, 24 or 32 bits or floats of 32, at a rate that's a multiple of 75.
+- The recordings in one new file have to agree in rate, channels, bits, and integer or float. Their kinds of header and their channel masks may differ.
+- A new file has the format and any channel mask of the recording that's heard first in it, and no other chunk, not even `fact`. It's RF64 only if its size doesn't fit an ordinary header.
+- A recording that changes while it's being copied stops the cut.
+- There's a warning wherever a track runs on from a recording with no `--length` into the next of the same sheet, and part of a frame is left out. A recording that's shorter than a frame gets one of its own. Warnings are printed once the folder is saved.
+- A splice is the new order's start, its end, and any place between two tracks that didn't follow one another in the concert with no frame left out between.
+- `--fade` fades out the end of applause that ends at a splice, and fades in the start of an introduction that begins at one. If either is shorter than the fade, the fade takes just its length.
+- In a fade-in of n samples, sample k, counted from 0, is multiplied by k/n, even across a change of recording. A fade-out is the mirror image. Integers round toward silence, and floats to the nearest.
+- `--fade` without `--audio` is a wrong command line, even if it's zero.
