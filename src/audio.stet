@@ -1,7 +1,8 @@
-// Finds out how long a WAV or a FLAC file is, from its header, without decoding it.
+// Reads how long a WAV or a FLAC file is, and where a WAV file's sound is, without decoding it.
 import ./flac
 import ./frames { Frames, frames_per_second }
 import ./problem { problem }
+import ./wav { Format, max_format_bytes, parse_format }
 
 // `read(at, count)` returns that many of the file's bytes, or none if the file ends first.
 pub fn length<E>(file_size: Size, read: fn(Int, Int) -> List<u8>? fails E) -> Frames {
@@ -18,6 +19,20 @@ pub fn capacity<E>(file_size: Size, read: fn(Int, Int) -> List<u8>? fails E) -> 
   header = wav_header(read)
   samples = (file_size - header.sound_at) / header.format.bytes_per_sample
   if samples > 0 { whole_frames(samples, header.format.samples_per_second) } else { 0 }
+}
+
+// The samples begin at byte `at` of the file.
+pub data Sound { format: Format, at: Int }
+
+// Fails unless the file's samples are of a kind that we can copy.
+pub fn find_sound<E>(read: fn(Int, Int) -> List<u8>? fails E) -> Sound {
+  start = read(0, 12) else fail problem("it's too short to be audio")
+  if start.starts_with("fLaC") { fail problem("it's a FLAC file, and has to be a WAV file") }
+  if not is_wav(start) { fail problem("it isn't a WAV file") }
+  header = wav_header(read)
+  body = read(header.format.at, min(header.format.size, max_format_bytes))
+    else fail problem("its header is damaged")
+  Sound { format: parse_format(body), at: header.sound_at }
 }
 
 fn is_wav(start: [u8]) -> Bool {
@@ -51,7 +66,9 @@ fn flac_length<E>(start: [u8], file_size: Size, read: fn(Int, Int) -> List<u8>? 
   frames
 }
 
-data WavFormat { samples_per_second: Int, bytes_per_sample: Int } where bytes_per_sample > 0
+// This is enough to measure a file by. The whole chunk has `size` bytes, from byte `at`.
+data WavFormat { samples_per_second: Int, bytes_per_sample: Int, at: Int, size: Int }
+  where bytes_per_sample > 0
 
 // The sizes are those that the header gives for the sound, in bytes.
 data WavHeader { format: WavFormat, sound_at: Int, size: u32, large_size: u64? }
@@ -76,7 +93,7 @@ fn wav_header<E>(read: fn(Int, Int) -> List<u8>? fails E) -> WavHeader {
     body = at + 8
     size = header.le32(4) else panic("8 bytes were read")
     match header[..4].utf8() else "" {
-      "fmt " => format = wav_format(read(body, 16) else break)
+      "fmt " => format = wav_format(read(body, 16) else break, body, size)
       // RF64 keeps the audio's size here, as it may not fit in 32 bits.
       "ds64" => large_size = (read(body, 16) else break).le64(8)
       "data" => return WavHeader { format: format else break, sound_at: body, size, large_size }
@@ -89,12 +106,12 @@ fn wav_header<E>(read: fn(Int, Int) -> List<u8>? fails E) -> WavHeader {
   fail problem("its header is damaged")
 }
 
-fn wav_format(body: [u8]) -> WavFormat {
+fn wav_format(body: [u8], at: Int, size: Int) -> WavFormat {
   (some(rate), some(bytes_per_second), some(bytes_per_sample)) =
     (body.le32(4), body.le32(8), body.le16(12)) else panic("the caller read 16 bytes")
   if bytes_per_sample == 0 or Int(rate) * bytes_per_sample != bytes_per_second {
     fail problem("it's compressed, or its header is damaged")
   }
 
-  WavFormat { samples_per_second: rate, bytes_per_sample }
+  WavFormat { samples_per_second: rate, bytes_per_sample, at, size }
 }

@@ -2,7 +2,8 @@ import codec
 import random
 import ./problem { Problem }
 import ./samples {
-  FlacFormat, chunk, flac_block, flac_file, flac_header, format_chunk, silent_wav, steady_sound,
+  FlacFormat, chunk, extensible, flac_block, flac_file, flac_header, format_chunk, plain_format,
+  silent_wav, steady_sound,
 }
 
 // Measures a file that has `extra` bytes of audio after these.
@@ -12,6 +13,10 @@ fn measure(bytes: [u8], extra: Size = 0) -> Int {
 
 fn most_in(bytes: [u8], extra: Size = 0) -> Int {
   capacity(bytes.size + extra, (at, count) => bytes.slice(at, at + count).map(part => copy part))
+}
+
+fn sound_in(bytes: [u8]) -> Sound {
+  find_sound((at, count) => bytes.slice(at, at + count).map(part => copy part))
 }
 
 fn wav(chunks: [u8]) -> List<u8> { chunk("RIFF", 0, concat(["WAVE", chunks])) }
@@ -41,6 +46,22 @@ test "a recording of more than 4 GiB needs an RF64 header" {
 test "a WAV file holds all of its sound, even past 4 GiB" {
   header = wav(format_chunk(48_000) + chunk("data", each(0, 4, u32.max_value()), []))
   expect most_in(header, extra: 48_000 * 4 * 3600 * 7 - 1) == 75 * 3600 * 7 - 1
+}
+
+test "the sound is found after any other chunks, in each kind of WAV file" {
+  format = extensible(plain_format(1, 2, 48_000, 24), 24, 3)
+  chunks = concat([chunk("ds64", 28, [0; 28]), chunk("fmt ", 40, format), chunk("bext", 1, "a\0")])
+  bytes = chunk(each("RIFF", "RF64", "BW64"), 0, concat(["WAVE", chunks, chunk("data", 0, [])]))
+  expect sound_in(bytes).at == bytes.size and sound_in(bytes).format.chunk == format
+}
+
+test "only a WAV file's sound can be copied" {
+  expect sound_in(flac_file(40, 16, false)) fails Problem {
+    message: "it's a FLAC file, and has to be a WAV file",
+  }
+
+  expect sound_in("ID3".repeat(20)) fails Problem { message: "it isn't a WAV file" }
+  expect sound_in("RIFF") fails Problem { message: "it's too short to be audio" }
 }
 
 test "reads a FLAC file's length" {
@@ -158,4 +179,5 @@ test "a damaged header doesn't cause a panic" (changes: List<(u8, u8)>) {
   for (at, byte) in changes { bytes[Int(at) % bytes.size] = byte }
   _ = measure(bytes) catch _ { 0 }
   _ = most_in(bytes) catch _ { 0 }
+  _ = (sound_in(bytes).at) catch _ { 0 }
 }

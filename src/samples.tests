@@ -40,6 +40,23 @@ pub fn format_chunk(rate: u32) -> List<u8> {
   chunk("fmt ", 16, concat([[1, 0, 2, 0], rate.le_bytes(), (rate * 4).le_bytes(), [4, 0, 16, 0]]))
 }
 
+// The body of a format chunk. The tag is 1 for integers, and 3 for floats.
+pub fn plain_format(tag: Int, channels: Int, rate: Int, bits: Int) -> List<u8> {
+  var body = List<u8>()
+  body.put_le16(u16(tag))
+  body.put_le16(u16(channels))
+  body.put_le32(u32(rate))
+  body.put_le32(u32(rate * channels * bits / 8))
+  body.put_le16(u16(channels * bits / 8))
+  body.put_le16(u16(bits))
+  body
+}
+
+pub fn extensible(plain: [u8], used_bits: Int, channel_mask: u32) -> List<u8> {
+  guid = concat([plain[..2], [0, 0, 0, 0, 16, 0, 128, 0, 0, 170, 0, 56, 155, 113]])
+  concat([[254, 255], plain[2..], [22, 0, u8(used_bits), 0], channel_mask.le_bytes(), guid])
+}
+
 pub fn silent_wav(rate: u32, samples: u32) -> List<u8> {
   silence = List.filled(samples * 4, u8(0))
   chunk("RIFF", 36 + samples * 4, concat([

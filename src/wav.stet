@@ -1,0 +1,80 @@
+// The kinds of WAV sound that we can copy.
+import ./frames { frames_per_second }
+import ./problem { problem }
+
+// A sample has a value for each channel. A value is stored in `bits`, and uses the top `used_bits`.
+// Samples of two recordings can share a file just if their encodings are equal.
+pub data Encoding { rate: Int, channels: Int, bits: Int, used_bits: Int, is_float: Bool }
+  where rate > 0,
+    rate % frames_per_second == 0,
+    channels > 0,
+    is_supported(bits, is_float),
+    0 < used_bits <= bits
+
+fn is_supported(bits: Int, is_float: Bool) -> Bool {
+  bits == 32 or (not is_float and bits is 8 | 16 | 24)
+}
+
+pub fn Encoding.samples_per_frame(self) -> Int { @rate / frames_per_second }
+
+pub fn Encoding.bytes_per_value(self) -> Int { @bits / 8 }
+
+pub fn Encoding.bytes_per_sample(self) -> Int { @channels * @bytes_per_value() }
+
+pub fn Encoding.describe(self) -> Text {
+  text = "{@rate} Hz, {@channels.with_noun("channel", "channels")}, {kind_of(@bits, @is_float)}"
+  if @used_bits == @bits { text } else { "{text} with {@used_bits} bits used" }
+}
+
+fn kind_of(bits: Int, is_float: Bool) -> Text {
+  "{bits}-bit {if is_float { "float" } else { "integer" }}"
+}
+
+// `chunk` is the body of a format chunk that says so, and has any channel mask.
+pub data Format { encoding: Encoding, chunk: List<u8> }
+
+const integer_tag = 1
+const float_tag = 3
+const extensible_tag = 0xfffe
+
+// An extensible format chunk ends with a GUID, which is the real tag and then these bytes.
+const guid_ending: List<u8> = [0, 0, 0, 0, 0x10, 0, 0x80, 0, 0, 0xaa, 0, 0x38, 0x9b, 0x71]
+
+// This is as much of a format chunk as `parse_format` looks at.
+pub const max_format_bytes = 40
+
+// Reads the body of a format chunk.
+pub fn parse_format(body: [u8]) -> Format {
+  damaged = problem("its header is damaged")
+  (some(channels), some(rate), some(bytes_per_sample), some(bits)) =
+    (body.le16(2), body.le32(4), body.le16(12), body.le16(14)) else fail damaged
+  is_extensible = body.le16(0) == extensible_tag
+  if is_extensible and body.size < max_format_bytes { fail damaged }
+
+  tag = body.le16(if is_extensible and body[26..].starts_with(guid_ending) { 24 } else { 0 })
+  is_float = tag == float_tag
+  if not is_float and tag != integer_tag {
+    fail problem("its samples aren't plain integers or floats")
+  }
+
+  if not is_supported(bits, is_float) {
+    supported = "8, 16, 24 or 32-bit integer, or 32-bit float"
+    fail problem("its samples are {kind_of(bits, is_float)}, and have to be {supported}")
+  }
+
+  if rate % frames_per_second != 0 { fail problem("its rate of {rate} Hz isn't a multiple of 75") }
+
+  // Some programs leave a zero here, if all of the bits are used.
+  used_bits = if is_extensible and body.le16(18) is some(used) and used > 0 { used } else { bits }
+  if rate == 0 or channels == 0 or used_bits > bits { fail damaged }
+  encoding = Encoding { rate, channels, bits, used_bits, is_float }
+  if bytes_per_sample != encoding.bytes_per_sample() { fail damaged }
+  Format { encoding, chunk: without_extras(body, is_extensible) }
+}
+
+// After its first 16 bytes, a chunk may count the rest, which may include a recorder's own data.
+fn without_extras(body: [u8], is_extensible: Bool) -> List<u8> {
+  if body.size < 18 { return copy body[..16] }
+  rest = body[18..if is_extensible { max_format_bytes } else { 18 }]
+  concat([body[..16], u16(rest.size).le_bytes(), rest])
+}
