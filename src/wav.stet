@@ -1,4 +1,4 @@
-// The kinds of WAV sound that we can copy.
+// The kinds of WAV sound that we can copy, and how a new file of it begins and ends.
 import ./frames { frames_per_second }
 import ./problem { problem }
 
@@ -78,3 +78,30 @@ fn without_extras(body: [u8], is_extensible: Bool) -> List<u8> {
   rest = body[18..if is_extensible { max_format_bytes } else { 18 }]
   concat([body[..16], u16(rest.size).le_bytes(), rest])
 }
+
+// Returns all that comes before the sound, in a file of this many samples.
+pub fn Format.header(self, samples: Int) -> List<u8> {
+  sound_size = samples * @encoding.bytes_per_sample()
+  format_chunk = chunk("fmt ", @chunk)
+
+  // This counts all that follows it in the file: "WAVE", the format, and the data chunk.
+  size = 4 + format_chunk.size + 8 + sound_size + @padding(samples).size
+  if u32.of(size) is some(small) {
+    start = concat(["RIFF", small.le_bytes(), "WAVE"])
+    return concat([start, format_chunk, "data", u32(sound_size).le_bytes()])
+  }
+
+  // RF64 keeps the sizes in a chunk of 36 bytes, which ends with an empty table of other chunks.
+  var sizes = List<u8>()
+  for number in [size + 36, sound_size, samples] { sizes.put_le64(u64(number)) }
+  sizes.put_le32(0)
+  too_large = u32.max_value().le_bytes()
+  concat(["RF64", too_large, "WAVE", chunk("ds64", sizes), format_chunk, "data", too_large])
+}
+
+// Returns all that comes after the sound. A chunk has to end at an even byte.
+pub fn Format.padding(self, samples: Int) -> List<u8> {
+  List.filled(samples * @encoding.bytes_per_sample() % 2, u8(0))
+}
+
+fn chunk(name: Str, body: [u8]) -> List<u8> { concat([name, u32(body.size).le_bytes(), body]) }

@@ -51,3 +51,35 @@ test "a format that makes no sense is refused" {
     )
   ) == "its header is damaged"
 }
+
+fn one_byte_samples() -> Format { parse_format(plain_format(1, 1, 75, 8)) }
+
+test "a header counts the padding in the file's size, but not in the sound's" {
+  format = one_byte_samples()
+  expect format.header(15) == concat([
+    "RIFF",
+    [52, 0, 0, 0],
+    "WAVEfmt ",
+    [16, 0, 0, 0],
+    format.chunk,
+    "data",
+    [15, 0, 0, 0],
+  ])
+  expect format.padding(15) == [0] and format.padding(16).is_empty()
+}
+
+test "a file is RF64 only if it's too large for an ordinary header" {
+  most = 0xffff_fffe - 36
+  largest = one_byte_samples().header(most)
+  expect largest.starts_with("RIFF") and largest.le32(4) == 0xffff_fffe
+  expect one_byte_samples().header(most + 1).starts_with("RF64")
+}
+
+test "an RF64 header has the real sizes" {
+  format = parse_format(extensible(plain_format(1, 1, 48_000, 24), 24, 4))
+  header = format.header(2_000_000_001)
+  expect header[..20] == concat(["RF64", [255; 4], "WAVEds64", [28, 0, 0, 0]])
+  expect header.le64(20) == u64(header.size - 8 + 6_000_000_004)
+  expect header.le64(28) == 6_000_000_003 and header.le64(36) == 2_000_000_001
+  expect header[44..] == concat([[0; 4], "fmt ", [40, 0, 0, 0], format.chunk, "data", [255; 4]])
+}
