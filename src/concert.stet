@@ -12,7 +12,8 @@ pub data Source { path: Text, sheet: Sheet, files: List<AudioFile> }
   where files.size == sheet.files.size
 
 // Where an audio file is on the timeline. Here and elsewhere, `end` is the first frame after it.
-pub data Recording { path: Text, start: Frames, end: Frames } where start <= end
+// `sheet` is a position in the concert's sheets.
+pub data Recording { path: Text, sheet: Size, start: Frames, end: Frames } where start <= end
 
 // The gap before a song runs from `gap_start` to `start`, and may be empty. `name` is what the
 // running order calls it: its track number, such as 3, or with several sheets, such as 2.3.
@@ -147,7 +148,7 @@ pub fn Concert.new(sources: [Source]) -> Concert {
     invariant every done in 0..at { has_sheet(recordings, songs, sources, done) }
 
     first_file = recordings.size
-    add_recordings(edit recordings, source.files)
+    add_recordings(edit recordings, source.files, at)
     prefix = if sources.size > 1 { "{at + 1}." } else { "" }
     songs.append(credited_songs(source, top, recordings[first_file..], prefix))
   }
@@ -190,7 +191,7 @@ fn Song.with_default_tags(self, defaults: [Tag]) -> Song {
   Song { ..self, tags: @tags + missing }
 }
 
-fn add_recordings(edit recordings: List<Recording>, files: [AudioFile]) {
+fn add_recordings(edit recordings: List<Recording>, files: [AudioFile], sheet_at: Size) {
   claim if succeeds {
     recordings.size == old recordings.size + files.size
       and (old recordings).is_prefix_of(recordings)
@@ -200,7 +201,7 @@ fn add_recordings(edit recordings: List<Recording>, files: [AudioFile]) {
   for file in files {
     start = total_length(recordings)
     end = start.checked_add(file.length) else fail problem("the recordings are too long to add up")
-    recordings.push(Recording { path: file.path, start, end })
+    recordings.push(Recording { path: file.path, sheet: sheet_at, start, end })
   }
 }
 

@@ -1,5 +1,6 @@
 // All of the program's reading and writing of files.
 import cli
+import error
 import file_trees
 import io
 import system
@@ -7,7 +8,9 @@ import ./audio
 import ./concert { AudioFile, Concert, Source }
 import ./encoding
 import ./frames { Frames }
-import ./problem { problem }
+import ./new_audio { Input, NewFile }
+import ./plan { Plan }
+import ./problem { Problem, problem }
 import ./sheet
 
 pub fn read_text(path: Path) -> Text {
@@ -90,8 +93,9 @@ fn names_in(path: Str) -> List<Text> {
   path.split('/').filter(name => name != "" and name != ".").map(name => "{name}")
 }
 
-// The file may be anywhere, so only pass a path that the user has typed after --length.
-fn as_path(typed_path: Str) -> Path { system.any_path(typed_path) }
+// The file may be anywhere, so only pass a path that the user has typed after --length, or one that
+// `measure` has accepted. Each of a concert's recordings has one or the other.
+fn as_path(path: Str) -> Path { system.any_path(path) }
 
 // Looks a file up without opening it. --length is also for files that we can't reach, whatever the
 // reason is.
@@ -103,19 +107,24 @@ fn identify(typed_path: Str) -> Identity {
 
 // A length is trusted if we can't tell what its file holds, whatever the reason is.
 fn check_length(given: Frames, typed_path: Str, folder: system.Setting) {
-  found = capacity(as_path(typed_path), "{folder}") catch _ { none }
-  if found is some(most) and given > most {
+  most = capacity(as_path(typed_path), "{folder}") catch _ { return }
+  if given > most {
     (typed, held) = (frames.format(given), frames.format(most))
     fail problem("the --length of {typed_path} is {typed}, but it holds at most {held}")
   }
 }
 
-// Only a plain file in the sheet's folder is opened. To read a pipe would wait for its writer.
-fn capacity(path: Path, folder: Path) -> Frames? {
-  stat = try io.stat(path)
-  if stat.kind is not :file or not io.is_within(path, folder) { return none }
-  file = io.open(path)
+fn capacity(path: Path, folder: Path) -> Frames {
+  file = open_inside(path, folder)
   audio.capacity(file.size(), (at, count) => file.read_exact(at, count))
+}
+
+// Only a plain file in the sheet's folder is opened. To read a pipe would wait for its writer.
+fn open_inside(path: Path, folder: Path) -> io.File {
+  stat = io.stat(path) else fail io.error(path, :missing)
+  if stat.kind is not :file { fail problem("it isn't a plain file") }
+  if not io.is_within(path, folder) { fail problem("it isn't inside the sheet's folder") }
+  io.open(path)
 }
 
 // The sheet may be someone else's, so it can only have us open files that are in its own folder.
@@ -133,8 +142,55 @@ fn measure(folder: system.Setting, name: Str) -> (Frames, Identity) {
   }
 }
 
-// The folder appears with both files or not at all, and never replaces anything.
-pub fn save(folder: Path, sheet_text: Str, ranges_text: Str) {
+// Returns each recording that a range uses, by its position in the concert.
+pub fn read_inputs(sheets: [cli.File], whole: Concert, recut: Plan) -> Map<Size, Input> {
+  var inputs = Map<Size, Input>()
+  for range in recut.cuts.flat_map(cut => cut.ranges) {
+    if inputs.has(range.recording) { continue }
+    recording = whole.recordings[range.recording]
+    folder = sheets[recording.sheet].setting().parent_folder()
+    inputs[range.recording] = read_input(recording.path, "{folder}")
+  }
+
+  inputs
+}
+
+fn read_input(path: Str, folder: Path) -> Input {
+  {
+    file = open_inside(as_path(path), folder)
+    stat = file.stat()
+    Input { path, stat, sound: audio.find_sound((at, count) => file.read_exact(at, count)) }
+  } catch e {
+    fail match e {
+      Problem(reason) => cannot_copy(path, reason.message)
+      io.Error(failure) => cannot_copy(path, "{failure.reason}")
+    }
+  }
+}
+
+// The file is opened for each block, as a concert may have more recordings than can be open at
+// once.
+fn read_block(input: Input, at: Int, count: Int) -> List<u8> {
+  {
+    file = io.open(as_path(input.path))
+    block = file.read_exact(at, count) else fail cannot_copy(input.path, "it ends too soon")
+
+    // The inode isn't compared, because on a recorder's FAT card it can change by itself.
+    stat = file.stat()
+    if stat.size != input.stat.size or stat.modified != input.stat.modified {
+      fail cannot_copy(input.path, "it changed while it was being read")
+    }
+
+    block
+  } catch io.Error(e) {
+    fail cannot_copy(input.path, "{e.reason}")
+  }
+}
+
+fn cannot_copy(path: Str, reason: Str) -> Problem { problem("can't copy from {path}: {reason}") }
+
+// The folder appears with all of its files or not at all, and never replaces anything.
+pub fn save(folder: Path, sheet_text: Str, ranges_text: Str, new_files: [NewFile]) {
   claim never uses files except [
     files.read,
     file_trees.save_tree_with,
@@ -154,6 +210,7 @@ pub fn save(folder: Path, sheet_text: Str, ranges_text: Str) {
 
   options = system.TreeOptions {
     max_total_bytes: Size.largest(),
+    max_entries: Size.largest(),
     mode: 0o666,
     allow_empty_target: true,
   }
@@ -161,7 +218,8 @@ pub fn save(folder: Path, sheet_text: Str, ranges_text: Str) {
   file_trees.save_tree_with(folder, options, (edit tree) => {
     tree.add_file("recut.cue", add => add(sheet_text))
     tree.add_file("ranges.csv", add => add(ranges_text))
-  }) catch e {
+    for file in new_files { tree.add_file(file.name, add => file.write(read_block, add)) }
+  }) catch error.Error(e) {
     fail problem("can't make the new folder {folder}: {e.reason}")
   }
 }

@@ -6,6 +6,7 @@ import ./draft
 import ./files
 import ./frames { Frames }
 import ./layout { Layout }
+import ./new_audio { NewFile }
 import ./order
 import ./plan
 
@@ -28,6 +29,7 @@ data Cut {
   order: cli.File,             // the running order
   out: cli.File,               // a new folder, for recut.cue and ranges.csv
   layout: Layout = :one_file,  // how the new audio is divided into files
+  audio: Bool,                 // write the new WAV files too
 }
 
 Options is cli.Cli { length as "--length AUDIO=MM:SS:FF", command as "COMMAND" }
@@ -57,8 +59,9 @@ fn print_draft(sheets: [cli.File], lengths: Map<Text, Frames>) {
 }
 
 fn cut(sheets: [cli.File], lengths: Map<Text, Frames>, options: Cut) {
-  // Both files are written from one plan, which was made from this run's sheets, order and layout.
-  claim before files.save(folder, sheet_text, ranges_text) {
+  // All the files are written from one plan, which was made from this run's sheets, order and
+  // layout.
+  claim before files.save(folder, sheet_text, ranges_text, new_files) {
     folder == options.out.path()
       and last files.read_concert(sheets_read, lengths_used) returned concert
       and sheets_read == sheets
@@ -74,6 +77,18 @@ fn cut(sheets: [cli.File], lengths: Map<Text, Frames>, options: Cut) {
       and new_layout == options.layout
       and sheet_text == made.sheet.format()
       and ranges_text == made.format_ranges(concert)
+      and if options.audio {
+        last files.read_inputs(input_sheets, input_concert, input_plan) returned inputs
+          and input_sheets == sheets
+          and input_concert == concert
+          and input_plan == made
+          and last new_audio.assemble(audio_plan, audio_inputs) returned assembled
+          and audio_plan == made
+          and audio_inputs == inputs
+          and new_files == assembled
+      } else {
+        new_files.is_empty()
+      }
   }
 
   claim if succeeds { files.save returned _ }
@@ -84,7 +99,12 @@ fn cut(sheets: [cli.File], lengths: Map<Text, Frames>, options: Cut) {
     fail e.at(options.order.text())
   }
 
-  files.save(options.out.path(), recut.sheet.format(), recut.format_ranges(whole))
+  var new_files = List<NewFile>()
+  if options.audio {
+    new_files = new_audio.assemble(recut, files.read_inputs(sheets, whole, recut))
+  }
+
+  files.save(options.out.path(), recut.sheet.format(), recut.format_ranges(whole), new_files)
 }
 
 fn main() -> u8 {

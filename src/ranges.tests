@@ -1,7 +1,7 @@
 const recordings: List<Recording> = [
-  Recording { path: "a", start: 0, end: 10 },
-  Recording { path: "empty", start: 10, end: 10 },
-  Recording { path: "b", start: 10, end: 30 },
+  Recording { path: "a", sheet: 0, start: 0, end: 10 },
+  Recording { path: "empty", sheet: 0, start: 10, end: 10 },
+  Recording { path: "b", sheet: 0, start: 10, end: 30 },
 ]
 
 test "a stretch of one recording is one range" {

@@ -57,6 +57,22 @@ pub fn extensible(plain: [u8], used_bits: Int, channel_mask: u32) -> List<u8> {
   concat([[254, 255], plain[2..], [22, 0, u8(used_bits), 0], channel_mask.le_bytes(), guid])
 }
 
+// A whole file, with no other chunks. `format` is the body of its format chunk.
+pub fn wav_file(format: [u8], sound: [u8]) -> List<u8> {
+  body = concat([
+    "WAVE",
+    chunk("fmt ", u32(format.size), format),
+    chunk("data", u32(sound.size), sound),
+    List.filled(sound.size % 2, u8(0)),
+  ])
+  chunk("RIFF", u32(body.size), body)
+}
+
+// Each byte is one sample.
+pub fn letters_wav(rate: Int, sound: [u8]) -> List<u8> {
+  wav_file(plain_format(1, 1, rate, 8), sound)
+}
+
 pub fn silent_wav(rate: u32, samples: u32) -> List<u8> {
   silence = List.filled(samples * 4, u8(0))
   chunk("RIFF", 36 + samples * 4, concat([

@@ -1,0 +1,74 @@
+// The audio files that the new sheet names, and how to copy their samples.
+import system
+import ./audio { Sound }
+import ./plan { Plan }
+import ./problem { problem }
+import ./ranges { Range }
+
+// A recording that we can copy from. `stat` is from when its header was read.
+pub data Input { path: Text, stat: system.Stat, sound: Sound }
+
+// A range, and the recording that it's from.
+pub data Piece { input: Input, range: Range }
+
+pub type NewFile { pub readonly name: Text, pieces: List<Piece> }
+  // Whichever recording a sample is from, the file's header says rightly how to play it.
+  claim @pieces.size > 0 and every piece in @pieces {
+    piece.input.sound.format.encoding == @pieces[0].input.sound.format.encoding
+  }
+
+// `inputs` has each recording that a range uses, by its position in the concert.
+pub fn assemble(recut: Plan, inputs: Map<Size, Input>) -> List<NewFile> {
+  var files = List<NewFile>()
+  for cut in recut.cuts {
+    target = cut.track.start.file
+    for range in cut.ranges {
+      input = inputs.get(range.recording) else panic("each range's recording has been looked at")
+      piece = Piece { input, range }
+      if target == files.size {
+        files.push(NewFile { name: recut.sheet.files[target], pieces: [piece] })
+      } else {
+        files[target].add(piece)
+      }
+    }
+  }
+
+  files
+}
+
+fn NewFile.add(edit self, take piece: Piece) {
+  first = @pieces[0].input
+  if piece.input.sound.format.encoding != first.sound.format.encoding {
+    fail problem("{first.describe()} and {piece.input.describe()} can't both go into {@name}")
+  }
+
+  @pieces.push(piece)
+}
+
+fn Input.describe(self) -> Text { "{@path} ({@sound.format.encoding.describe()})" }
+
+// Passes the whole file to `add`, and holds only about `block_bytes` of it at a time.
+// `read(input, at, count)` returns that many of a recording's bytes.
+pub fn NewFile.write<E>(
+  self,
+  read: fn(Input, Int, Int) -> List<u8> fails E,
+  add: fn([u8]) fails E,
+  block_bytes: Int = 1 << 20,
+) {
+  format = @pieces[0].input.sound.format
+  samples_per_frame = format.encoding.samples_per_frame()
+  bytes_per_sample = format.encoding.bytes_per_sample()
+  block_samples = block_bytes.ceil_div(bytes_per_sample)
+  samples = @pieces.sum(piece => piece.range.end - piece.range.start) * samples_per_frame
+
+  add(format.header(samples))
+  for piece in @pieces {
+    (start, end) = (piece.range.start * samples_per_frame, piece.range.end * samples_per_frame)
+    for first in start..end by block_samples {
+      at = piece.input.sound.at + first * bytes_per_sample
+      add(read(piece.input, at, min(block_samples, end - first) * bytes_per_sample))
+    }
+  }
+
+  add(format.padding(samples))
+}
