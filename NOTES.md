@@ -45,7 +45,7 @@
 - Each recording that a range uses has to be a WAV, RF64 or BW64 file that really lies in its sheet's folder, however its path is spelled. Its samples are integers of 8, 16, 24 or 32 bits or floats of 32, at a rate that's a multiple of 75.
 - The recordings in one new file have to agree in rate, channels, bits, and integer or float. Their kinds of header and their channel masks may differ.
 - A new file has the format and any channel mask of the recording that's heard first in it, and no other chunk, not even `fact`. It's RF64 only if its size doesn't fit an ordinary header.
-- A recording that changes while it's being copied stops the cut.
+- A recording whose size or modification time changes while it's being copied stops the cut.
 - There's a warning wherever a track runs on from a recording with no `--length` into the next of the same sheet, and part of a frame is left out. A recording that's shorter than a frame gets one of its own. Warnings are printed once the folder is saved.
 - A splice is the new order's start, its end, and any place between two tracks that didn't follow one another in the concert with no frame left out between.
 - `--fade` fades out the end of applause that ends at a splice, and fades in the start of an introduction that begins at one. If either is shorter than the fade, the fade takes just its length.

@@ -8,6 +8,7 @@ import ./model { Model, Performance, Short }
 import ./samples {
   chunk, extensible, flac_file, format_chunk, letters_wav, plain_format, silent_wav, wav_file,
 }
+import ./sound_model { Recorder, SoundModel }
 
 const concert_sheet = """
   PERFORMER "The Fermatas"
@@ -647,5 +648,28 @@ test "a recording that's rescued by a --length is copied" with scenarios {
     write_file("order.txt", "play 1")
     expect run_command("cut a.cue --length a.wav=00:01:15 {with_audio}") == CommandResult {}
     expect read_file_bytes("new/recut.wav") == warm_up(90)
+  })
+}
+
+test "any concert's audio comes out as the model says, bit for bit" (
+  first: Performance,
+  rest: List<Performance>,
+  is_one_file: Bool,
+  recorder: Recorder,
+) with scenarios {
+  expected = Model([first] + rest, is_one_file)
+  sound = SoundModel(expected, recorder)
+  options = "{with_audio} --layout {if is_one_file { "one-file" } else { "file-per-track" }}"
+  with_tool(() => {
+    for at, text in expected.sheets { write_file("{at}.cue", text) }
+    for (name, bytes) in sound.recordings() { write_file(name, bytes) }
+    write_file("order.txt", expected.order)
+    expect run_command("cut {expected.sheet_names()} {sound.length_options()} {options}")
+      == CommandResult {}
+    expect read_file("new/recut.cue") == expected.new_sheet
+    expect model.copy_ranges(read_file("new/ranges.csv") else "") == expected.new_audio
+    for name, _ in expected.new_audio {
+      expect read_file_bytes("new/{name}") == sound.new_file(expected, name)
+    }
   })
 }

@@ -66,7 +66,7 @@ pub type Model {
   pub new_audio: Map<Text, List<Sound>> = Map(),
 }
 
-fn time(n: Int) -> Text {
+pub fn time(n: Int) -> Text {
   "{(n / 4500).zero_pad(2)}:{(n % 4500 / 75).zero_pad(2)}:{(n % 75).zero_pad(2)}"
 }
 
@@ -115,10 +115,11 @@ pub fn Model.new(performances: [Performance], is_one_file: Bool) -> Model {
 
 // The part of the command line that names the sheets, as 0.cue and up, and gives their lengths.
 pub fn Model.arguments(self) -> Text {
-  sheets = List.filled_by(@sheets.size, i => "{i}.cue")
   lengths = List.filled_by(@lengths.size, i => "--length {i}.wav={time(@lengths[i])}")
-  (sheets + lengths).join(" ")
+  "{@sheet_names()} {lengths.join(" ")}"
 }
+
+pub fn Model.sheet_names(self) -> Text { List.filled_by(@sheets.size, i => "{i}.cue").join(" ") }
 
 fn Model.write(edit self, text: Str) { @sheets[@sheets.size - 1].add(text) }
 
