@@ -4,8 +4,11 @@ import ./frames { Frames, frames_per_second }
 import ./problem { problem }
 import ./wav { Format, max_format_bytes, parse_format }
 
+// `spare_samples` follow the last whole frame.
+pub data Length { frames: Frames, spare_samples: Int }
+
 // `read(at, count)` returns that many of the file's bytes, or none if the file ends first.
-pub fn length<E>(file_size: Size, read: fn(Int, Int) -> List<u8>? fails E) -> Frames {
+pub fn length<E>(file_size: Size, read: fn(Int, Int) -> List<u8>? fails E) -> Length {
   start = read(0, 26) else fail problem("it's too short to be audio")
   if is_wav(start) { return wav_length(wav_header(read), file_size) }
   if not start.starts_with("fLaC") { fail problem("it isn't a WAV or a FLAC file") }
@@ -15,7 +18,7 @@ pub fn length<E>(file_size: Size, read: fn(Int, Int) -> List<u8>? fails E) -> Fr
 // The most that the file can hold. A WAV file's header may never have been finished, so all that
 // follows the start of its sound counts.
 pub fn capacity<E>(file_size: Size, read: fn(Int, Int) -> List<u8>? fails E) -> Frames {
-  if not (read(0, 12) is some(start) and is_wav(start)) { return length(file_size, read) }
+  if not (read(0, 12) is some(start) and is_wav(start)) { return length(file_size, read).frames }
   header = wav_header(read)
   samples = (file_size - header.sound_at) / header.format.bytes_per_sample
   if samples > 0 { whole_frames(samples, header.format.samples_per_second) } else { 0 }
@@ -39,6 +42,11 @@ fn is_wav(start: [u8]) -> Bool {
   (start[..4].utf8() else "") is "RIFF" | "RF64" | "BW64" and start[8..].starts_with("WAVE")
 }
 
+fn Length.new(samples: Size, samples_per_second: Int) -> Length {
+  frames = whole_frames(samples, samples_per_second)
+  Length { frames, spare_samples: samples - frames * samples_per_second / frames_per_second }
+}
+
 // Part of a frame at the end isn't counted, so no range can reach past the last sample.
 fn whole_frames(samples: Size, samples_per_second: Int) -> Frames {
   claim if succeeds {
@@ -50,12 +58,12 @@ fn whole_frames(samples: Size, samples_per_second: Int) -> Frames {
   samples * frames_per_second / samples_per_second
 }
 
-fn flac_length<E>(start: [u8], file_size: Size, read: fn(Int, Int) -> List<u8>? fails E) -> Frames {
+fn flac_length<E>(start: [u8], file_size: Size, read: fn(Int, Int) -> List<u8>? fails E) -> Length {
   // `bits` has the rate in 20 bits, 8 bits about the samples, and the count of samples in 36.
   (some(block_size), some(bits)) =
     (start.be16(10), start.be64(18)) else panic("the caller read 26 bytes")
   samples = Int(bits & 0xf_ffff_ffff)
-  frames = whole_frames(samples, Int(bits >> 44))
+  stated = Length(samples, Int(bits >> 44))
 
   count = min(file_size, flac.max_ending_bytes)
   if not (read(file_size - count, count) is some(ending)
@@ -63,7 +71,7 @@ fn flac_length<E>(start: [u8], file_size: Size, read: fn(Int, Int) -> List<u8>? 
     fail problem("it doesn't end where its header says")
   }
 
-  frames
+  stated
 }
 
 // This is enough to measure a file by. The whole chunk has `size` bytes, from byte `at`.
@@ -73,7 +81,7 @@ data WavFormat { samples_per_second: Int, bytes_per_sample: Int, at: Int, size: 
 // The sizes are those that the header gives for the sound, in bytes.
 data WavHeader { format: WavFormat, sound_at: Int, size: u32, large_size: u64? }
 
-fn wav_length(header: WavHeader, file_size: Size) -> Frames {
+fn wav_length(header: WavHeader, file_size: Size) -> Length {
   room = file_size - header.sound_at
   if header.large_size is none and room > u32.max_value() {
     fail problem("it's too large for its header to be right")
@@ -81,7 +89,7 @@ fn wav_length(header: WavHeader, file_size: Size) -> Frames {
 
   bytes = header.large_size else u64(header.size)
   if bytes > room { fail problem("it's shorter than its header says") }
-  whole_frames(Int(bytes) / header.format.bytes_per_sample, header.format.samples_per_second)
+  Length(Int(bytes) / header.format.bytes_per_sample, header.format.samples_per_second)
 }
 
 fn wav_header<E>(read: fn(Int, Int) -> List<u8>? fails E) -> WavHeader {

@@ -7,7 +7,9 @@ import ./samples {
 }
 
 // Measures a file that has `extra` bytes of audio after these.
-fn measure(bytes: [u8], extra: Size = 0) -> Int {
+fn measure(bytes: [u8], extra: Size = 0) -> Int { length_of(bytes, extra).frames }
+
+fn length_of(bytes: [u8], extra: Size = 0) -> Length {
   length(bytes.size + extra, (at, count) => bytes.slice(at, at + count).map(part => copy part))
 }
 
@@ -25,6 +27,13 @@ test "only a WAV file's whole frames count" {
   expect measure(silent_wav(44_100, 588 * 3)) == 3
   expect measure(silent_wav(44_100, 588 * 3 - 1)) == 2
   expect measure(silent_wav(48_000, 48_000)) == 75
+}
+
+test "the samples after the last whole frame are counted" {
+  spare: u32 = each(0, 1, 587)
+  expect length_of(silent_wav(44_100, 588 * 3 + spare))
+    == Length { frames: 3, spare_samples: spare }
+  expect length_of(flac_file(7, 16, false)) == Length { frames: 0, spare_samples: 7 }
 }
 
 test "a recorder's own chunks are skipped, with their padding" {
@@ -151,13 +160,13 @@ test "a header that can't be trusted gives no length" {
 // Reads a file that has these bytes and then 2 GiB of one other byte, and counts the reads.
 fn reads_to_measure(start: [u8], filler: u8) -> Int {
   var reads = 0
-  _ = length(start.size + (1 << 31), (at, count) => {
+  _ = (length(start.size + (1 << 31), (at, count) => {
     reads += 1
     if reads > 1000 or at + count > start.size + (1 << 31) { return none }
     var bytes = copy start[min(at, start.size)..].first_items(count)
     bytes.grow_to(count, filler)
     bytes
-  }) catch _ {
+  }).frames) catch _ {
     0
   }
 

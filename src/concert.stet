@@ -5,7 +5,9 @@ import ./problem { Problem, problem }
 import ./sheet { Index, Sheet, Tag, Track }
 import ./credits
 
-pub data AudioFile { path: Text, length: Frames }
+// `spare_samples` follow the last whole frame, and are left out. They aren't counted if the user
+// gave the length.
+pub data AudioFile { path: Text, length: Frames, spare_samples: Int = 0 }
 
 // A sheet, and an AudioFile for each of its FILE lines.
 pub data Source { path: Text, sheet: Sheet, files: List<AudioFile> }
@@ -13,7 +15,8 @@ pub data Source { path: Text, sheet: Sheet, files: List<AudioFile> }
 
 // Where an audio file is on the timeline. Here and elsewhere, `end` is the first frame after it.
 // `sheet` is a position in the concert's sheets.
-pub data Recording { path: Text, sheet: Size, start: Frames, end: Frames } where start <= end
+pub data Recording { path: Text, sheet: Size, start: Frames, end: Frames, spare_samples: Int = 0 }
+  where start <= end
 
 // The gap before a song runs from `gap_start` to `start`, and may be empty. `name` is what the
 // running order calls it: its track number, such as 3, or with several sheets, such as 2.3.
@@ -201,7 +204,13 @@ fn add_recordings(edit recordings: List<Recording>, files: [AudioFile], sheet_at
   for file in files {
     start = total_length(recordings)
     end = start.checked_add(file.length) else fail problem("the recordings are too long to add up")
-    recordings.push(Recording { path: file.path, sheet: sheet_at, start, end })
+    recordings.push(Recording {
+      path: file.path,
+      sheet: sheet_at,
+      start,
+      end,
+      spare_samples: file.spare_samples,
+    })
   }
 }
 

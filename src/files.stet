@@ -4,7 +4,7 @@ import error
 import file_trees
 import io
 import system
-import ./audio
+import ./audio { Length }
 import ./concert { AudioFile, Concert, Source }
 import ./encoding
 import ./frames { Frames }
@@ -56,7 +56,7 @@ fn read_source(
     path = audio_path(folder, name)
     (length, identity) = if lengths.get(path) is some(given) {
       check_length(given, path, folder)
-      (given, identify(path))
+      (Length { frames: given, spare_samples: 0 }, identify(path))
     } else {
       measure(folder, name) catch e {
         fail problem("can't tell how long {path} is: {e.message}. Add --length \"{path}=MM:SS:FF\"")
@@ -67,7 +67,7 @@ fn read_source(
       fail problem("{other} is used twice, the second time as {path}")
     }
 
-    audio_files.push(AudioFile { path, length })
+    audio_files.push(AudioFile { path, length: length.frames, spare_samples: length.spare_samples })
   }
 
   Source { path: file.text(), sheet: parsed, files: audio_files }
@@ -128,7 +128,7 @@ fn open_inside(path: Path, folder: Path) -> io.File {
 }
 
 // The sheet may be someone else's, so it can only have us open files that are in its own folder.
-fn measure(folder: system.Setting, name: Str) -> (Frames, Identity) {
+fn measure(folder: system.Setting, name: Str) -> (Length, Identity) {
   outside = problem("it isn't inside the sheet's folder")
   relative = relative_path(name) else fail outside
   path = folder.inside(relative) else fail outside

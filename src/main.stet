@@ -2,6 +2,7 @@
 import cli
 import io
 import system
+import ./clicks
 import ./draft
 import ./files
 import ./frames { Frames }
@@ -105,6 +106,11 @@ fn cut(sheets: [cli.File], lengths: Map<Text, Frames>, options: Cut) {
   }
 
   files.save(options.out.path(), recut.sheet.format(), recut.format_ranges(whole), new_files)
+  if options.audio {
+    for warning in clicks.warnings(recut, whole) {
+      Log.line("recut: warning: {system.unquoted_line(warning)}")
+    }
+  }
 }
 
 fn main() -> u8 {

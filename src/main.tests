@@ -651,6 +651,49 @@ test "a recording that's rescued by a --length is copied" with scenarios {
   })
 }
 
+// The first song's applause runs on from p.wav, which ends with 3 samples of a frame of 4.
+fn with_applause_across_recordings(scene: fn()) {
+  with_tool(() => {
+    write_file(
+      "p.cue",
+      """
+        FILE "p.wav" WAVE
+          TRACK 01 AUDIO
+            TITLE "One"
+            INDEX 01 00:00:00
+          TRACK 02 AUDIO
+            TITLE "Two"
+            INDEX 00 00:00:01
+        FILE "q.wav" WAVE
+            INDEX 01 00:00:01
+          TRACK 03 AUDIO
+            TITLE "Three"
+            INDEX 01 00:00:02
+        """,
+    )
+    write_file("p.wav", letters_wav(300, "abcdefghxyz"))
+    write_file("q.wav", letters_wav(300, "ABCDEFGHIJKL"))
+    write_file("order.txt", "play 1\nplay 3\ngap 2 applause")
+    scene()
+  })
+}
+
+const click_warning = "recut: warning: recut.wav may click at 00:00:02, where it leaves out 3 samples from the end of p.wav\n"
+
+test "--audio warns of part of a frame that's left out in mid-track" with scenarios {
+  with_applause_across_recordings(() => {
+    expect run_command("cut p.cue {with_audio}") == CommandResult { stderr: click_warning }
+    expect read_file_bytes("new/recut.wav") == letters_wav(300, "abcdefghABCDIJKL")
+  })
+}
+
+test "there's no warning without --audio, or of a recording that has a --length" with scenarios {
+  with_applause_across_recordings(() => {
+    options = each("", "--audio --length p.wav=0:0:2")
+    expect run_command("cut p.cue --order order.txt --out new {options}") == CommandResult {}
+  })
+}
+
 test "any concert's audio comes out as the model says, bit for bit" (
   first: Performance,
   rest: List<Performance>,
@@ -665,7 +708,7 @@ test "any concert's audio comes out as the model says, bit for bit" (
     for (name, bytes) in sound.recordings() { write_file(name, bytes) }
     write_file("order.txt", expected.order)
     expect run_command("cut {expected.sheet_names()} {sound.length_options()} {options}")
-      == CommandResult {}
+      == CommandResult { stderr: sound.warnings(expected) }
     expect read_file("new/recut.cue") == expected.new_sheet
     expect model.copy_ranges(read_file("new/ranges.csv") else "") == expected.new_audio
     for name, _ in expected.new_audio {

@@ -41,9 +41,9 @@ pub data Performance {
 }
 
 // A frame of sound: the name of the file that it was recorded in, and its position there.
-type Sound = (Text, Int)
+pub type Sound = (Text, Int)
 
-type Song {
+pub data Song {
   number: Int,  // counted through the whole concert
   name: Text,   // as the running order has it
   is_in_later_sheet: Bool,
@@ -54,6 +54,13 @@ type Song {
   applause: List<Sound> = [],
 }
 
+pub fn Song.frames(self) -> List<Sound> {
+  @introduction + @sections.flat_map(part => part) + @applause
+}
+
+// A song as it's played, from frame `start` of a new file.
+pub data Played { file: Text, start: Int, song: Song }
+
 pub type Model {
   has_several_sheets: Bool,
   pub sheets: List<Text> = [],
@@ -61,7 +68,9 @@ pub type Model {
   tracks_in_sheet: Int = 0,
   pub order: Text = "",
   pub lengths: List<Int> = [],
+  pub sheet_of_file: List<Int> = [],
   songs: List<Song> = [],
+  pub played: List<Played> = [],
   pub new_sheet: Text = "",
   pub new_audio: Map<Text, List<Sound>> = Map(),
 }
@@ -133,6 +142,7 @@ fn Model.start_sheet(edit self, credits: [Credit]) {
 fn Model.start_file(edit self) {
   @write("FILE \"{@lengths.size}.wav\" WAVE\n")
   @lengths.push(0)
+  @sheet_of_file.push(@sheets.size)
 }
 
 fn Model.mark(edit self, index: Int) {
@@ -220,6 +230,7 @@ fn Model.play(edit self, song: Song, number: Int, file: Str) {
   if not @new_audio.has(file) { @new_sheet.add("FILE \"{file}\" WAVE\n") }
   @new_sheet.add("  TRACK {number.zero_pad(2)} AUDIO\n{tags(song.number, @new_credits(song))}")
   edit audio = @new_audio.get_or_insert(file, [])
+  @played.push(Played { file, start: audio.size, song })
   if not song.introduction.is_empty() { @new_sheet.add("    INDEX 00 {time(audio.size)}\n") }
   audio.extend(song.introduction)
   for at, section in song.sections {

@@ -72,3 +72,27 @@ pub fn SoundModel.new_file(self, concert: Model, name: Str) -> List<u8> {
 
   wav_file(@recording(frames[0].0).format, sound)
 }
+
+fn number_of(name: Str) -> Int {
+  name.trim_suffix(".wav").to_int() else panic("it's like 0.wav")
+}
+
+pub fn SoundModel.warnings(self, concert: Model) -> Text {
+  var text = ""
+  for track in concert.played {
+    sources = track.song.frames().map(((name, _)) => number_of(name))
+    for name, recorded in @takes {
+      number = number_of(name)
+      heard = sources.count(source => source <= number)
+      runs_on = 0 < heard < sources.size
+        and concert.sheet_of_file[number] == concert.sheet_of_file[number + 1]
+      if runs_on and not recorded.has_length and recorded.spare_samples > 0 {
+        lost = "{recorded.spare_samples} sample{if recorded.spare_samples == 1 { "" } else { "s" }}"
+        text.add("recut: warning: {track.file} may click at {model.time(track.start + heard)}, ")
+        text.add("where it leaves out {lost} from the end of {name}\n")
+      }
+    }
+  }
+
+  text
+}
