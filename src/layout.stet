@@ -7,14 +7,15 @@ import ./sheet { Index, Track }
 
 pub type Layout = one_file | file_per_track
 
-// A track of the new sheet, and the ranges that fill its file from `start` to `end`.
-pub data Cut { track: Track, start: Frames, end: Frames, ranges: List<Range> }
+// A track of the new sheet, and the ranges that put its excerpt in its file, from `start` to `end`.
+pub data Cut { track: Track, excerpt: Excerpt, start: Frames, end: Frames, ranges: List<Range> }
 
 // The ranges copy the excerpt and nothing else, and each index moves just as far as the sound does.
 spec fn reproduces(cut: Cut, file: Int, excerpt: Excerpt, whole: Concert) -> Bool {
   song = whole.songs[excerpt.song]
   shift = cut.start - excerpt.start
-  cut.end == excerpt.end + shift
+  cut.excerpt == excerpt
+    and cut.end == excerpt.end + shift
     and ranges.fill(cut.ranges, cut.start, cut.end)
     and ranges.move_by(cut.ranges, whole.recordings, shift)
     and points_at(cut.track.first_index(), file, excerpt.start + shift)
@@ -78,6 +79,7 @@ fn cut_excerpt(whole: Concert, excerpt: Excerpt, number: Int, start: Index) -> C
 
   Cut {
     track,
+    excerpt,
     start: start.frame,
     end: start.frame + (excerpt.end - excerpt.start),
     ranges: ranges.to_copy(whole.recordings, excerpt.start, excerpt.end, start.frame),

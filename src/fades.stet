@@ -1,0 +1,53 @@
+// Decides which parts of each track fade in and out.
+import ./concert { Concert }
+import ./excerpts { holds_its_song }
+import ./frames { Frames }
+import ./layout { Cut }
+
+// A track fades in from `start` up to `full_start`, and out from `full_end` up to `end`. These are
+// frames of its new file, and either fade may be empty.
+pub data Envelope { start: Frames, full_start: Frames, full_end: Frames, end: Frames }
+  where start <= full_start < full_end <= end
+
+// The cut is as long as its excerpt, which has the whole of its song.
+pub spec fn is_whole(cut: Cut, whole: Concert) -> Bool {
+  holds_its_song(cut.excerpt, whole) and cut.end - cut.start == cut.excerpt.end - cut.excerpt.start
+}
+
+// There are tracks at `at` and after it, which followed one another with nothing between them.
+spec fn runs_into_next(cuts: [Cut], at: Int) -> Bool {
+  0 <= at < cuts.size - 1 and cuts[at].excerpt.end == cuts[at + 1].excerpt.start
+}
+
+// Returns the envelope of the cut at `at`.
+pub fn envelope(cuts: [Cut], at: Size, whole: Concert, fade: Frames) -> Envelope {
+  proved require at < cuts.size and is_whole(cuts[at], whole)
+  claim result.start == cuts[at].start and result.end == cuts[at].end
+
+  // Only at a splice does an introduction fade in, or applause fade out.
+  claim {
+    kept = cuts[at].excerpt
+    introduction = whole.songs[kept.song].start - kept.start
+    applause = kept.end - whole.songs[kept.song].end
+    result.full_start - result.start
+        == (if runs_into_next(cuts, at - 1) { 0 } else { min(fade, introduction) })
+      and result.end - result.full_end
+        == (if runs_into_next(cuts, at) { 0 } else { min(fade, applause) })
+  }
+
+  cut = cuts[at]
+  song = whole.songs[cut.excerpt.song]
+  fade_in = if is_splice(cuts, at) { min(fade, song.start - cut.excerpt.start) } else { 0 }
+  fade_out = if is_splice(cuts, at + 1) { min(fade, cut.excerpt.end - song.end) } else { 0 }
+  Envelope {
+    start: cut.start,
+    full_start: cut.start + fade_in,
+    full_end: cut.end - fade_out,
+    end: cut.end,
+  }
+}
+
+// `place` is how many tracks come before it.
+fn is_splice(cuts: [Cut], place: Int) -> Bool {
+  place == 0 or place == cuts.size or cuts[place - 1].excerpt.end != cuts[place].excerpt.start
+}
