@@ -1,8 +1,10 @@
-// Decides which parts of each track fade in and out.
+// Decides which parts of each track fade in and out, and fades them.
 import ./concert { Concert }
 import ./excerpts { holds_its_song }
 import ./frames { Frames }
 import ./layout { Cut }
+import ./volume { Gain }
+import ./wav { Encoding }
 
 // A track fades in from `start` up to `full_start`, and out from `full_end` up to `end`. These are
 // frames of its new file, and either fade may be empty.
@@ -50,4 +52,30 @@ pub fn envelope(cuts: [Cut], at: Size, whole: Concert, fade: Frames) -> Envelope
 // `place` is how many tracks come before it.
 fn is_splice(cuts: [Cut], place: Int) -> Bool {
   place == 0 or place == cuts.size or cuts[place - 1].excerpt.end != cuts[place].excerpt.start
+}
+
+// `block` has whole samples of the track, beginning with sample `first` of its new file.
+pub fn Envelope.apply(self, edit block: [u8], first: Int, encoding: Encoding) {
+  // Between the fades, not a bit changes.
+  claim every at, byte in block {
+    in_file = first * encoding.bytes_per_sample() + at
+    frame_size = encoding.samples_per_frame() * encoding.bytes_per_sample()
+    if @full_start * frame_size <= in_file < @full_end * frame_size { byte == (old block)[at] }
+  }
+
+  (per_frame, size) = (encoding.samples_per_frame(), encoding.bytes_per_sample())
+  count = block.size / size
+
+  // These count samples from the start of the block, and may be outside it.
+  (start, full_start) = (@start * per_frame - first, @full_start * per_frame - first)
+  (full_end, end) = (@full_end * per_frame - first, @end * per_frame - first)
+  for at in 0..min(count, full_start) {
+    gain = Gain { numerator: at - start, denominator: full_start - start }
+    gain.apply(edit block[at * size..(at + 1) * size], encoding)
+  }
+
+  for at in max(0, full_end)..count {
+    gain = Gain { numerator: end - 1 - at, denominator: end - full_end }
+    gain.apply(edit block[at * size..(at + 1) * size], encoding)
+  }
 }
