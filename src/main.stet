@@ -31,12 +31,21 @@ data Cut {
   out: cli.File,               // a new folder, for recut.cue and ranges.csv
   layout: Layout = :one_file,  // how the new audio is divided into files
   audio: Bool,                 // write the new WAV files too
+  fade: FadeTime?,             // fade applause and introductions over this long at each splice
+} where audio or fade is none, "--fade needs --audio"
+
+data FadeTime { count: Frames }
+
+FadeTime is Shown, FromText {
+  misfit = "has to be MM:SS:FF"
+  fn text(self) -> Text { frames.format(@count) }
+  fn read(text: Str) -> FadeTime? { FadeTime { count: try frames.parse(text) } }
 }
 
 Options is cli.Cli { length as "--length AUDIO=MM:SS:FF", command as "COMMAND" }
 
 Cut is cli.Cli {
-  order as "--order FILE", out as "--out FOLDER", layout as "--layout"
+  order as "--order FILE", out as "--out FOLDER", layout as "--layout", fade as "--fade MM:SS:FF"
 }
 
 fn parse_lengths(arguments: [Text]) -> Map<Text, Frames> {
@@ -83,9 +92,13 @@ fn cut(sheets: [cli.File], lengths: Map<Text, Frames>, options: Cut) {
           and input_sheets == sheets
           and input_concert == concert
           and input_plan == made
-          and last new_audio.assemble(audio_plan, audio_inputs) returned assembled
+          and last new_audio.assemble(
+            audio_plan, audio_concert, audio_inputs, fade,
+          ) returned assembled
           and audio_plan == made
+          and audio_concert == concert
           and audio_inputs == inputs
+          and fade == (options.fade?.count else 0)
           and new_files == assembled
       } else {
         new_files.is_empty()
@@ -102,7 +115,8 @@ fn cut(sheets: [cli.File], lengths: Map<Text, Frames>, options: Cut) {
 
   var new_files = List<NewFile>()
   if options.audio {
-    new_files = new_audio.assemble(recut, files.read_inputs(sheets, whole, recut))
+    inputs = files.read_inputs(sheets, whole, recut)
+    new_files = new_audio.assemble(recut, whole, inputs, options.fade?.count else 0)
   }
 
   files.save(options.out.path(), recut.sheet.format(), recut.format_ranges(whole), new_files)

@@ -694,15 +694,59 @@ test "there's no warning without --audio, or of a recording that has a --length"
   })
 }
 
+test "--fade needs --audio, and a time" with scenarios {
+  with_letters(() => {
+    (options, message) = each(
+      ("--fade 00:01:00", "--fade needs --audio"),
+      ("--fade 00:00:00", "--fade needs --audio"),
+      ("--audio --fade 2", "has to be MM:SS:FF"),
+      ("--audio --fade 00:00:75", "has to be MM:SS:FF"),
+    )
+
+    ran = run_command("cut a.cue --order order.txt --out new {options}")
+    expect ran.exit_code == 2 and ran.stderr.contains(message)
+  })
+}
+
+test "introductions fade in and applause fades out, in a file for each track" with scenarios {
+  with_letters(() => {
+    expect run_command("cut a.cue {with_audio} --layout file-per-track --fade 00:00:02")
+      == CommandResult {}
+    expect read_file_bytes("new/01 Three.wav") == letters_wav(75, concat([[128, 120], "pqrst"]))
+    expect read_file_bytes("new/02 One.wav")
+      == letters_wav(75, concat([[128, 113], "cdef", [116, 128]]))
+  })
+}
+
+test "a long fade touches no song, and no gap between tracks that stay together" with scenarios {
+  with_letters(() => {
+    write_file("order.txt", "play 1\nplay 2\ngap 1 intro\ngap 2 split 00:00:01\ngap 3 applause")
+    expect run_command("cut a.cue {with_audio} --fade 00:03:00") == CommandResult {}
+    expect read_file_bytes("new/recut.wav")
+      == letters_wav(75, concat([[128, 113], "cdefghijkl", [114, 119, 124, 128]]))
+  })
+}
+
+test "a fade runs on across a change of recording" with scenarios {
+  with_applause_across_recordings(() => {
+    expect run_command("cut p.cue {with_audio} --fade 00:01:00")
+      == CommandResult { stderr: click_warning }
+    expect read_file_bytes("new/recut.wav")
+      == letters_wav(300, concat(["abcd", [105, 109, 113, 116, 105, 113, 121, 128], "IJKL"]))
+  })
+}
+
 test "any concert's audio comes out as the model says, bit for bit" (
   first: Performance,
   rest: List<Performance>,
   is_one_file: Bool,
   recorder: Recorder,
+  fade: Short,
 ) with scenarios {
   expected = Model([first] + rest, is_one_file)
   sound = SoundModel(expected, recorder)
-  options = "{with_audio} --layout {if is_one_file { "one-file" } else { "file-per-track" }}"
+  chosen = if is_one_file { "one-file" } else { "file-per-track" }
+  options = "{with_audio} --layout {chosen} --fade {model.time(fade)}"
   with_tool(() => {
     for at, text in expected.sheets { write_file("{at}.cue", text) }
     for (name, bytes) in sound.recordings() { write_file(name, bytes) }
@@ -712,7 +756,7 @@ test "any concert's audio comes out as the model says, bit for bit" (
     expect read_file("new/recut.cue") == expected.new_sheet
     expect model.copy_ranges(read_file("new/ranges.csv") else "") == expected.new_audio
     for name, _ in expected.new_audio {
-      expect read_file_bytes("new/{name}") == sound.new_file(expected, name)
+      expect read_file_bytes("new/{name}") == sound.new_file(expected, name, fade)
     }
   })
 }

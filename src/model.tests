@@ -47,6 +47,7 @@ pub data Song {
   number: Int,  // counted through the whole concert
   name: Text,   // as the running order has it
   is_in_later_sheet: Bool,
+  is_gap_left_out: Bool,
   credits: List<Credit>,
   sheet_credits: List<Credit>,
   introduction: List<Sound>,
@@ -202,6 +203,7 @@ fn Model.record_track(edit self, performance: Performance) {
     number,
     name,
     is_in_later_sheet: @sheets.size > 1,
+    is_gap_left_out: applause + introduction < gap.size,
     credits: performance.credits,
     sheet_credits: @sheet_credits,
     introduction: copy gap.last_items(introduction),

@@ -1,6 +1,9 @@
 // The audio files that the new sheet names, and how to copy their samples.
 import system
 import ./audio { Sound }
+import ./concert { Concert }
+import ./fades { Envelope }
+import ./frames { Frames }
 import ./plan { Plan }
 import ./problem { problem }
 import ./ranges { Range }
@@ -8,8 +11,8 @@ import ./ranges { Range }
 // A recording that we can copy from. `stat` is from when its header was read.
 pub data Input { path: Text, stat: system.Stat, sound: Sound }
 
-// A range, and the recording that it's from.
-pub data Piece { input: Input, range: Range }
+// A range, the recording that it's from, and how its track fades.
+data Piece { input: Input, range: Range, envelope: Envelope }
 
 pub type NewFile { pub readonly name: Text, pieces: List<Piece> }
   // Whichever recording a sample is from, the file's header says rightly how to play it.
@@ -18,13 +21,21 @@ pub type NewFile { pub readonly name: Text, pieces: List<Piece> }
   }
 
 // `inputs` has each recording that a range uses, by its position in the concert.
-pub fn assemble(recut: Plan, inputs: Map<Size, Input>) -> List<NewFile> {
+pub fn assemble(
+  recut: Plan,
+  whole: Concert,
+  inputs: Map<Size, Input>,
+  fade: Frames,
+) -> List<NewFile> {
+  proved require every cut in recut.cuts { fades.is_whole(cut, whole) }
+
   var files = List<NewFile>()
-  for cut in recut.cuts {
+  for at, cut in recut.cuts {
+    envelope = fades.envelope(recut.cuts, at, whole, fade)
     target = cut.track.start.file
     for range in cut.ranges {
       input = inputs.get(range.recording) else panic("each range's recording has been looked at")
-      piece = Piece { input, range }
+      piece = Piece { input, range, envelope }
       if target == files.size {
         files.push(NewFile { name: recut.sheet.files[target], pieces: [piece] })
       } else {
@@ -66,7 +77,10 @@ pub fn NewFile.write<E>(
     (start, end) = (piece.range.start * samples_per_frame, piece.range.end * samples_per_frame)
     for first in start..end by block_samples {
       at = piece.input.sound.at + first * bytes_per_sample
-      add(read(piece.input, at, min(block_samples, end - first) * bytes_per_sample))
+      var block = read(piece.input, at, min(block_samples, end - first) * bytes_per_sample)
+      in_new_file = piece.range.at * samples_per_frame + (first - start)
+      piece.envelope.apply(edit block, in_new_file, format.encoding)
+      add(block)
     }
   }
 

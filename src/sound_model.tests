@@ -1,7 +1,7 @@
 // Gives real samples to the frames of a `Model`, and works out the WAV files that `--audio` should
 // write. Like that model, it calls none of the program's code.
 import random
-import ./model { Model }
+import ./model { Model, Song, Sound }
 import ./samples { chunk, extensible, plain_format, wav_file }
 
 pub table Depth | tag: Int | bytes: Int {
@@ -62,15 +62,60 @@ fn SoundModel.recording(self, name: Str) -> read Take {
   @takes.get(name) else panic("every frame is from a recording")
 }
 
-pub fn SoundModel.new_file(self, concert: Model, name: Str) -> List<u8> {
-  frames = concert.new_audio.get(name) else panic("it's one of the concert's new files")
-  size = @recorder.samples_per_frame * @recorder.channels * @recorder.depth.bytes
-  var sound = List<u8>()
-  for (source, frame) in frames {
-    sound.extend(@recording(source).sound[frame * size..][..size])
+pub fn SoundModel.new_file(self, concert: Model, name: Str, fade: Int) -> List<u8> {
+  var samples = List<Sample>()
+  for at, track in concert.played {
+    if track.file != name { continue }
+    song = track.song
+    fade_in = if is_splice(concert.played.get(at - 1)?.song, song) { fade } else { 0 }
+    fade_out = if is_splice(song, concert.played.get(at + 1)?.song) { fade } else { 0 }
+    samples.append(@faded_in(@samples_of(song.introduction), fade_in))
+    for section in song.sections { samples.append(@samples_of(section)) }
+    samples.append(@faded_in(@samples_of(song.applause).reversed(), fade_out).reversed())
   }
 
-  wav_file(@recording(frames[0].0).format, sound)
+  frames = concert.new_audio.get(name) else panic("it's one of the concert's new files")
+  wav_file(@recording(frames[0].0).format, samples.flat_map(sample => sample))
+}
+
+fn is_splice(before: Song?, after: Song?) -> Bool {
+  (some(first), some(second)) = (before, after) else return true
+  second.number != first.number + 1 or second.is_gap_left_out
+}
+
+// The bytes of every channel.
+type Sample = List<u8>
+
+fn SoundModel.samples_of(self, frames: [Sound]) -> List<Sample> {
+  size = @recorder.channels * @recorder.depth.bytes
+  per_frame = @recorder.samples_per_frame
+  frames.flat_map(((source, frame)) => List.filled_by(per_frame, i => {
+    copy @recording(source).sound[(frame * per_frame + i) * size..][..size]
+  }))
+}
+
+fn SoundModel.faded_in(self, samples: [Sample], fade: Int) -> List<Sample> {
+  n = min(fade * @recorder.samples_per_frame, samples.size)
+  var faded = copy samples
+  for k in 0..n {
+    faded[k] = []
+    for value in samples[k].chunks(@recorder.depth.bytes) {
+      faded[k].append(@recorder.depth.multiply(value, k, n))
+    }
+  }
+
+  faded
+}
+
+fn Depth.multiply(self, value: [u8], k: Int, n: Int) -> List<u8> {
+  if self is :eight { return [u8(128 + (Int(value[0]) - 128) * k / n)] }
+  if self is :float and value.le32(0) is some(bits) {
+    return concat([F32(F64(F32.from_bits(bits)) * F64(k) / F64(n)).bits().le_bytes()])
+  }
+
+  var level = Int(i8.wrap(value[@bytes - 1]))
+  for byte in reverse value[..@bytes - 1] { level = level * 256 + byte }
+  copy u64.wrap(level * k / n).le_bytes()[..@bytes]
 }
 
 fn number_of(name: Str) -> Int {
