@@ -3,7 +3,9 @@
 import csv
 import itertools
 import os
+import pathlib
 import random
+import resource
 import subprocess
 import wave
 
@@ -29,6 +31,10 @@ def write_wav(path, sound):
 def read_wav(path):
     with wave.open(path) as file:
         return file.readframes(file.getnframes())
+
+
+def contents(folder):
+    return {path.name: path.read_bytes() for path in pathlib.Path(folder).iterdir()}
 
 
 def frames(sound, start, end):
@@ -74,6 +80,63 @@ def test_there_and_back():
     with open("joined/recut.cue", encoding="utf-8") as file:
         indexes = [line.split()[1:] for line in file if "INDEX" in line]
     assert indexes == [["01", "00:00:00"], ["00", "00:04:01"], ["01", "00:04:74"], ["01", "00:09:00"]]
+
+
+def test_the_audio_is_what_the_ranges_name():
+    write_wav("take.wav", random.Random(2).randbytes(2000 * BYTES_PER_FRAME))
+    titles = ["../Why? \\ Zoë\t", "é" * 300, "CON", ".git", "Wait...", "\u202e\x85\ufffd\U0010ffff\uef80"]
+    with open("take.cue", "w", encoding="utf-8") as file:
+        file.write("FILE take.wav WAVE\n")
+        for n, title in enumerate(titles, 1):
+            file.write(f'TRACK {n} AUDIO\nTITLE "{title}"\nINDEX 01 00:{n - 1}:{n - 1}\n')
+
+    order = "".join(f"play {n}\n" for n in range(len(titles), 0, -1))
+    for layout in ["one-file", "file-per-track"]:
+        copy_ranges(cut("take.cue", order, layout, f"{layout}-by-hand"), f"{layout}-by-hand")
+        cut("take.cue", order, layout, layout, "--audio", "--fade", "00:03:00")  # It's all song.
+        assert contents(layout) == contents(f"{layout}-by-hand")
+
+
+def test_audio_is_only_copied_from_a_file_in_the_folder():
+    os.mkdir("hall")
+    for path in ["hall/near.wav", "away.wav"]:
+        write_wav(path, b"x" * BYTES_PER_FRAME)
+    os.symlink("near.wav", "hall/in.wav")
+    os.symlink("../away.wav", "hall/out.wav")
+    os.mkfifo("hall/pipe.wav")
+    with open("order.txt", "w") as file:
+        file.write("play 1")
+    inside = ["near.wav", "in.wav", "../hall/near.wav", os.path.abspath("hall/near.wav")]
+    for n, name in enumerate(inside + ["out.wav", "../away.wav", os.path.abspath("away.wav"), "pipe.wav"]):
+        path, out = os.path.join("hall", name), f"from-hall-{n}"
+        with open("hall/a.cue", "w") as file:
+            file.write(f'FILE "{name}" WAVE\nTRACK 1 AUDIO\nINDEX 01 00:00:00\n')
+        command = ["cut", "hall/a.cue", f"--length={path}=00:00:01", "--order", "order.txt", "--out", out, "--audio"]
+        run = subprocess.run([os.environ["PROGRAM"], *command], capture_output=True, text=True, timeout=30)
+        if name in inside:
+            assert (run.returncode, run.stderr) == (0, ""), run
+            assert read_wav(f"{out}/recut.wav") == b"x" * BYTES_PER_FRAME
+        else:
+            reason = "a plain file" if name == "pipe.wav" else "inside the sheet's folder"
+            assert (run.returncode, run.stderr) == (1, f"recut: can't copy from {path}: it isn't {reason}\n"), run
+            assert not os.path.exists(out)
+
+
+def test_more_recordings_than_can_be_open_at_once():
+    os.mkdir("many")
+    with open("many/a.cue", "w") as file:
+        for n in range(1, 201):
+            write_wav(f"many/{n}.wav", bytes([n]) * BYTES_PER_FRAME)
+            file.write(f"FILE {n}.wav WAVE\nTRACK {n} AUDIO\nINDEX 01 00:00:00\n")
+    with open("order.txt", "w") as file:
+        file.writelines(f"play {n}\n" for n in range(1, 201))
+    command = ["cut", "many/a.cue", "--order", "order.txt", "--out", "from-many", "--audio"]
+    subprocess.run(
+        [os.environ["PROGRAM"], *command],
+        check=True,
+        preexec_fn=lambda: resource.setrlimit(resource.RLIMIT_NOFILE, (100, 100)),
+    )
+    assert read_wav("from-many/recut.wav") == b"".join(bytes([n]) * BYTES_PER_FRAME for n in range(1, 201))
 
 
 def test_a_link_is_the_same_recording():
@@ -165,6 +228,9 @@ def test_no_drift_after_a_month_of_songs():
 
 
 test_there_and_back()
+test_the_audio_is_what_the_ranges_name()
+test_audio_is_only_copied_from_a_file_in_the_folder()
+test_more_recordings_than_can_be_open_at_once()
 test_a_link_is_the_same_recording()
 test_two_sheets_are_refused_just_if_they_share_a_recording()
 test_a_length_is_only_checked_against_a_file_in_the_folder()
