@@ -90,6 +90,16 @@ pub fn make(whole: Concert, running_order: Order, new_layout: Layout) -> Plan {
     }
   }
 
+  // Each cut says which song it has, and where on the timeline its sound is from.
+  claim if succeeds {
+    every i, cut in result.cuts {
+      shift = cut.track.start.frame - whole.songs[running_order.songs[i]].start
+      cut.excerpt.song == running_order.songs[i]
+        and cut.excerpt.start + shift == cut.start
+        and cut.excerpt.end + shift == cut.end
+    }
+  }
+
   // Whatever the rules above say, nothing is heard twice.
   claim if succeeds { repeats_nothing(result.cuts) }
 

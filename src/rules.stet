@@ -1,7 +1,10 @@
 // Follows a track the whole way, from the sheet that it was read from to the new sheet and its
-// ranges. These claims don't mention the timeline, so they'd show up a slip in how it's defined.
+// ranges. The first claim doesn't mention the timeline, so it would show up a slip in how it's
+// defined.
 import ./concert { AudioFile, Concert, Recording, Source, are_end_to_end, file_count, track_count }
 import ./credits
+import ./fades
+import ./frames { Frames }
 import ./layout { Cut, Layout }
 import ./order { Order, is_order_for }
 import ./plan
@@ -90,6 +93,35 @@ pub proof fn a_track_keeps_its_sound_and_its_credits(
     }
 
     prove credits.keeps_tags(cut.track.tags, whole.tags, was.tags, source.sheet.tags)
+  }
+}
+
+// Whatever the rule for fades says, each frame of any song that a range copies is at full volume.
+pub proof fn a_fade_never_touches_a_song(
+  whole: Concert,
+  running_order: Order,
+  new_layout: Layout,
+  fade: Frames,
+  new_at: Size,
+) {
+  require is_order_for(running_order, whole) and new_at < running_order.songs.size
+
+  claim if plan.make(whole, running_order, new_layout) returns recut {
+    envelope = fades.envelope(recut.cuts, new_at, whole, fade)
+    every range in recut.cuts[new_at].ranges {
+      every frame in range.start..range.end {
+        every song in whole.songs {
+          if song.start <= whole.recordings[range.recording].start + frame < song.end {
+            envelope.full_start <= range.at + (frame - range.start) < envelope.full_end
+          }
+        }
+      }
+    }
+  }
+
+  if plan.make(whole, running_order, new_layout) returns recut {
+    cut = recut.cuts[new_at]
+    ranges.filled_in_order(cut.ranges, cut.start, cut.end)
   }
 }
 
