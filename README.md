@@ -1,6 +1,6 @@
 # recut
 
-Reads the CUE sheets of a live concert, and drops and reorders its songs. An introduction travels with the song after it, applause with the song before, and titles and credits with their tracks. It writes a new sheet and a list of audio ranges to copy. It doesn't copy the audio itself.
+Reads the CUE sheets of a live concert, and drops and reorders its songs. An introduction travels with the song after it, applause with the song before, and titles and credits with their tracks. It writes a new sheet and a list of audio ranges to copy. With `--audio` it copies them too, and can fade the splices.
 
 Build it with `stet build`, which writes tmp/main. Put that on your PATH as `recut`.
 
@@ -61,15 +61,29 @@ and ranges.csv:
     1,example/winter.wav,36749,56250,recut.wav,0,08:09:74,12:30:00,00:00:00
     2,example/winter.wav,0,19500,recut.wav,19501,00:00:00,04:20:00,04:20:01
 
-For each row in turn, copy the frames of `source` from `start` up to, but not including, `end`, and add them to `target`, where they land at frame `at`. A frame is 588 samples at 44.1 kHz, and 640 at 48 kHz. A `source` is named from the folder in which you ran recut, and a `target` goes beside recut.cue.
+To do the copying yourself, take each row in turn. Copy the frames of `source` from `start` up to, but not including, `end`, and add them to `target`, where they land at frame `at`. A frame is 588 samples at 44.1 kHz, and 640 at 48 kHz. A `source` is named from the folder in which you ran recut, and a `target` goes beside recut.cue.
 
 There are seven kinds of credit: PERFORMER, SONGWRITER, COMPOSER, ARRANGER, REM SOLOIST, REM COMPOSER and REM ARRANGER, in any case of letters. Other REM lines are comments. For each kind, a song shows its own lines, or else those at the top of its sheet, or else nothing. It shows the same in the new sheet, so where the sheets disagree, lines move from the top into the tracks.
+
+**4. Get a folder that plays.** Add `--audio` to the cut, and it also writes each WAV file that recut.cue names, in either layout. The example has no recording, but with winter.wav beside its sheet, you'd run:
+
+    recut cut winter.cue --order order.txt --out album --audio --fade 00:02:00
+
+- Each recording that a range uses has to be a WAV file (RF64 and BW64 too) that really lies in its sheet's folder. It needs 8, 16, 24 or 32-bit integer samples or 32-bit float ones, at a rate that's a multiple of 75, as 44.1, 48 and 96 kHz are. FLAC isn't copied. A WAV file that's rescued by `--length` is.
+- Nothing is converted, so the recordings that go into one new file have to agree in rate, channels, bits, and integer or float. Separate new files may differ.
+- A new file has the format and channel mask of its first recording, and no other metadata. PREGAP and POSTGAP add no samples. Past 4 GiB it's RF64, which some players can't read.
+- Part of a frame at the end of a recording is left out. If a track runs on from there into the next recording of its sheet, it may click, so recut warns you where to listen, unless that recording has a `--length`.
+- Memory doesn't grow with the audio's length. The folder appears whole or not at all. If you interrupt a cut, its unfinished files stay beside the folder, in the hidden `.partial-tree-of-NAME`, until you cut to that name again or delete them.
+
+`--fade MM:SS:FF` needs `--audio`, and is zero unless you give it. It works at splices: the start and end of the new order, and anywhere between two tracks, unless they followed one another in the concert with nothing left out. Applause that ends at a splice fades out in a straight line over that long, and an introduction that begins at one fades in. A shorter one fades over its whole length. A song is never faded, so a side of a splice that has no applause or introduction is a plain cut.
+
+recut.cue and ranges.csv are the same with these options as without.
 
 The exit code is 1 for a problem with a file, and 2 for a wrong command line.
 
 ## What's proved, and what isn't
 
-The proofs begin once the sheets, the audio's lengths and the running order have been read. They end at the new tracks and ranges, before those are turned into text.
+The proofs begin once the sheets, the audio's lengths and the running order have been read. They end at the new tracks, ranges and fades, before those are turned into text and WAV files.
 
 Proved, for any concert and running order:
 - Converting between frames and minutes, seconds and frames is exact.
@@ -79,7 +93,10 @@ Proved, for any concert and running order:
 - No song is played twice, no two recordings have the same path, and no frame of a recording is copied twice.
 - The ranges fill each new file with no hole or overlap, and stay within the lengths that were read. No two new files have the same name.
 - Each track keeps its own title, credits and other lines. For each kind of credit, it shows in the new sheet just what it showed in its own, with nothing lost and nothing gained. A credit leaves the top only if a song of a later sheet shows none of that kind.
-- The sheet and the list that are saved come from one and the same recut, of the sheets and the running order that you named. The only change to the disk is a call to Stet's library to make the `--out` folder, which isn't given leave to replace one that holds anything.
+- A fade is planned just where an introduction or applause meets a splice, for the length asked for or else for all of it. No frame of any song is in one.
+- Fading a block of sound changes no bit outside the planned fades. An integer's distance from silence is multiplied exactly and rounded toward silence, so it never gets louder.
+- The recordings that are put into one new file agree in rate, channels, bits, and integer or float, going by the headers that were read.
+- The sheet, the list and any audio that are saved come from one and the same recut, of the sheets and the running order that you named. The only change to the disk is a call to Stet's library to make the `--out` folder, which isn't given leave to replace one that holds anything.
 
 Checked on every run: the songs and gaps that were read follow one another with no hole or overlap, and end where the audio does.
 
@@ -89,4 +106,5 @@ Only tested:
 - Refusing a `--length` that's longer than its file can hold.
 - Noticing that a WAV or FLAC file was cut short. The sound isn't decoded, so damage in the middle of a file isn't noticed.
 - Writing the text of the sheet and the list, putting each in its own file, and making a file's name from a title. The whole command is compared with a frame-by-frame model, on concerts of several sheets and files, and is run on real WAV files.
-- That the library then replaces nothing, and that the two files appear together or not at all, even after a crash or a power cut.
+- Writing the audio: which recordings qualify, the new headers, copying the very samples that the ranges name, telling the fade where each block is, and each faded sample's gain and bytes. The new files and the warnings of clicks are compared with a sample-by-sample model, for every kind of sample, and one test cuts more than 4 GiB in little memory.
+- That the library then replaces nothing, and that the files appear together or not at all, even after a crash or a power cut.
