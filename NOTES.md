@@ -1,8 +1,8 @@
 # Notes
 
 ## Open questions about the spec
-- Is it a splice if all that's left out between two tracks is part of a frame at the end of a recording, or sound past its `--length`? For now it isn't, as neither is part of the concert. Otherwise nearly every change of sheet would be one.
-- What are the "bits" of an extensible WAV file that uses fewer than it stores, such as 24 in 32? For now it qualifies by the stored size, it only joins recordings that agree in both numbers, and a fade rounds to the bits that are used.
+- May `--replace` remove a sheet or a recording that the cut is made from, as in `cut album/recut.cue --out album --replace`? The ticket says that the old contents go, and rule 6 that our recordings and sheets are never changed. For now rule 6 wins, and that cut is refused.
+- Should `--replace` also spare other things that we keep in an earlier cut's folder, such as the running order, or a recording that this cut's sheets don't name? For now they go with the rest, as the ticket says.
 
 ## Rules that must always hold
 1. An introduction comes right before its own song, and applause right after its own song, wherever that song goes.
@@ -13,6 +13,8 @@
 6. Our recordings and sheets are never changed, and we never get a new sheet without the list of ranges that goes with it. With `--audio`, the folder appears with its sheet, its list and all of its audio, or not at all.
 7. Outside a fade, every sample that's written is the very one that ranges.csv names, bit for bit.
 8. A fade never touches a song.
+9. After a cut with `--replace` succeeds, the folder holds exactly what the same cut would have put in a new one.
+10. A cut that's refused, or can't finish writing, leaves the earlier cut as it was.
 
 ## Other rules
 - A gap is never guessed at. If one that's next to a kept song isn't described as an introduction, applause, `split` or `neither`, the command stops and asks.
@@ -37,17 +39,22 @@
 - Audio is only measured if it's inside its sheet's folder. An absolute path (such as `/a.wav` or `C:\a.wav`), a path with `..` in it, or a link that leads out, needs a `--length`. That's checked against the file if the path leads into the folder, however it's spelled.
 - Input is UTF-8, or else is read as Windows-1252. A line ends with LF, CR LF, CR, or Unicode's line or paragraph separator. Output is UTF-8, with LF line endings, so a sheet is refused if the path to its folder isn't UTF-8.
 - A track's new file is named "NN Title.wav", with the title cut to 200 bytes, and `_` for each character that a file system may refuse.
-- `--out .`, or a link, is refused even if the folder is empty.
+- `--out .`, or a link, is refused even if the folder is empty, or is an earlier cut's and there's a `--replace`.
 - The limits of an audio CD, 99 tracks and about 80 minutes, aren't enforced.
 
 ### With `--audio`
 - Each WAV file that recut.cue names is written beside it, and holds just its ranges' samples. PREGAP and POSTGAP add none. Memory doesn't grow with the audio's length.
-- Each recording that a range uses has to be a WAV, RF64 or BW64 file that really lies in its sheet's folder, however its path is spelled. Its samples are integers of 8, 16, 24 or 32 bits or floats of 32, at a rate that's a multiple of 75.
-- The recordings in one new file have to agree in rate, channels, bits, and integer or float. Their kinds of header and their channel masks may differ.
+- Each recording that a range uses has to be a WAV, RF64 or BW64 file that really lies in its sheet's folder, however its path is spelled. Its samples are integers of 8, 16, 24 or 32 bits or floats of 32, at a rate that's a multiple of 75. One that uses fewer bits than it stores, such as 24 in 32, qualifies by the stored size.
+- The recordings in one new file have to agree in rate, channels, bits, and integer or float. That's both the bits that are stored and those that are used. Their kinds of header and their channel masks may differ.
 - A new file has the format and any channel mask of the recording that's heard first in it, and no other chunk, not even `fact`. It's RF64 only if its size doesn't fit an ordinary header.
 - A recording whose size or modification time changes while it's being copied stops the cut.
 - There's a warning wherever a track runs on from a recording with no `--length` into the next of the same sheet, and part of a frame is left out. A recording that's shorter than a frame gets one of its own. Warnings are printed once the folder is saved.
-- A splice is the new order's start, its end, and any place between two tracks that didn't follow one another in the concert with no frame left out between.
+- A splice is the new order's start, its end, and any place between two tracks that didn't follow one another in the concert with no frame left out between. Leaving out part of a frame, or sound past a `--length`, doesn't make one.
 - `--fade` fades out the end of applause that ends at a splice, and fades in the start of an introduction that begins at one. If either is shorter than the fade, the fade takes just its length.
-- In a fade-in of n samples, sample k, counted from 0, is multiplied by k/n, even across a change of recording. A fade-out is the mirror image. Integers round toward silence, and floats to the nearest.
+- In a fade-in of n samples, sample k, counted from 0, is multiplied by k/n, even across a change of recording. A fade-out is the mirror image. Integers round toward silence, to the bits that are used, and floats to the nearest.
 - `--fade` without `--audio` is a wrong command line, even if it's zero.
+
+### With `--replace`
+- `--out` may also name an earlier cut's folder, which is one with both recut.cue and ranges.csv directly inside it, as plain files and not links. The new cut takes its place, and all that it held goes. Any other folder that holds something is refused.
+- It's refused if one of the cut's sheets, or a recording that they name, really lies in that folder or below it, however its path is spelled, and even if no range uses it. A link in the folder is removed, and what it leads to isn't.
+- Without `--replace`, the refusal suggests it just for an earlier cut's folder.
