@@ -586,6 +586,27 @@ test "recordings that differ can't go into one file" with scenarios {
   })
 }
 
+test "a recording that uses fewer bits than it stores only joins those that agree in both"
+    with scenarios {
+  with_three_sheets(() => {
+    padded = extensible(plain_format(1, 1, 75, 32), 20, 4)
+    write_file("a.wav", wav_file(padded, "abcd"))
+    (format, described) = each(
+      (plain_format(1, 1, 75, 32), "32-bit integer"),
+      (extensible(plain_format(1, 1, 75, 24), 20, 4), "24-bit integer with 20 bits used"),
+    )
+
+    write_file("b.wav", wav_file(format, "ABCDEFGHIJKL"))
+    expect run_command(cut_three_sheets) == refused(
+      "a.wav (75 Hz, 1 channel, 32-bit integer with 20 bits used) and b.wav (75 Hz, 1 channel, {described}) can't both go into recut.wav"
+    )
+
+    write_file("b.wav", wav_file(padded, "ABCD"))
+    expect run_command(cut_three_sheets) == CommandResult {}
+    expect read_file_bytes("new/recut.wav") == wav_file(padded, "abcdABCD")
+  })
+}
+
 test "separate new files may differ, and a recording that isn't used needn't be there"
     with scenarios {
   with_three_sheets(() => {
@@ -733,6 +754,19 @@ test "a fade runs on across a change of recording" with scenarios {
       == CommandResult { stderr: click_warning }
     expect read_file_bytes("new/recut.wav")
       == letters_wav(300, concat(["abcd", [105, 109, 113, 116, 105, 113, 121, 128], "IJKL"]))
+  })
+}
+
+test "leaving out part of a frame, or sound past a --length, doesn't make a splice" with scenarios {
+  with_tool(() => {
+    (sound, length) = each(("abcdxyz", ""), ("abcdwxyz", "--length a.wav=0:0:1"))
+    write_file("a.cue", one_song("a.wav"))
+    write_file("b.cue", one_song("b.wav").replace("00:00:00", "00:00:01"))
+    write_file("a.wav", letters_wav(300, sound))
+    write_file("b.wav", letters_wav(300, "ABCDEFGH"))
+    write_file("order.txt", "play 1.1\nplay 2.1\ngap 2.1 introduction")
+    expect run_command("cut a.cue b.cue {length} {with_audio} --fade 00:01:00") == CommandResult {}
+    expect read_file_bytes("new/recut.wav") == letters_wav(300, "abcdABCDEFGH")
   })
 }
 
