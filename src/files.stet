@@ -13,6 +13,9 @@ import ./plan { Plan }
 import ./problem { Problem, problem }
 import ./sheet
 
+const sheet_name = "recut.cue"
+const ranges_name = "ranges.csv"
+
 pub fn read_text(path: Path) -> Text {
   bytes = io.read(path) catch e { fail problem(e.unquoted()) }
   text = encoding.decode(bytes) catch e { fail e.at(path.display()) }
@@ -189,42 +192,97 @@ fn read_block(input: Input, at: Int, count: Int) -> List<u8> {
 
 fn cannot_copy(path: Str, reason: Str) -> Problem { problem("can't copy from {path}: {reason}") }
 
-// The folder appears with all of its files or not at all, and never replaces anything.
-pub fn save(folder: Path, sheet_text: Str, ranges_text: Str, new_files: [NewFile]) {
+// The folder appears with all of its files or not at all. If `is_replacing`, it takes the place of
+// the one that's there, whatever that holds.
+pub fn save(
+  out: cli.File,
+  is_replacing: Bool,
+  sheet_text: Str,
+  ranges_text: Str,
+  new_files: [NewFile],
+) {
   claim never uses files except [
     files.read,
     file_trees.save_tree_with,
     file_trees.TreeWriter.add_file,
   ]
   claim before file_trees.save_tree_with(target, tree_options, _) {
-    target == folder and not tree_options.replace_target
+    target == out.path() and tree_options.replace_target == is_replacing
   }
 
   claim if succeeds { file_trees.save_tree_with returned _ }
 
   // The save would refuse too, but for some names, such as `.`, it gives a confusing reason.
-  is_taken = holds_anything(folder) catch e { fail problem(e.unquoted()) }
-  if is_taken {
-    fail problem("{folder} already exists. --out has to name a new or empty folder")
-  }
+  if not is_replacing { check_free(out) }
 
+  folder = out.path()
   options = system.TreeOptions {
     max_total_bytes: Size.largest(),
     max_entries: Size.largest(),
     mode: 0o666,
     allow_empty_target: true,
+    replace_target: is_replacing,
   }
 
   file_trees.save_tree_with(folder, options, (edit tree) => {
-    tree.add_file("recut.cue", add => add(sheet_text))
-    tree.add_file("ranges.csv", add => add(ranges_text))
+    tree.add_file(sheet_name, add => add(sheet_text))
+    tree.add_file(ranges_name, add => add(ranges_text))
     for file in new_files { tree.add_file(file.name, add => file.write(read_block, add)) }
   }) catch error.Error(e) {
     fail problem("can't make the new folder {folder}: {e.reason}")
   }
 }
 
+fn check_free(out: cli.File) {
+  folder = out.path()
+  is_taken = holds_anything(folder) catch e { fail problem(e.unquoted()) }
+  if not is_taken { return }
+  if is_earlier_cut(out) {
+    fail problem("{folder} already exists, and holds an earlier cut. Add --replace to replace it")
+  }
+
+  fail problem("{folder} already exists. --out has to name a new or empty folder")
+}
+
 fn holds_anything(path: Path) -> Bool {
   stat = io.stat(path) else return false
   stat.kind is not :folder or not io.list_names(path).is_empty()
+}
+
+// An earlier cut's folder has to be named by its own name, and not by `.` or a link.
+pub fn is_earlier_cut(out: cli.File) -> Bool {
+  name = out.path().name() else return false
+
+  // This drops any slash from the end, which would lead through a link.
+  folder: Path = "{out.setting().parent_folder()}/{name}"
+  {
+    io.stat_no_follow(folder)?.kind == :folder
+      and io.stat_no_follow("{folder}/{sheet_name}")?.kind == :file
+      and io.stat_no_follow("{folder}/{ranges_name}")?.kind == :file
+  } catch e {
+    fail problem(e.unquoted())
+  }
+}
+
+// Replacing a folder removes all that it holds, so it mustn't hold what the cut is made from.
+pub fn check_all_outside(folder: Path, sheets: [cli.File], whole: Concert) {
+  for file in sheets { check_outside(folder, file.path()) }
+  for recording in whole.recordings { check_outside(folder, as_path(recording.path)) }
+}
+
+fn check_outside(folder: Path, path: Path) {
+  is_inside = (is_at_hand(path) and io.is_within(path, folder)) catch e {
+    fail problem(e.unquoted())
+  }
+
+  if is_inside {
+    fail problem("can't replace {folder}, as it holds {path}, which this cut is made from")
+  }
+}
+
+// A recording that has a --length may be missing, or out of our reach. Any other failure, as of the
+// disk, doesn't show that it isn't there.
+fn is_at_hand(path: Path) -> Bool {
+  stat = io.stat(path) catch io.Error { reason: :denied | :invalid, .. } { none }
+  stat is not none
 }

@@ -11,7 +11,7 @@ import ./new_audio { NewFile }
 import ./order
 import ./plan
 
-// Only `files.save` changes the disk, and it only makes a new folder.
+// Only `files.save` changes the disk, and it only makes or replaces the --out folder.
 claim never uses files except [files.read, files.save]
 
 // Drops and reorders the songs of a live concert's CUE sheets.
@@ -27,11 +27,12 @@ type Command =
 type Sheets = List<cli.File> where it.size > 0
 
 data Cut {
-  order: cli.File,             // the running order
-  out: cli.File,               // a new folder, for recut.cue and ranges.csv
+  order: cli.File,  // the running order
+  out: cli.File,  // a new folder, for recut.cue and ranges.csv
+  replace: Bool,  // let --out name an earlier cut's folder, and remove all that it holds
   layout: Layout = :one_file,  // how the new audio is divided into files
-  audio: Bool,                 // write the new WAV files too
-  fade: FadeTime?,             // fade applause and introductions over this long at each splice
+  audio: Bool,  // write the new WAV files too
+  fade: FadeTime?,  // fade applause and introductions over this long at each splice
 } where audio or fade is none, "--fade needs --audio"
 
 data FadeTime { count: Frames }
@@ -71,8 +72,8 @@ fn print_draft(sheets: [cli.File], lengths: Map<Text, Frames>) {
 fn cut(sheets: [cli.File], lengths: Map<Text, Frames>, options: Cut) {
   // All the files are written from one plan, which was made from this run's sheets, order and
   // layout.
-  claim before files.save(folder, sheet_text, ranges_text, new_files) {
-    folder == options.out.path()
+  claim before files.save(out, _, sheet_text, ranges_text, new_files) {
+    out == options.out
       and last files.read_concert(sheets_read, lengths_used) returned concert
       and sheets_read == sheets
       and lengths_used == lengths
@@ -105,6 +106,16 @@ fn cut(sheets: [cli.File], lengths: Map<Text, Frames>, options: Cut) {
       }
   }
 
+  // Only an earlier cut is replaced, only if we were asked to, and never along with our sources.
+  claim before files.save(_, is_replacing, _, _, _) {
+    if is_replacing {
+      options.replace
+        and last files.is_earlier_cut(options.out) returned true
+        and last files.read_concert(_, _) returned concert
+        and files.check_all_outside(options.out.path(), sheets, concert) returned _
+    }
+  }
+
   claim if succeeds { files.save returned _ }
 
   whole = files.read_concert(sheets, lengths)
@@ -119,7 +130,9 @@ fn cut(sheets: [cli.File], lengths: Map<Text, Frames>, options: Cut) {
     new_files = new_audio.assemble(recut, whole, inputs, options.fade?.count else 0)
   }
 
-  files.save(options.out.path(), recut.sheet.format(), recut.format_ranges(whole), new_files)
+  is_replacing = options.replace and files.is_earlier_cut(options.out)
+  if is_replacing { files.check_all_outside(options.out.path(), sheets, whole) }
+  files.save(options.out, is_replacing, recut.sheet.format(), recut.format_ranges(whole), new_files)
   if options.audio {
     for warning in clicks.warnings(recut, whole) {
       Log.line("recut: warning: {system.unquoted_line(warning)}")

@@ -1,7 +1,7 @@
 // These tests run the real main on a simulated machine.
 import server/scenarios {
-  CommandResult, check_all_or_nothing, check_concurrent, read_file, read_file_bytes, run_command,
-  write_file,
+  CommandResult, check_all_or_nothing, check_concurrent, main_host, read_file, read_file_bytes,
+  run_command, write_file,
 }
 import ./frames
 import ./model { Model, Performance, Short }
@@ -792,5 +792,132 @@ test "any concert's audio comes out as the model says, bit for bit" (
     for name, _ in expected.new_audio {
       expect read_file_bytes("new/{name}") == sound.new_file(expected, name, fade)
     }
+  })
+}
+
+const cut_again = "cut a.cue --order again.txt --out new --audio --replace"
+
+// The folder `new` has a file for each of two tracks.
+fn with_earlier_cut(scene: fn()) {
+  with_letters(() => {
+    write_file("again.txt", "play 2\ngap 2 introduction\ngap 3 applause\n")
+    expect run_command("cut a.cue {with_audio} --layout file-per-track --replace")
+      == CommandResult {}
+    scene()
+  })
+}
+
+fn all_files() -> Map<Text, List<u8>> { main_host().edit_disk(disk => disk.files) }
+
+// Returns all the files below a folder, by their paths from it.
+fn files_in(folder: Str) -> Map<Text, List<u8>> {
+  var found = Map<Text, List<u8>>()
+  for path, bytes in all_files() {
+    if path.strip_prefix("{folder}/") is some(name) { found[name] = bytes }
+  }
+
+  found
+}
+
+fn expect_refusal(command: Str, message: Str) {
+  before = all_files()
+  expect run_command(command) == refused(message)
+  expect all_files() == before
+}
+
+test "an evening of cutting again into one folder" with scenarios {
+  with_earlier_cut(() => {
+    expect files_in("new").keys().sorted()
+      == ["01 Three.wav", "02 One.wav", "ranges.csv", "recut.cue"]
+    expect_refusal(
+      cut_again.trim_suffix(" --replace"),
+      "new already exists, and holds an earlier cut. Add --replace to replace it",
+    )
+
+    expect run_command(cut_again) == CommandResult {}
+    expect files_in("new").keys().sorted() == ["ranges.csv", "recut.cue", "recut.wav"]
+    expect read_file_bytes("new/recut.wav") == letters_wav(75, "fghijklmnop")
+
+    write_file("again.txt", "play 2\nplay 9\ngap 2 introduction\ngap 3 applause\n")
+    expect_refusal(cut_again, "again.txt: line 2: there's no track 9. They go from 1 to 3")
+    expect run_command("draft new/recut.cue").stdout.ends_with("""
+      play 1      # 00:00:08  "Two"
+
+      gap 1 ?     # 00:00:03  before "Two"
+
+      """)
+
+    expect run_command("cut a.cue --order order.txt --out new --replace") == CommandResult {}
+    expect files_in("new").keys().sorted() == ["ranges.csv", "recut.cue"]
+    drafted = run_command("draft new/recut.cue")
+    expect drafted.exit_code == 1 and drafted.stderr.contains("recut.wav")
+  })
+}
+
+test "a replaced folder holds just what a new one would" with scenarios {
+  with_earlier_cut(() => {
+    if each(false, true) { write_file("new/old/notes.txt", "too slow") }
+    options = "--layout {each("one-file", "file-per-track")} {each("", "--audio --fade 0:0:2")}"
+    expect run_command("cut a.cue --order again.txt {options} --out fresh") == CommandResult {}
+    expect run_command(
+      "cut a.cue --order again.txt {options} --out {each("new", "./new/")} --replace"
+    ) == CommandResult {}
+    expect files_in("new") == files_in("fresh")
+  })
+}
+
+test "--replace refuses all but an earlier cut's folder, and isn't suggested" with scenarios {
+  with_letters(() => {
+    (out, paths) = each(
+      ("tour", "tour/ranges.csv tour/dates.txt"),
+      ("tour", "tour/recut.cue"),
+      ("tour", "tour/fri/recut.cue tour/fri/ranges.csv"),
+      ("tour", "tour/recut.cue/a tour/ranges.csv"),
+      ("tour", "tour/recut.cue tour/ranges.csv/a"),
+      ("tour", "tour"),
+      (".", "recut.cue ranges.csv"),
+      ("tour/.", "tour/recut.cue tour/ranges.csv"),
+      ("tour/fri/..", "tour/recut.cue tour/ranges.csv tour/fri/a"),
+    )
+
+    for path in paths.words() { write_file(path, "precious") }
+    expect_refusal(
+      "cut a.cue --order order.txt --out {out} {each("--replace", "")}",
+      "{out} already exists. --out has to name a new or empty folder",
+    )
+  })
+}
+
+test "--replace never removes a sheet or a recording that the cut is made from" with scenarios {
+  with_earlier_cut(() => {
+    write_file("order.txt", "play 1.1\ngap 1.1 neither\ngap 1.2 neither")
+    write_file("new/encore.cue", one_song("/gone.wav"))
+    write_file("b.cue", one_song("new/tapes/b.wav"))
+    write_file("new/tapes/b.wav", letters_wav(75, "ABCD"))
+    (sheets, path) = each(
+      ("new/recut.cue a.cue", "new/recut.cue"),
+      ("a.cue ./new/../new/encore.cue --length /gone.wav=0:0:1", "./new/../new/encore.cue"),
+      ("a.cue b.cue", "new/tapes/b.wav"),
+      ("a.cue b.cue --length new/tapes/b.wav=0:0:1", "new/tapes/b.wav"),
+    )
+
+    expect_refusal(
+      "cut {sheets} --order order.txt --out new --replace {each("", "--audio")}",
+      "can't replace new, as it holds {path}, which this cut is made from",
+    )
+  })
+}
+
+test "a recording that isn't in the folder doesn't stop --replace" with scenarios {
+  with_earlier_cut(() => {
+    write_file("newer/b.wav", letters_wav(75, "ABCD"))
+    write_file("locked.wav", letters_wav(75, "ABCD"))
+    main_host().edit_disk(disk => { disk.denied = ["locked.wav"] })
+    name = each("newer/b.wav", "new/../newer/b.wav", "new/gone.wav", "locked.wav")
+    write_file("b.cue", one_song(name))
+    write_file("order.txt", "play 1")
+    expect run_command("cut b.cue --length {name}=0:0:4 --order order.txt --out new --replace")
+      == CommandResult {}
+    expect saved_end("new") == 4
   })
 }
