@@ -58,3 +58,4 @@
 - `--out` may also name an earlier cut's folder, which is one with both recut.cue and ranges.csv directly inside it, as plain files and not links. The new cut takes its place, and all that it held goes. Any other folder that holds something is refused.
 - It's refused if one of the cut's sheets, or a recording that they name, really lies in that folder or below it, however its path is spelled, and even if no range uses it. A link in the folder is removed, and what it leads to isn't.
 - Without `--replace`, the refusal suggests it just for an earlier cut's folder.
+- If all is written, and the disk then fails to confirm the swap of the two folders, the cut exits with 1 and says that it may or may not have been done. The folder holds one whole cut. If that's the new one, the earlier one is whole inside `.partial-tree-of-NAME`, until the next cut to that name.

@@ -921,3 +921,71 @@ test "a recording that isn't in the folder doesn't stop --replace" with scenario
     expect saved_end("new") == 4
   })
 }
+
+test "whatever fails, the folder holds the earlier cut or the new one" with scenarios {
+  with_earlier_cut(() => check_all_or_nothing(cut_again))
+}
+
+test "a cut that can't finish writing leaves the earlier cut as it was" with scenarios {
+  with_earlier_cut(() => {
+    before = all_files()
+    main_host().edit_disk(disk => { disk.free_bytes = each(0, 100, 250) })
+    expect run_command(cut_again).exit_code == 1
+    expect all_files() == before
+  })
+}
+
+// Returns none if the command made fewer calls to the disk than that.
+fn run_with_failing_call(command: Str, good_calls: Int) -> CommandResult? {
+  main_host().edit_disk(disk => { disk.failing_calls = [good_calls] })
+  ran = run_command(command)
+  unused = main_host().edit_disk(disk => replace(edit disk.failing_calls, []))
+  if unused.is_empty() { ran } else { none }
+}
+
+const most_disk_calls = 150
+
+test "whichever call to the disk fails, a cut that fails keeps the earlier one" with scenarios {
+  with_earlier_cut(() => {
+    expect run_command(cut_again.replace("--out new", "--out fresh")) == CommandResult {}
+    earlier = files_in("new")
+    ran = run_with_failing_call(cut_again, each(0..=most_disk_calls)) else return
+    if files_in("new") == earlier {
+      expect ran.exit_code == 1
+      return
+    }
+
+    expect files_in("new") == files_in("fresh")
+    if ran != CommandResult {} {
+      // All was written and the folders were swapped, but the disk didn't confirm the swap.
+      expect ran == refused("can't make the new folder new: it may or may not have been done")
+      aside =
+        files_in(".partial-tree-of-new").map((path, bytes) => ("{path.cut('/').1 else ""}", bytes))
+      expect Map.of_pairs(aside) == earlier
+    }
+  })
+}
+
+test "a failing disk doesn't hide a recording that's in the folder" with scenarios {
+  with_earlier_cut(() => {
+    write_file("b.cue", one_song("new/b.wav"))
+    write_file("new/b.wav", letters_wav(75, "ABCD"))
+    write_file("order.txt", "play 1")
+    before = all_files()
+    command = "cut b.cue --length new/b.wav=0:0:4 --order order.txt --out new --replace"
+    ran = run_with_failing_call(command, each(0..=most_disk_calls)) else return
+    expect ran.exit_code == 1 and all_files() == before
+  })
+}
+
+test "a cut makes no more calls to the disk than we try failing" with scenarios {
+  with_earlier_cut(() => {
+    expect run_with_failing_call(cut_again, most_disk_calls) is none
+  })
+}
+
+test "two cuts that replace one folder don't mix their files" with scenarios {
+  with_earlier_cut(() => {
+    check_concurrent(cut_again, "cut a.cue {with_audio} --replace", busy: ["busy"])
+  })
+}
