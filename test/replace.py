@@ -1,0 +1,114 @@
+#!/usr/bin/env python3
+"""Runs cut --replace on a real disk, where paths can lead through links."""
+import os
+import pathlib
+import shutil
+import subprocess
+import wave
+
+
+def write_concert(name):
+    with wave.open(f"{name}.wav", "wb") as file:
+        file.setparams((1, 1, 75, 0, "NONE", ""))
+        file.writeframes(b"abcd")
+    write_sheet(f"{name}.cue", f"{os.path.basename(name)}.wav")
+
+
+def write_sheet(path, audio_name):
+    pathlib.Path(path).write_text(f'FILE "{audio_name}" WAVE\nTRACK 1 AUDIO\nINDEX 01 00:00:00\n')
+
+
+def cut(sheet, out, *options, cwd=None):
+    command = ["cut", sheet, "--order", os.path.abspath("order.txt"), "--out", out, *options]
+    run = subprocess.run([os.environ["PROGRAM"], *command], capture_output=True, cwd=cwd, timeout=30)
+    assert run.stdout == b"", run
+    return run.returncode, run.stderr.decode(errors="replace")
+
+
+def contents(folder):
+    """Returns all that's below a folder: a link's target, a file's bytes, or None."""
+    return {
+        path.relative_to(folder): os.readlink(path) if path.is_symlink() else path.read_bytes() if path.is_file() else None
+        for path in pathlib.Path(folder).rglob("*")
+    }
+
+
+def earlier_cut(out):
+    assert cut("live.cue", out, "--audio", "--layout", "file-per-track") == (0, "")
+
+
+def expect_refusal(message, *arguments, cwd=None):
+    before = contents(".")
+    answer = cut(*arguments, cwd=cwd)
+    assert answer == (1, f"recut: {message}\n"), (arguments, answer)
+    assert contents(".") == before
+
+
+def test_a_new_or_empty_folder_or_an_earlier_cut_ends_up_the_same():
+    assert cut("live.cue", "fresh", "--audio") == (0, "")
+    os.mkdir("empty")
+    earlier = ["album", "slash/", "fresh/../round", os.path.abspath("absolute"), os.fsdecode(b"caf\xe9")]
+    for out in earlier:
+        earlier_cut(out)
+    for out in ["new", "empty", *earlier]:
+        assert cut("live.cue", out, "--audio", "--replace") == (0, ""), out
+        assert contents(out) == contents("fresh")
+    assert not any(name.startswith(".partial") for name in os.listdir("."))
+
+
+def test_a_link_in_the_folder_goes_but_not_what_it_leads_to():
+    earlier_cut("linked")
+    os.mkdir("hall")
+    write_concert("hall/a")
+    before = contents("hall")
+    os.symlink("../hall", "linked/hall")
+    os.symlink("../hall/a.wav", "linked/recut.wav")
+    os.link("hall/a.wav", "linked/hard.wav")
+    assert cut("hall/a.cue", "linked", "--audio", "--replace") == (0, "")
+    assert sorted(os.listdir("linked")) == ["ranges.csv", "recut.cue", "recut.wav"]
+    assert contents("hall") == before
+
+
+def test_a_link_or_the_working_folder_is_refused():
+    earlier_cut("real")
+    os.symlink("real", "link")
+    for out, cwd in [("link", None), ("link/", None), ("link/.", None), (".", "real"), ("./", "real")]:
+        for options in [["--replace"], []]:
+            message = f"{out} already exists. --out has to name a new or empty folder"
+            expect_refusal(message, os.path.abspath("live.cue"), out, *options, cwd=cwd)
+
+
+def test_the_sheet_and_the_list_have_to_be_plain_files():
+    for name in ["recut.cue", "ranges.csv"]:
+        for make in [os.mkfifo, lambda path: os.symlink("01.wav", path), lambda path: os.symlink("../live.cue", path)]:
+            earlier_cut("odd")
+            os.remove(f"odd/{name}")
+            make(f"odd/{name}")
+            message = "odd already exists. --out has to name a new or empty folder"
+            expect_refusal(message, "live.cue", "odd", "--replace")
+            shutil.rmtree("odd")
+
+
+def test_a_source_in_the_folder_is_noticed_however_it_is_reached():
+    earlier_cut("home")
+    write_concert("home/a")
+    os.symlink("home", "door")
+    os.symlink("home/a.cue", "sheet.cue")
+    os.symlink("home/a.wav", "sound.wav")
+    refusal = "can't replace {}, as it holds {}, which this cut is made from".format
+    for sheet in ["door/a.cue", os.path.abspath("home/a.cue")]:
+        expect_refusal(refusal("home", sheet), sheet, "home", "--replace")
+    expect_refusal(refusal("home", "sheet.cue"), "sheet.cue", "home", "--replace", "--length=a.wav=0:0:4")
+    expect_refusal(refusal("../home", "a.cue"), "a.cue", "../home", "--replace", cwd="home")
+    for audio in ["sound.wav", "door/a.wav", os.path.abspath("home/a.wav")]:
+        write_sheet("outside.cue", audio)
+        expect_refusal(refusal("home", audio), "outside.cue", "home", "--replace", f"--length={audio}=0:0:4")
+
+
+write_concert("live")
+pathlib.Path("order.txt").write_text("play 1")
+test_a_new_or_empty_folder_or_an_earlier_cut_ends_up_the_same()
+test_a_link_in_the_folder_goes_but_not_what_it_leads_to()
+test_a_link_or_the_working_folder_is_refused()
+test_the_sheet_and_the_list_have_to_be_plain_files()
+test_a_source_in_the_folder_is_noticed_however_it_is_reached()
