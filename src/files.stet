@@ -266,11 +266,22 @@ pub fn is_earlier_cut(out: cli.File) -> Bool {
 
 // Replacing a folder removes all that it holds, so it mustn't hold what the cut is made from.
 pub fn check_all_outside(folder: Path, sheets: [cli.File], whole: Concert) {
+  claim if succeeds {
+    every file in sheets { is_spared(folder, file.path()) }
+      and every recording in whole.recordings { is_spared(folder, as_path(recording.path)) }
+  }
+
   for file in sheets { check_outside(folder, file.path()) }
   for recording in whole.recordings { check_outside(folder, as_path(recording.path)) }
 }
 
+spec fn is_spared(folder: Path, path: Path) -> Bool {
+  is_at_hand(path) returned false or io.is_within(path, folder) returned false
+}
+
 fn check_outside(folder: Path, path: Path) {
+  claim if succeeds { is_spared(folder, path) }
+
   is_inside = (is_at_hand(path) and io.is_within(path, folder)) catch e {
     fail problem(e.unquoted())
   }
