@@ -989,3 +989,22 @@ test "two cuts that replace one folder don't mix their files" with scenarios {
     check_concurrent(cut_again, "cut a.cue {with_audio} --replace", busy: ["busy"])
   })
 }
+
+test "on a disk that can't swap folders, the earlier cut isn't lost, whatever fails"
+    with scenarios {
+  with_earlier_cut(() => {
+    expect run_command(cut_again.replace("--out new", "--out fresh")) == CommandResult {}
+    earlier = files_in("new")
+    main_host().edit_disk(disk => { disk.supports_swaps = false })
+    simulate(() => { _ = run_command(cut_again) })
+    if files_in("new").is_empty() {
+      // The folder is put back, and isn't replaced, as it wasn't there to be checked.
+      expect run_command(cut_again) == refused("can't make the new folder new: it already exists")
+      expect files_in("new") == earlier
+    }
+
+    expect files_in("new") == earlier or files_in("new") == files_in("fresh")
+    expect run_command(cut_again) == CommandResult {}
+    expect files_in("new") == files_in("fresh")
+  })
+}
