@@ -38,7 +38,7 @@ If the concert has several sheets, name them all, in the order they were recorde
 
     recut cut example/winter.cue --length example/winter.wav=12:30:00 --order example/order.txt --out tmp/album
 
-The new audio is one file, unless you add `--layout file-per-track`. The sheets that you start from may have either layout. The folder has to be new or empty, and named by its own name, not by `.` or a link. It gets recut.cue:
+The new audio is one file, unless you add `--layout file-per-track`. The sheets that you start from may have either layout. Without `--replace` (step 5), the folder has to be new or empty. It has to be named by its own name, not by `.` or a link. It gets recut.cue:
 
     REM DATE 2026
     PERFORMER "The Fermatas"
@@ -79,6 +79,16 @@ There are seven kinds of credit: PERFORMER, SONGWRITER, COMPOSER, ARRANGER, REM 
 
 recut.cue and ranges.csv are the same with these options as without.
 
+**5. Listen, and cut again.** With `--replace`, `--out` may also name the folder of an earlier cut, which is one with both recut.cue and ranges.csv directly inside it, as plain files:
+
+    recut cut winter.cue --order order.txt --out album --audio --fade 00:03:00 --replace
+
+- The new cut takes that folder's place, and **all that it held goes**, with no question asked. That includes anything of your own, so keep your running order somewhere else.
+- Any other folder that holds something is still refused. So is one that holds a sheet that you're cutting, or a recording that one of those sheets names.
+- The earlier cut stays until the new one is all written, so the disk needs room for both. A cut that's refused, or can't finish writing, leaves it as it was.
+- If the disk fails just as the two folders are swapped, recut says that it may or may not have been done. The folder then holds one whole cut. If that's the new one, the earlier one is inside `.partial-tree-of-NAME` until you cut to that name again.
+- Some disks, such as exFAT cards and network shares, can't swap in one step. If recut is stopped in between, the folder is missing. The next cut to that name puts the earlier cut back and stops, so run it once more.
+
 The exit code is 1 for a problem with a file, and 2 for a wrong command line.
 
 ## What's proved, and what isn't
@@ -96,7 +106,8 @@ Proved, for any concert and running order:
 - A fade is planned just where an introduction or applause meets a splice, for the length asked for or else for all of it. No frame of any song is in one.
 - Fading a block of sound changes no bit outside the planned fades. An integer's distance from silence is multiplied exactly and rounded toward silence, so it never gets louder.
 - The recordings that are put into one new file agree in rate, channels, bits, and integer or float, going by the headers that were read.
-- The sheet, the list and any audio that are saved come from one and the same recut, of the sheets and the running order that you named. The only change to the disk is a call to Stet's library to make the `--out` folder, which isn't given leave to replace one that holds anything.
+- The sheet, the list and any audio that are saved come from one and the same recut, of the sheets and the running order that you named. The only change to the disk is a call to Stet's library to make the `--out` folder.
+- That call only has leave to replace a folder that holds something if you gave `--replace`, the folder was found to be an earlier cut's, and each sheet and recording of this cut was found to be outside it, or not at hand.
 
 Checked on every run: the songs and gaps that were read follow one another with no hole or overlap, and end where the audio does.
 
@@ -107,4 +118,6 @@ Only tested:
 - Noticing that a WAV or FLAC file was cut short. The sound isn't decoded, so damage in the middle of a file isn't noticed.
 - Writing the text of the sheet and the list, putting each in its own file, and making a file's name from a title. The whole command is compared with a frame-by-frame model, on concerts of several sheets and files, and is run on real WAV files.
 - Writing the audio: which recordings qualify, the new headers, copying the very samples that the ranges name, telling the fade where each block is, and each faded sample's gain and bytes. The new files and the warnings of clicks are compared with a sample-by-sample model, for every kind of sample, and one test cuts more than 4 GiB in little memory.
-- That the library then replaces nothing, and that the files appear together or not at all, even after a crash or a power cut.
+- Telling whether a folder is an earlier cut's, and whether a file is at hand and lies in it.
+- That the library replaces nothing without leave, and that the files appear together or not at all, even after a crash or a power cut.
+- That a replaced folder holds just what a new one would, and that a cut that's refused, or can't finish writing, leaves the earlier one as it was.
