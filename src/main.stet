@@ -27,12 +27,12 @@ type Command =
 type Sheets = List<cli.File> where it.size > 0
 
 data Cut {
-  order: cli.File,  // the running order
-  out: cli.File,  // a new folder, for recut.cue and ranges.csv
-  replace: Bool,  // let --out name an earlier cut's folder, and remove all that it holds
+  order: cli.File,             // the running order
+  out: cli.File,               // a new folder, for recut.cue and ranges.csv
+  replace: Bool,               // replace an earlier cut's folder, and all that it holds
   layout: Layout = :one_file,  // how the new audio is divided into files
-  audio: Bool,  // write the new WAV files too
-  fade: FadeTime?,  // fade applause and introductions over this long at each splice
+  audio: Bool,                 // write the new WAV files too
+  fade: FadeTime?,             // fade applause and introductions over this long at each splice
 } where audio or fade is none, "--fade needs --audio"
 
 data FadeTime { count: Frames }
