@@ -1008,3 +1008,16 @@ test "on a disk that can't swap folders, the earlier cut isn't lost, whatever fa
     expect files_in("new") == files_in("fresh")
   })
 }
+
+test "on a disk that ignores case, a sheet in the folder is noticed in any spelling"
+    with scenarios {
+  with_earlier_cut(() => {
+    main_host().edit_disk(disk => { disk.ignores_case = true })
+    write_file("order.txt", "play 1\ngap 1 neither\ngap 2 neither")
+    (sheet, out) = each(("New/recut.cue", "new"), ("new/recut.cue", "NEW"))
+    expect_refusal(
+      "cut {sheet} --order order.txt --out {out} --replace",
+      "can't replace {out}, as it holds {sheet}, which this cut is made from",
+    )
+  })
+}
