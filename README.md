@@ -93,21 +93,23 @@ The exit code is 1 for a problem with a file, and 2 for a wrong command line.
 
 ## What's proved, and what isn't
 
-The proofs begin once the sheets, the audio's lengths and the running order have been read. They end at the new tracks, ranges and fades, before those are turned into text and WAV files.
+The proofs begin once the sheets, the audio's lengths and the running order have been read. They cover the plan of the new tracks, ranges and fades, and the decision to save it. They don't cover turning that plan into text and WAV files, or what then happens on the disk.
 
 Proved, for any concert and running order:
 - Converting between frames and minutes, seconds and frames is exact.
 - The songs come out in the order asked for. Each has its whole self, its introduction and its applause, and nothing else. No other song comes along.
-- A gap next to a kept song is never guessed at. Once the concert and the order have been accepted, a gap that isn't described is the only thing in them that can still be refused.
+- A gap next to a kept song is never guessed at. If all of those gaps are described, there's always a plan, though writing its audio or saving it can still be refused.
 - Follow the ranges back from any INDEX 01 or later, and you reach the very frame of the very file that the old sheet named, however many sheets and files there are. A track has an INDEX 00 just if it has an introduction, at that introduction's first frame.
 - No song is played twice, no two recordings have the same path, and no frame of a recording is copied twice.
 - The ranges fill each new file with no hole or overlap, and stay within the lengths that were read. No two new files have the same name.
 - Each track keeps its own title, credits and other lines. For each kind of credit, it shows in the new sheet just what it showed in its own, with nothing lost and nothing gained. A credit leaves the top only if a song of a later sheet shows none of that kind.
 - A fade is planned just where an introduction or applause meets a splice, for the length asked for or else for all of it. No frame of any song is in one.
-- Fading a block of sound changes no bit outside the planned fades. An integer's distance from silence is multiplied exactly and rounded toward silence, so it never gets louder.
+- Applying a track's fades changes no bit of the sound between them.
+- A fade never makes an integer sample louder. Of this, only the multiplication is proved: it's exact, and rounds toward silence.
 - The recordings that are put into one new file agree in rate, channels, bits, and integer or float, going by the headers that were read.
-- The sheet, the list and any audio that are saved come from one and the same recut, of the sheets and the running order that you named. The only change to the disk is a call to Stet's library to make the `--out` folder.
-- That call only has leave to replace a folder that holds something if you gave `--replace`, the folder was found to be an earlier cut's, and each sheet and recording of this cut was found to be outside it, or not at hand.
+- The sheet, the list and any audio are made from one and the same plan, of the sheets and the running order that you named.
+- recut changes the disk only by asking Stet's library to save the `--out` folder. The library also deletes any `.partial-tree-of-NAME` that an earlier cut left beside it, even if you're cutting from a sheet in there.
+- recut asks to replace a folder that holds something only if you gave `--replace`, it took the folder for an earlier cut's, and it looked for each of this cut's sheets and recordings and found none in there.
 
 Checked on every run: the songs and gaps that were read follow one another with no hole or overlap, and end where the audio does.
 
@@ -117,7 +119,7 @@ Only tested:
 - Refusing a `--length` that's longer than its file can hold.
 - Noticing that a WAV or FLAC file was cut short. The sound isn't decoded, so damage in the middle of a file isn't noticed.
 - Writing the text of the sheet and the list, putting each in its own file, and making a file's name from a title. The whole command is compared with a frame-by-frame model, on concerts of several sheets and files, and is run on real WAV files.
-- Writing the audio: which recordings qualify, the new headers, copying the very samples that the ranges name, telling the fade where each block is, and each faded sample's gain and bytes. The new files and the warnings of clicks are compared with a sample-by-sample model, for every kind of sample, and one test cuts more than 4 GiB in little memory.
-- Telling whether a folder is an earlier cut's, and whether a file is at hand and lies in it.
-- That the library replaces nothing without leave, and that the files appear together or not at all, even after a crash or a power cut.
+- Writing the audio: which recordings qualify, the new headers, copying the very samples that the ranges name, putting each planned fade on the right samples, how quiet each of those should be, reading and storing their values, and all fading of floats. The new files and the warnings of clicks are compared with a sample-by-sample model, for every kind of sample, and one test cuts more than 4 GiB in little memory.
+- Telling whether a folder is an earlier cut's, and whether a sheet or a recording lies in it.
+- That the library replaces a folder that holds something only when it's asked to, and that the files appear together or not at all, even after a crash or a power cut.
 - That a replaced folder holds just what a new one would, and that a cut that's refused, or can't finish writing, leaves the earlier one as it was.
