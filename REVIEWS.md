@@ -49,3 +49,58 @@ README.md or NOTES.md allows each of these. Each was seen, and could hurt. The f
 7. **A credit at the top of a pasted-in sheet goes to the song above,** if that sheet has no TITLE and its track numbers run on. Our song became the guests', and theirs became ours.
 8. **Without `--audio`, recordings at 44.1 and 48 kHz are listed for one new file.**
 9. **The messages after a disk error give little help.** A plain write error also says "it may or may not have been done", though nothing was swapped. After a failed swap, the message doesn't say where the earlier cut is, and `ls .partial-tree-of-album` shows nothing, as it's in a second hidden folder. The cut that puts a missing folder back says only "it already exists", even with `--replace`.
+
+## 2027-01-09, a second look, of commit fca9f7b
+
+Two more bugs, both in rare cases. The code hasn't changed since the review above, so its findings are still open, and the numbers here run on from them.
+
+### What was tried
+All of it was on the built program and a real disk.
+- Up to 1,500 random FLAC files, with blocks of fixed and varying size, seven rates, up to six channels and ID3v1 tags. Each was tried whole, with a `--length` one frame too long, and cut short in three places. Every length was exact, a three-hour one too, and every short file was refused. Four whole files were refused as well, all of noise that was made to look like the start of a block. Real sound is very unlikely to do that, so it isn't counted as a bug.
+- Read-only, unreadable, private and shared folders, and folders with another owner. A refusal always left the earlier cut in place.
+- 44 odd names, each as a sheet, its folder, a recording, a title and `--out`. Paths with `/./`, `..` and links didn't hide a recording from the check that `--replace` makes.
+- A running order from a pipe, a full standard output, a limit on file size, and SIGINT, SIGTERM and SIGHUP during `--replace`.
+- The order of the system calls: every new file is synced before the swap, and the earlier cut is deleted only once the swap is synced.
+- A 19-minute fade of 96 kHz stereo, 24-bit and float, in under 4 s each.
+
+Not tried: FLAC files from a real encoder (these came from a script, and are uncompressed), a real power cut, and an ordinary user. Permissions were tried as root without its capabilities, which Stet's library still takes for root.
+
+### Bug 3: a FLAC file with more after its sound is measured, and the rest is lost
+one.flac is a second of silence, and a.flac is two of them joined, as one might join a recorder's equal parts.
+
+    echo ZkxhQ4AAACKsRKxEAAAAAAAACsRA8AAArEQAAAAAAAAAAAAAAAAAAAAA//h5CACsQ0sAAABlKw== | base64 -d > one.flac
+    cat one.flac one.flac > a.flac
+    printf 'FILE "a.flac" WAVE\nTRACK 01 AUDIO\nINDEX 01 00:00:00\n' > a.cue
+    echo 'play 1' > o.txt
+    recut cut a.cue --order o.txt --out joined
+
+**Right answer:** it exits with 1 and asks for a `--length`, which it then trusts. NOTES.md says that a FLAC file with anything but an ID3v1 tag after its sound isn't measured.
+
+**What it did:** it exited with 0 and no warning, and ranges.csv ends the song at 00:01:00, which is half of it. The true length, `--length a.flac=00:02:00`, is refused: "it holds at most 00:01:00".
+
+Two different one-minute files of 10 MB did the same, though a pair of unequal length was rightly refused. It also happened with a single file of 646 blocks of noise whose header counted 500: it was measured as 00:46:32, which leaves out the last 13 s, and `--length a.flac=01:00:00` was refused.
+
+### Bug 4: `--replace` refuses our own earlier cut once it's shared with a group
+With a.cue, a.flac and o.txt as above, and any group but our default one:
+
+    recut cut a.cue --order o.txt --out album
+    chgrp users album; chmod g+w album
+    recut cut a.cue --order o.txt --out album --replace
+
+**Right answer:** the new cut takes the folder's place. It's an earlier cut's folder as TICKET.md defines one, we own it, and we may write to it and to its parent. README.md and NOTES.md list what's refused, and this isn't there.
+
+**What it did:** it exited with 1, even for root: "can't make the new folder album: access is denied". Mode 750 does the same. Nothing is lost, but nothing points to the group, so we're back to deleting the folder by hand. It works if the group comes from a setgid parent. If the owner wants this refusal, it needs a rule and a message that says why.
+
+### For the owner to decide
+Each was seen. Numbers 10 to 15 exit with 0 and give no warning.
+
+10. **A FLAC file that was cut short takes any `--length`.** recut refuses to measure it and asks for one. With `10:00:00`, half of a 9-second file then passed for a ten-minute song. Blocks that are missing from the middle aren't noticed at all.
+11. **A sheet that was cut short can pass for a whole one.** Cut off inside `INDEX 01 00:05:45`, it was read as `00:05:04`, and the lost track became part of the song before. Asking for two digits of frames would catch the first of these.
+12. **A credit that's spelled a little differently covers the wrong song.** With `REM SOLOIST: Ann` on top of one sheet and `REM SOLOIST: Jo` on the next, the colon makes both comments. Ann stays above all the songs, and Jo is dropped.
+13. **A one-song sheet that has its TITLE only at the top loses it,** unless it's the first sheet. Keeping just "Shenandoah" from a second sheet gave a new sheet whose only title was the first one's, "Ave".
+14. **Recordings with different speaker layouts are joined.** Four channels as quad (mask 0x33) and as left, right, center and back (0x107) went into one file, so the second would play from the wrong speakers.
+15. **A cut can change who may use the folder.** An empty folder of mode 770 and group `users` came out as 750 with our default group, which shuts the others out. `--replace` turned 775 into 755, and files of mode 600 into 644.
+16. **Someone else's folder is refused, even if we may write to it.** For an earlier cut, recut first suggests `--replace`, and then says "it belongs to another user". For an empty folder it says only "it already exists". That matters if several singers cut on one shared disk.
+17. **`--replace` is refused from inside the folder, by any name.** After `cd album` to listen, `--out ../album --replace` says "Limits: denied a write…" and "access is denied". The ticket refuses only `.`. Refusing is safe, but it should tell us to leave the folder.
+18. **A whole FLAC file with an ID3v2 tag in front isn't measured.** recut says that "it isn't a WAV or a FLAC file", and then trusts any `--length`.
+19. **A recording that's a link out of the sheet's folder brings up advice for programmers,** about package.stet and `Path.any_links`, and then "access is denied". This one only led out and back in, as `../k/take1.wav` in the folder k. The `--length` that it then asks for is the right advice.
