@@ -1021,3 +1021,19 @@ test "on a disk that ignores case, a sheet in the folder is noticed in any spell
     )
   })
 }
+
+test "--replace doesn't delete the running order, or a recording that we keep in the folder"
+    with scenarios {
+  with_earlier_cut(() => {
+    (path, order_path, reason) = each(
+      ("new/running.txt", "new/running.txt", "this cut is made from"),
+      ("new/02 Encore.wav", "again.txt", "isn't part of the earlier cut"),
+    )
+
+    write_file(path, "play 2\ngap 2 introduction\ngap 3 applause\n")
+    expect_refusal(
+      cut_again.replace("again.txt", order_path),
+      "can't replace new, as it holds {path}, which {reason}. Move it, or use another --out",
+    )
+  })
+}
