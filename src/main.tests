@@ -1,7 +1,7 @@
 // These tests run the real main on a simulated machine.
 import server/scenarios {
   CommandResult, check_all_or_nothing, check_concurrent, main_host, read_file, read_file_bytes,
-  run_command, write_file,
+  remove_file, run_command, write_file,
 }
 import ./frames
 import ./model { Model, Performance, Short }
@@ -1033,7 +1033,99 @@ test "--replace doesn't delete the running order, or a recording that we keep in
     write_file(path, "play 2\ngap 2 introduction\ngap 3 applause\n")
     expect_refusal(
       cut_again.replace("again.txt", order_path),
-      "can't replace new, as it holds {path}, which {reason}. Move it, or use another --out",
+      "can't replace new, as it holds {path}, which {reason}. {move_it}",
     )
+  })
+}
+
+// The names that something could have in the folder that `with_earlier_cut` makes. A plain file is
+// the earlier cut's or a file browser's, unless its name `is_ours_alone`.
+table Name       | spelling: Str   | is_ours_alone: Bool {
+  first_target   | "01 Three.wav"  | false
+  second_target  | "02 One.wav"    | false
+  finder         | ".DS_Store"     | false
+  thumbnails     | "Thumbs.db"     | false
+  explorer       | "desktop.ini"   | false
+  other_layout   | "recut.wav"     | true
+  next_track     | "03 Two.wav"    | true
+  part_of_target | "One.wav"       | true
+  in_other_case  | "02 one.wav"    | true
+  source         | "a.wav"         | true
+  column         | "target"        | true
+  backup         | "recut.cue.bak" | true
+  hidden         | ".notes"        | true
+}
+
+type Thing = nothing | file | empty_folder | folder_of_music
+
+test "--replace removes only an earlier cut's own files, whatever else is in the folder" (
+  changes: List<(Name, Thing)>,
+) with scenarios {
+  with_earlier_cut(() => {
+    var ours = List<Text>()
+    for name, thing in Map.of_pairs(changes) {
+      path = "new/{name.spelling}"
+      if read_file_bytes(path) is not none { remove_file(path) }
+      match thing {
+        :nothing => continue
+        :file => write_file(path, "precious")
+        :empty_folder => main_host().edit_disk(disk => { disk.folders[path] = true })
+        :folder_of_music => write_file("{path}/01 Three.wav", "precious")
+      }
+
+      if name.is_ours_alone or thing is not :file { ours.push(path) }
+    }
+
+    before = all_files()
+    ran = run_command(cut_again)
+    if ours.is_empty() {
+      expect ran == CommandResult {}
+      expect files_in("new").keys().sorted() == ["ranges.csv", "recut.cue", "recut.wav"]
+    } else {
+      expect all_files() == before
+      expect ours.any(path => ran == refused(not_its_own(path)))
+    }
+  })
+}
+
+const move_it = "Move it, or use another --out"
+
+fn not_its_own(path: Str) -> Text {
+  "can't replace new, as it holds {path}, which isn't part of the earlier cut. {move_it}"
+}
+
+test "--replace doesn't delete the running order, even under a name that it may remove"
+    with scenarios {
+  with_earlier_cut(() => {
+    path = "new/{each(Name.all).spelling}"
+    write_file(path, "play 2\ngap 2 introduction\ngap 3 applause\n")
+    expect_refusal(
+      cut_again.replace("again.txt", "'{path}'"),
+      "can't replace new, as it holds {path}, which this cut is made from. {move_it}",
+    )
+  })
+}
+
+test "a list of ranges that was edited or damaged gives up only WAV files that are its targets"
+    with scenarios {
+  with_earlier_cut(() => {
+    remove_file("new/01 Three.wav")
+    remove_file("new/02 One.wav")
+    (list, name) = each(
+      ("target\nnotes.txt\n", "notes.txt"),
+      ("target,source\nb.wav,a.wav\n", "a.wav"),
+      ("target\nold/a.wav\n", "a.wav"),
+      ("source\na.wav\n", "a.wav"),
+      ("source,target\na.wav\n", "a.wav"),
+      ("target\n\"a.wav\n", "a.wav"),
+      ("\0", "a.wav"),
+      ("", "a.wav"),
+    )
+
+    write_file("new/ranges.csv", list)
+    write_file("new/{name}", "precious")
+    expect_refusal(cut_again, not_its_own("new/{name}"))
+    remove_file("new/{name}")
+    expect run_command(cut_again) == CommandResult {}
   })
 }

@@ -1,10 +1,13 @@
 #!/usr/bin/env python3
 """Runs cut --replace on a real disk, where paths can lead through links."""
+import itertools
 import os
 import pathlib
 import shutil
 import subprocess
 import wave
+
+MOVE_IT = "Move it, or use another --out"
 
 
 def write_concert(name):
@@ -56,17 +59,35 @@ def test_a_new_or_empty_folder_or_an_earlier_cut_ends_up_the_same():
     assert not any(name.startswith(".partial") for name in os.listdir("."))
 
 
-def test_a_link_in_the_folder_goes_but_not_what_it_leads_to():
+def test_only_plain_files_are_removed():
+    makers = [os.mkdir, os.mkfifo]
+    makers += [lambda path, to=to: os.symlink(to, path) for to in ["../live.wav", "recut.cue", "..", "nowhere"]]
+    for name, make in itertools.product(["01.wav", ".DS_Store", "Thumbs.db", "desktop.ini", "ours"], makers):
+        earlier_cut("mixed")
+        pathlib.Path("mixed", name).unlink(missing_ok=True)
+        make(f"mixed/{name}")
+        message = f"can't replace mixed, as it holds mixed/{name}, which isn't part of the earlier cut. {MOVE_IT}"
+        expect_refusal(message, "live.cue", "mixed", "--replace")
+        shutil.rmtree("mixed")
+
+
+def test_a_hard_link_goes_but_not_the_recording():
     earlier_cut("linked")
-    os.mkdir("hall")
-    write_concert("hall/a")
-    before = contents("hall")
-    os.symlink("../hall", "linked/hall")
-    os.symlink("../hall/a.wav", "linked/recut.wav")
-    os.link("hall/a.wav", "linked/hard.wav")
-    assert cut("hall/a.cue", "linked", "--audio", "--replace") == (0, "")
+    before = pathlib.Path("live.wav").read_bytes()
+    os.remove("linked/01.wav")
+    os.link("live.wav", "linked/01.wav")
+    assert cut("live.cue", "linked", "--audio", "--replace") == (0, "")
     assert sorted(os.listdir("linked")) == ["ranges.csv", "recut.cue", "recut.wav"]
-    assert contents("hall") == before
+    assert pathlib.Path("live.wav").read_bytes() == before
+
+
+def test_a_cut_knows_its_own_files_whatever_their_titles():
+    for title in ['Sing, "Sing"', "Zoë ", "é" * 300, "=1+1", "\u202e\x85\ufffd\U0010ffff", "\uef80", "\uefc3\uefa9"]:
+        write_sheet("titled.cue", "live.wav")
+        with open("titled.cue", "a", encoding="utf-8") as file:
+            file.write(f'TITLE "{title}"')
+        for _ in range(2):
+            assert cut("titled.cue", "titled", "--audio", "--layout", "file-per-track", "--replace") == (0, ""), title
 
 
 def test_a_link_or_the_working_folder_is_refused():
@@ -108,7 +129,9 @@ def test_a_source_in_the_folder_is_noticed_however_it_is_reached():
 write_concert("live")
 pathlib.Path("order.txt").write_text("play 1")
 test_a_new_or_empty_folder_or_an_earlier_cut_ends_up_the_same()
-test_a_link_in_the_folder_goes_but_not_what_it_leads_to()
+test_only_plain_files_are_removed()
+test_a_hard_link_goes_but_not_the_recording()
+test_a_cut_knows_its_own_files_whatever_their_titles()
 test_a_link_or_the_working_folder_is_refused()
 test_the_sheet_and_the_list_have_to_be_plain_files()
 test_a_source_in_the_folder_is_noticed_however_it_is_reached()
