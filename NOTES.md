@@ -1,8 +1,7 @@
 # Notes
 
 ## Open questions about the spec
-- May `--replace` remove a sheet or a recording that the cut is made from, as in `cut album/recut.cue --out album --replace`? The ticket says that the old contents go, and rule 6 that our recordings and sheets are never changed. For now rule 6 wins, and that cut is refused.
-- Should `--replace` also spare other things that we keep in an earlier cut's folder, such as the running order, or a recording that this cut's sheets don't name? For now they go with the rest, as the ticket says.
+None.
 
 ## Rules that must always hold
 1. An introduction comes right before its own song, and applause right after its own song, wherever that song goes.
@@ -15,6 +14,7 @@
 8. A fade never touches a song.
 9. After a cut with `--replace` succeeds, the folder holds exactly what the same cut would have put in a new one.
 10. A cut that's refused, or can't finish writing, leaves the earlier cut as it was.
+11. `--replace` removes from the folder only these plain files: recut.cue, ranges.csv, the WAV files that this ranges.csv gives as targets, `.DS_Store`, `Thumbs.db` and `desktop.ini`.
 
 ## Other rules
 - A gap is never guessed at. If one that's next to a kept song isn't described as an introduction, applause, `split` or `neither`, the command stops and asks.
@@ -55,7 +55,9 @@
 - `--fade` without `--audio` is a wrong command line, even if it's zero.
 
 ### With `--replace`
-- `--out` may also name an earlier cut's folder, which is one with both recut.cue and ranges.csv directly inside it, as plain files and not links. The new cut takes its place, and all that it held goes. Any other folder that holds something is refused.
-- It's refused if one of the cut's sheets, or a recording that they name, really lies in that folder or below it, however its path is spelled, and even if no range uses it. A link in the folder is removed, and what it leads to isn't.
+- `--out` may also name an earlier cut's folder, which is one with both recut.cue and ranges.csv directly inside it, as plain files and not links. The new cut takes its place. Any other folder that holds something is refused.
+- If the folder holds anything that rule 11 doesn't list, even a link or an empty folder, the cut is refused before it writes. The message names one such thing, and says to move it.
+- Names have to match exactly. A target needn't be there, and counts as a WAV file if its name ends with `.wav`, in any case of letters. A ranges.csv that isn't valid CSV, or has no `target` column, gives no targets.
+- It's also refused if the running order, one of the cut's sheets, or a recording that they name, really lies in that folder or below it, however its path is spelled. That's so even if it's one of the earlier cut's files, or no range uses it.
 - Without `--replace`, the refusal suggests it just for an earlier cut's folder.
 - If all is written, and the disk then fails to confirm the swap of the two folders, the cut exits with 1 and says that it may or may not have been done. The folder holds one whole cut. If that's the new one, the earlier one is whole inside `.partial-tree-of-NAME`, until the next cut to that name.

@@ -15,6 +15,8 @@ import ./sheet
 
 const sheet_name = "recut.cue"
 const ranges_name = "ranges.csv"
+const file_browser_names: List<Text> = [".DS_Store", "Thumbs.db", "desktop.ini"]
+const move_it = "Move it, or use another --out"
 
 pub fn read_text(path: Path) -> Text {
   bytes = io.read(path) catch e { fail problem(e.unquoted()) }
@@ -264,13 +266,52 @@ pub fn is_earlier_cut(out: cli.File) -> Bool {
   }
 }
 
-// Replacing a folder removes all that it holds, so it mustn't hold what the cut is made from.
-pub fn check_all_outside(folder: Path, sheets: [cli.File], whole: Concert) {
+// Replacing a folder removes all that it holds, so it mustn't hold anything of the user's own.
+pub fn check_holds_only_a_cut(path: Path) {
   claim if succeeds {
-    every file in sheets { is_spared(folder, file.path()) }
+    last io.Folder.open_to_read(path) returned _
+      and last read_targets returned targets
+      and last io.Folder.list(_, "") returned entries
+      and every entry in entries { may_be_removed(entry, targets) }
+  }
+
+  stranger = {
+    folder = io.Folder.open_to_read(path)
+    targets = read_targets(folder)
+    folder.list().first_where(entry => not may_be_removed(entry, targets))?.name
+  } catch e {
+    // The list was there a moment ago, so another cut is replacing the folder.
+    if e.reason is :missing { fail problem(io.error(path, :busy).unquoted()) }
+    fail problem(e.unquoted())
+  }
+
+  if stranger is some(name) {
+    shown = "{path.display().trim_suffix("/")}/{name}"
+    fail problem(
+      "can't replace {path}, as it holds {shown}, which isn't part of the earlier cut. {move_it}"
+    )
+  }
+}
+
+fn read_targets(folder: io.Folder) -> Set<Text> {
+  plan.targets_in(folder.read(ranges_name).utf8_lossy())
+}
+
+fn may_be_removed(entry: io.Entry, targets: Set<Text>) -> Bool {
+  is_new_audio = targets.has(entry.name) and entry.name.lower_ascii().ends_with(".wav")
+  is_text = entry.name == sheet_name or entry.name == ranges_name
+  entry.stat.kind is :file and (is_new_audio or is_text or file_browser_names.has(entry.name))
+}
+
+// Nor may it hold what the cut is made from, even as one of the earlier cut's files.
+pub fn check_all_outside(folder: Path, order: Path, sheets: [cli.File], whole: Concert) {
+  claim if succeeds {
+    is_spared(folder, order)
+      and every file in sheets { is_spared(folder, file.path()) }
       and every recording in whole.recordings { is_spared(folder, as_path(recording.path)) }
   }
 
+  check_outside(folder, order)
   for file in sheets { check_outside(folder, file.path()) }
   for recording in whole.recordings { check_outside(folder, as_path(recording.path)) }
 }
@@ -287,7 +328,9 @@ fn check_outside(folder: Path, path: Path) {
   }
 
   if is_inside {
-    fail problem("can't replace {folder}, as it holds {path}, which this cut is made from")
+    fail problem(
+      "can't replace {folder}, as it holds {path}, which this cut is made from. {move_it}"
+    )
   }
 }
 

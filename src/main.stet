@@ -29,7 +29,7 @@ type Sheets = List<cli.File> where it.size > 0
 data Cut {
   order: cli.File,             // the running order
   out: cli.File,               // a new folder, for recut.cue and ranges.csv
-  replace: Bool,               // replace an earlier cut's folder, and all that it holds
+  replace: Bool,               // replace an earlier cut's folder, if it holds nothing else
   layout: Layout = :one_file,  // how the new audio is divided into files
   audio: Bool,                 // write the new WAV files too
   fade: FadeTime?,             // fade applause and introductions over this long at each splice
@@ -106,13 +106,20 @@ fn cut(sheets: [cli.File], lengths: Map<Text, Frames>, options: Cut) {
       }
   }
 
-  // Only an earlier cut is replaced, only if we were asked to, and never along with our sources.
+  // Only an earlier cut is replaced, only if we were asked to, and never along with our sources or
+  // anything else of the user's.
   claim before files.save(_, is_replacing, _, _, _) {
     if is_replacing {
       options.replace
         and last files.is_earlier_cut(options.out) returned true
         and last files.read_concert(_, _) returned concert
-        and files.check_all_outside(options.out.path(), sheets, concert) returned _
+        and files.check_all_outside(
+          options.out.path(),
+          options.order.path(),
+          sheets,
+          concert,
+        ) returned _
+        and files.check_holds_only_a_cut(options.out.path()) returned _
     }
   }
 
@@ -131,7 +138,11 @@ fn cut(sheets: [cli.File], lengths: Map<Text, Frames>, options: Cut) {
   }
 
   is_replacing = options.replace and files.is_earlier_cut(options.out)
-  if is_replacing { files.check_all_outside(options.out.path(), sheets, whole) }
+  if is_replacing {
+    files.check_all_outside(options.out.path(), options.order.path(), sheets, whole)
+    files.check_holds_only_a_cut(options.out.path())
+  }
+
   files.save(options.out, is_replacing, recut.sheet.format(), recut.format_ranges(whole), new_files)
   if options.audio {
     for warning in clicks.warnings(recut, whole) {

@@ -856,7 +856,7 @@ test "an evening of cutting again into one folder" with scenarios {
 
 test "a replaced folder holds just what a new one would" with scenarios {
   with_earlier_cut(() => {
-    if each(false, true) { write_file("new/old/notes.txt", "too slow") }
+    if each(false, true) { write_file("new/.DS_Store", "icons") }
     options = "--layout {each("one-file", "file-per-track")} {each("", "--audio --fade 0:0:2")}"
     expect run_command("cut a.cue --order again.txt {options} --out fresh") == CommandResult {}
     expect run_command(
@@ -903,7 +903,7 @@ test "--replace never removes a sheet or a recording that the cut is made from" 
 
     expect_refusal(
       "cut {sheets} --order order.txt --out new --replace {each("", "--audio")}",
-      "can't replace new, as it holds {path}, which this cut is made from",
+      "can't replace new, as it holds {path}, which this cut is made from. {move_it}",
     )
   })
 }
@@ -968,11 +968,10 @@ test "whichever call to the disk fails, a cut that fails keeps the earlier one" 
 
 test "a failing disk doesn't hide a recording that's in the folder" with scenarios {
   with_earlier_cut(() => {
-    write_file("b.cue", one_song("new/b.wav"))
-    write_file("new/b.wav", letters_wav(75, "ABCD"))
+    write_file("b.cue", one_song("new/02 One.wav"))
     write_file("order.txt", "play 1")
     before = all_files()
-    command = "cut b.cue --length new/b.wav=0:0:4 --order order.txt --out new --replace"
+    command = "cut b.cue --length 'new/02 One.wav=0:0:4' --order order.txt --out new --replace"
     ran = run_with_failing_call(command, each(0..=most_disk_calls)) else return
     expect ran.exit_code == 1 and all_files() == before
   })
@@ -1017,7 +1016,7 @@ test "on a disk that ignores case, a sheet in the folder is noticed in any spell
     (sheet, out) = each(("New/recut.cue", "new"), ("new/recut.cue", "NEW"))
     expect_refusal(
       "cut {sheet} --order order.txt --out {out} --replace",
-      "can't replace {out}, as it holds {sheet}, which this cut is made from",
+      "can't replace {out}, as it holds {sheet}, which this cut is made from. {move_it}",
     )
   })
 }

@@ -229,3 +229,10 @@ pub fn Plan.format_ranges(self, whole: Concert) -> Text {
 
   out.take_text()
 }
+
+// Reads a list of ranges back, for its targets. One that's been damaged has none.
+pub fn targets_in(ranges_text: Str) -> Set<Text> {
+  rows = csv.rows(ranges_text, ',') catch csv.ParseError(_) { return Set() }
+  column = rows.first()?.find("target") else return Set()
+  Set.of(rows[1..].filter_map(row => row.get(column)))
+}

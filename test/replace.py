@@ -82,7 +82,7 @@ def test_a_hard_link_goes_but_not_the_recording():
 
 
 def test_a_cut_knows_its_own_files_whatever_their_titles():
-    for title in ['Sing, "Sing"', "Zoë ", "é" * 300, "=1+1", "\u202e\x85\ufffd\U0010ffff", "\uef80", "\uefc3\uefa9"]:
+    for title in ['Sing, "Sing"', "Zoë ", "é" * 300, "=1+1", "\u202e\x85\ufffd\U0010ffff", "\U0010fe80", "\U0010fec3\U0010fea9"]:
         write_sheet("titled.cue", "live.wav")
         with open("titled.cue", "a", encoding="utf-8") as file:
             file.write(f'TITLE "{title}"')
@@ -116,7 +116,7 @@ def test_a_source_in_the_folder_is_noticed_however_it_is_reached():
     os.symlink("home", "door")
     os.symlink("home/a.cue", "sheet.cue")
     os.symlink("home/a.wav", "sound.wav")
-    refusal = "can't replace {}, as it holds {}, which this cut is made from".format
+    refusal = f"can't replace {{}}, as it holds {{}}, which this cut is made from. {MOVE_IT}".format
     for sheet in ["door/a.cue", os.path.abspath("home/a.cue")]:
         expect_refusal(refusal("home", sheet), sheet, "home", "--replace")
     expect_refusal(refusal("home", "sheet.cue"), "sheet.cue", "home", "--replace", "--length=a.wav=0:0:4")
