@@ -1128,3 +1128,20 @@ test "a list of ranges that was edited or damaged gives up only WAV files that a
     expect run_command(cut_again) == CommandResult {}
   })
 }
+
+fn in_hidden_folder(out: Str, folder: Str, path: Str) -> Text {
+  "can't cut to {out} without deleting {folder}, as it holds {path}, which this cut is made from. {move_it}"
+}
+
+test "the earlier cut that a failed swap left in the hidden folder isn't deleted by a cut from it"
+    with scenarios {
+  with_earlier_cut(() => {
+    aside = ".partial-tree-of-new/.partial-tree-1234567"
+    for name, bytes in files_in("new") { write_file("{aside}/{name}", bytes) }
+    write_file("order.txt", "play 1\ngap 1 neither\ngap 2 neither")
+    expect_refusal(
+      "cut {aside}/recut.cue --order order.txt --out new --replace",
+      in_hidden_folder("new", ".partial-tree-of-new", "{aside}/recut.cue"),
+    )
+  })
+}
