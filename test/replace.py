@@ -126,6 +126,29 @@ def test_a_source_in_the_folder_is_noticed_however_it_is_reached():
         expect_refusal(refusal("home", audio), "outside.cue", "home", "--replace", f"--length={audio}=0:0:4")
 
 
+def test_a_source_in_the_hidden_folder_is_noticed_however_it_is_reached():
+    for n, out in enumerate(["lost", os.fsdecode(b"perdu\xe9")]):
+        hidden, door = f".partial-tree-of-{out}", f"door{n}"
+        os.mkdir(hidden, 0o700)
+        write_concert(f"{hidden}/a")
+        os.symlink(hidden, door)
+        os.symlink(f"{hidden}/a.wav", f"{door}.wav")
+        write_sheet(f"{door}.cue", f"{door}.wav")
+        for sheet, path in [(f"{door}/a.cue", f"{door}/a.cue"), (f"{door}.cue", f"{door}.wav")]:
+            for spelled in [out, f"./{out}/", f"{door}/../{out}", os.path.abspath(out)]:
+                before = contents(".")
+                code, message = cut(sheet, spelled)
+                assert code == 1 and f"as it holds {path}, which this cut is made from" in message, message
+                assert contents(".") == before
+
+
+def test_a_running_order_may_come_from_a_pipe():
+    earlier_cut("piped")
+    os.mkdir(".partial-tree-of-piped", 0o700)
+    command = [os.environ["PROGRAM"], "cut", "live.cue", "--order", "/dev/stdin", "--out", "piped", "--replace"]
+    subprocess.run(command, input=b"play 1", check=True, timeout=30)
+
+
 write_concert("live")
 pathlib.Path("order.txt").write_text("play 1")
 test_a_new_or_empty_folder_or_an_earlier_cut_ends_up_the_same()
@@ -135,3 +158,5 @@ test_a_cut_knows_its_own_files_whatever_their_titles()
 test_a_link_or_the_working_folder_is_refused()
 test_the_sheet_and_the_list_have_to_be_plain_files()
 test_a_source_in_the_folder_is_noticed_however_it_is_reached()
+test_a_source_in_the_hidden_folder_is_noticed_however_it_is_reached()
+test_a_running_order_may_come_from_a_pipe()
