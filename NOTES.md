@@ -15,6 +15,7 @@ None.
 9. After a cut with `--replace` succeeds, the folder holds exactly what the same cut would have put in a new one.
 10. A cut that's refused, or can't finish writing, leaves the earlier cut as it was.
 11. `--replace` removes from the folder only these plain files: recut.cue, ranges.csv, the WAV files that this ranges.csv gives as targets, `.DS_Store`, `Thumbs.db` and `desktop.ini`.
+12. A cut never deletes the running order, sheets or recordings that it's made from.
 
 ## Other rules
 - A gap is never guessed at. If one that's next to a kept song isn't described as an introduction, applause, `split` or `neither`, the command stops and asks.
@@ -40,6 +41,7 @@ None.
 - Input is UTF-8, or else is read as Windows-1252. A line ends with LF, CR LF, CR, or Unicode's line or paragraph separator. Output is UTF-8, with LF line endings, so a sheet is refused if the path to its folder isn't UTF-8.
 - A track's new file is named "NN Title.wav", with the title cut to 200 bytes, and `_` for each character that a file system may refuse.
 - `--out .`, or a link, is refused even if the folder is empty, or is an earlier cut's and there's a `--replace`.
+- With or without `--replace`, a cut is refused, and changes nothing, if its running order, a sheet or a recording really lies in the hidden folder of its own `--out`. That's `.partial-tree-of-NAME`. If NAME has more than 238 bytes, it's `.partial-tree-` and a hash, and every such folder beside `--out` counts.
 - The limits of an audio CD, 99 tracks and about 80 minutes, aren't enforced.
 
 ### With `--audio`

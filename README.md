@@ -87,7 +87,7 @@ recut.cue and ranges.csv are the same with these options as without.
 - Anything else, even a link or an empty folder, stops the cut before it writes, and recut asks you to move it. It only looks once, so **what's put there during a cut isn't noticed**, and goes with the rest.
 - Any other folder that holds something is still refused. So is one that holds the running order, a sheet that you're cutting, or a recording that one of those sheets names.
 - The earlier cut stays until the new one is all written, so the disk needs room for both. A cut that's refused, or can't finish writing, leaves it as it was.
-- If the disk fails just as the two folders are swapped, recut says that it may or may not have been done. The folder then holds one whole cut. If that's the new one, the earlier one is inside `.partial-tree-of-NAME` until you cut to that name again.
+- If the disk fails just as the two folders are swapped, recut says that it may or may not have been done. The folder then holds one whole cut. If that's the new one, the earlier one is inside `.partial-tree-of-NAME` until you cut to that name again. To cut from it there, use another `--out`: with or without `--replace`, a cut is refused if its running order, a sheet or a recording is in the hidden folder of its own.
 - Some disks, such as exFAT cards and network shares, can't swap in one step. If recut is stopped in between, the folder is missing. The next cut to that name puts the earlier cut back and stops, so run it once more.
 
 The exit code is 1 for a problem with a file, and 2 for a wrong command line.
@@ -109,7 +109,7 @@ Proved, for any concert and running order:
 - A fade never makes an integer sample louder. Of this, only the multiplication is proved: it's exact, and rounds toward silence.
 - The recordings that are put into one new file agree in rate, channels, bits, and integer or float, going by the headers that were read.
 - The sheet, the list and any audio are made from one and the same plan, of the sheets and the running order that you named.
-- recut changes the disk only by asking Stet's library to save the `--out` folder. The library also deletes any `.partial-tree-of-NAME` that an earlier cut left beside it, even if you're cutting from a sheet in there.
+- recut changes the disk only by asking Stet's library to save the `--out` folder. The library also deletes any `.partial-tree-of-NAME` that an earlier cut left beside it. So recut only asks once it has looked for this cut's running order, sheets and recordings in each such folder that it found, and none was there.
 - recut asks to replace a folder that holds something only if you gave `--replace`, it took the folder for an earlier cut's, and it looked for this cut's running order and each of its sheets and recordings and found none in there. It has also listed the folder, and taken each thing in it for one that may be removed.
 
 Checked on every run: the songs and gaps that were read follow one another with no hole or overlap, and end where the audio does.
@@ -122,5 +122,6 @@ Only tested:
 - Writing the text of the sheet and the list, putting each in its own file, and making a file's name from a title. The whole command is compared with a frame-by-frame model, on concerts of several sheets and files, and is run on real WAV files.
 - Writing the audio: which recordings qualify, the new headers, copying the very samples that the ranges name, putting each planned fade on the right samples, how quiet each of those should be, reading and storing their values, and all fading of floats. The new files and the warnings of clicks are compared with a sample-by-sample model, for every kind of sample, and one test cuts more than 4 GiB in little memory.
 - Telling whether a folder is an earlier cut's, which of its files may be removed, and whether the running order, a sheet or a recording lies in it.
+- Finding the hidden folder that the library would delete, and telling what lies in it.
 - That the library replaces a folder that holds something only when it's asked to, and that the files appear together or not at all, even after a crash or a power cut.
 - That a replaced folder holds just what a new one would, and that a cut that's refused, or can't finish writing, leaves the earlier one as it was.

@@ -303,24 +303,57 @@ fn may_be_removed(entry: io.Entry, targets: Set<Text>) -> Bool {
   entry.stat.kind is :file and (is_new_audio or is_text or file_browser_names.has(entry.name))
 }
 
-// Nor may it hold what the cut is made from, even as one of the earlier cut's files.
-pub fn check_all_outside(folder: Path, order: Path, sheets: [cli.File], whole: Concert) {
+// Stet's library builds a folder inside a hidden one, which has this prefix and then the same name.
+// If that would be too long for a disk, the hidden name ends with a hash instead.
+const hidden_prefix = ".partial-tree-of-"
+const max_name_bytes = 255
+
+// Returns the hidden folders, left by earlier cuts, that saving `out` may delete.
+pub fn hidden_folders(out: cli.File) -> List<Path> {
+  name = out.path().name() else return []
+  parent = out.setting().parent_folder()
+  {
+    candidates: List<Path> = if hidden_prefix.size + name.bytes.size <= max_name_bytes {
+      ["{parent}/{hidden_prefix}{name}"]
+    } else {
+      io.list_names("{parent}")
+        .filter(other => file_trees.is_unfinished(other) and not other.starts_with(hidden_prefix))
+        .map(other => "{parent}/{other}")
+    }
+
+    candidates.filter(path => io.stat_no_follow(path)?.kind == :folder)
+  } catch e {
+    // Then the save can't reach them either, and will say why.
+    if e.reason is :missing | :not_folder | :denied | :invalid { return [] }
+    fail problem(e.unquoted())
+  }
+}
+
+// A folder that's about to be deleted mustn't hold what the cut is made from. `refusal` says what
+// we can't do if it does.
+pub fn check_all_outside(
+  folder: Path,
+  order: Path,
+  sheets: [cli.File],
+  whole: Concert,
+  refusal: Str,
+) {
   claim if succeeds {
     is_spared(folder, order)
       and every file in sheets { is_spared(folder, file.path()) }
       and every recording in whole.recordings { is_spared(folder, as_path(recording.path)) }
   }
 
-  check_outside(folder, order)
-  for file in sheets { check_outside(folder, file.path()) }
-  for recording in whole.recordings { check_outside(folder, as_path(recording.path)) }
+  check_outside(folder, order, refusal)
+  for file in sheets { check_outside(folder, file.path(), refusal) }
+  for recording in whole.recordings { check_outside(folder, as_path(recording.path), refusal) }
 }
 
 spec fn is_spared(folder: Path, path: Path) -> Bool {
   is_at_hand(path) returned false or io.is_within(path, folder) returned false
 }
 
-fn check_outside(folder: Path, path: Path) {
+fn check_outside(folder: Path, path: Path, refusal: Str) {
   claim if succeeds { is_spared(folder, path) }
 
   is_inside = (is_at_hand(path) and io.is_within(path, folder)) catch e {
@@ -328,9 +361,7 @@ fn check_outside(folder: Path, path: Path) {
   }
 
   if is_inside {
-    fail problem(
-      "can't replace {folder}, as it holds {path}, which this cut is made from. {move_it}"
-    )
+    fail problem("{refusal}, as it holds {path}, which this cut is made from. {move_it}")
   }
 }
 

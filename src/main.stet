@@ -118,9 +118,19 @@ fn cut(sheets: [cli.File], lengths: Map<Text, Frames>, options: Cut) {
           options.order.path(),
           sheets,
           concert,
+          _,
         ) returned _
         and files.check_holds_only_a_cut(options.out.path()) returned _
     }
+  }
+
+  // Saving also clears the hidden folder, with or without --replace, so our sources aren't there.
+  claim before files.save(_, _, _, _, _) {
+    last files.hidden_folders(options.out) returned hidden
+      and last files.read_concert(_, _) returned concert
+      and every folder in hidden {
+        files.check_all_outside(folder, options.order.path(), sheets, concert, _) returned _
+      }
   }
 
   claim if succeeds { files.save returned _ }
@@ -137,10 +147,21 @@ fn cut(sheets: [cli.File], lengths: Map<Text, Frames>, options: Cut) {
     new_files = new_audio.assemble(recut, whole, inputs, options.fade?.count else 0)
   }
 
+  out = options.out.path()
+  hidden = files.hidden_folders(options.out)
+  for at, folder in hidden {
+    invariant every done in hidden[..at] {
+      files.check_all_outside(done, options.order.path(), sheets, whole, _) returned _
+    }
+
+    refusal = "can't cut to {out} without deleting its hidden folder"
+    files.check_all_outside(folder, options.order.path(), sheets, whole, refusal)
+  }
+
   is_replacing = options.replace and files.is_earlier_cut(options.out)
   if is_replacing {
-    files.check_all_outside(options.out.path(), options.order.path(), sheets, whole)
-    files.check_holds_only_a_cut(options.out.path())
+    files.check_all_outside(out, options.order.path(), sheets, whole, "can't replace {out}")
+    files.check_holds_only_a_cut(out)
   }
 
   files.save(options.out, is_replacing, recut.sheet.format(), recut.format_ranges(whole), new_files)

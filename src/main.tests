@@ -1129,8 +1129,8 @@ test "a list of ranges that was edited or damaged gives up only WAV files that a
   })
 }
 
-fn in_hidden_folder(out: Str, folder: Str, path: Str) -> Text {
-  "can't cut to {out} without deleting {folder}, as it holds {path}, which this cut is made from. {move_it}"
+fn in_hidden_folder(out: Str, path: Str) -> Text {
+  "can't cut to {out} without deleting its hidden folder, as it holds {path}, which this cut is made from. {move_it}"
 }
 
 test "the earlier cut that a failed swap left in the hidden folder isn't deleted by a cut from it"
@@ -1141,7 +1141,7 @@ test "the earlier cut that a failed swap left in the hidden folder isn't deleted
     write_file("order.txt", "play 1\ngap 1 neither\ngap 2 neither")
     expect_refusal(
       "cut {aside}/recut.cue --order order.txt --out new --replace",
-      in_hidden_folder("new", ".partial-tree-of-new", "{aside}/recut.cue"),
+      in_hidden_folder("new", "{aside}/recut.cue"),
     )
   })
 }
@@ -1200,11 +1200,20 @@ test "no cut deletes what it's made from along with its hidden folder" (
     (path, command) = role.put_in(if is_deeper { "{hidden}/.partial-tree-1" } else { hidden })
     options =
       "{if has_audio { "--audio" } else { "" }} {if is_replacing { "--replace" } else { "" }}"
-    expect_refusal("{command} --out {out} {options}", in_hidden_folder(out, hidden, path))
+    expect_refusal("{command} --out {out} {options}", in_hidden_folder(out, path))
 
     // It can still be rescued by a cut to another name.
     source = read_file_bytes(path)
     expect run_command("{command} --out ne {options}") == CommandResult {}
     expect read_file_bytes(path) == source
+  })
+}
+
+test "a failing disk doesn't hide a recording that's in the hidden folder" with scenarios {
+  with_letters(() => {
+    (_, command) = Role.recording_with_length.put_in(".partial-tree-of-new")
+    before = all_files()
+    ran = run_with_failing_call("{command} --out new", each(0..=most_disk_calls)) else return
+    expect ran.exit_code == 1 and all_files() == before
   })
 }
