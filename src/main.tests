@@ -6,7 +6,8 @@ import server/scenarios {
 import ./frames
 import ./model { Model, Performance, Short }
 import ./samples {
-  chunk, extensible, flac_file, format_chunk, letters_wav, plain_format, silent_wav, wav_file,
+  chunk, extensible, flac_file, flac_header, format_chunk, letters_wav, plain_format, silent_wav,
+  wav_file,
 }
 import ./sound_model { Recorder, SoundModel }
 
@@ -1215,5 +1216,24 @@ test "a failing disk doesn't hide a recording that's in the hidden folder" with 
     before = all_files()
     ran = run_with_failing_call("{command} --out new", each(0..=most_disk_calls)) else return
     expect ran.exit_code == 1 and all_files() == before
+  })
+}
+
+test "a FLAC file with more sound than its header counts needs a --length, which is trusted"
+    with scenarios {
+  joined = flac_file(750, 250, false) + flac_file(750, 250, false)
+  undercounted = flac_header(500 * 16, 16) + flac_file(646 * 16, 16, false)[42..]
+  (bytes, length) = each((joined, 150), (undercounted, 1033))
+  with_tool(() => {
+    write_file("a.cue", one_song("a.flac"))
+    write_file("a.flac", bytes)
+    write_file("order.txt", "play 1")
+    command = "cut a.cue --order order.txt --out new"
+    expect run_command(command) == refused(
+      "can't tell how long a.flac is: it doesn't end where its header says. Add --length \"a.flac=MM:SS:FF\""
+    )
+
+    expect run_command("{command} --length a.flac={frames.format(length)}") == CommandResult {}
+    expect saved_end("new") == length
   })
 }
