@@ -1,5 +1,6 @@
 import codec
 import random
+import ./flac_model { Flac }
 import ./problem { Problem }
 import ./samples {
   FlacFormat, chunk, extensible, flac_block, flac_file, flac_header, format_chunk, plain_format,
@@ -101,6 +102,62 @@ test "a recording is measured exactly if it's whole, and not at all wherever it'
   bytes = each(silent_wav(750, samples), flac_file(samples, block_size, each(false, true)))
   expect measure(bytes) == samples / 10
   for size in 0..bytes.size { expect measure(bytes[..size]) fails Problem { .. } }
+}
+
+const id3_tag = "TAG".pad_end(128)
+
+fn measured(bytes: [u8]) -> Int? {
+  measure(bytes) catch Problem(_) { none }
+}
+
+test "a whole FLAC file is measured, however its sound is stored" (seed: u16) {
+  file = Flac(seed)
+  expect measured(concat([file.bytes(), each("", id3_tag)])) == file.samples / 10
+}
+
+test "damage before a FLAC file's last block isn't noticed" (seed: u16, at: u16, byte: u8) {
+  var file = Flac(seed)
+  if file.blocks.size == 1 { return }
+  edit block = file.blocks[Int(at) % (file.blocks.size - 1)]
+  if each(true, false) { block[Int(at) % block.size] = byte } else { block.clear() }
+  expect measured(file.bytes()) == file.samples / 10
+}
+
+// Ways for a FLAC file to hold more than its header counts.
+type Excess =
+  | joined_to_itself
+  | joined_after_a_tag
+  | joined_to_another(seed: u16)
+  | joined_when_cut_short
+  | repeats_a_block
+  | repeats_all_blocks
+  | counts_too_few
+  | padded(zeros: u8)
+  | followed_by(first: u8, rest: List<u8>)
+
+// `at` is one of the file's blocks.
+fn Excess.added_to(self, file: Flac, at: Int) -> List<u8> {
+  whole = file.bytes()
+  match self {
+    :joined_to_itself => whole + whole
+    :joined_after_a_tag => concat([whole, id3_tag, whole])
+    :joined_to_another(seed) => whole + Flac(seed).bytes()
+    :joined_when_cut_short => Flac { ..file, blocks: copy file.blocks[..=at] }.bytes() + whole
+    :repeats_a_block => Flac { ..file, blocks: file.blocks[..=at] + file.blocks[at..] }.bytes()
+    :repeats_all_blocks => Flac { ..file, blocks: file.blocks + file.blocks }.bytes()
+    :counts_too_few => concat([whole[..22], u32(file.starts[at]).be_bytes(), whole[26..]])
+    :padded(zeros) => whole + List.filled(Int(zeros) + 1, u8(0))
+    :followed_by(first, rest) => concat([whole, [first], rest])
+  }
+}
+
+test "a FLAC file that holds more than its header counts is never measured" (
+  seed: u16,
+  excess: Excess,
+) {
+  file = Flac(seed)
+  bytes = excess.added_to(file, each(0..file.blocks.size))
+  expect measured(concat([bytes, each("", id3_tag)])) is none
 }
 
 const cd = FlacFormat { rate: 44_100, channels: 2, bits: 16 }

@@ -83,7 +83,7 @@ pub fn silent_wav(rate: u32, samples: u32) -> List<u8> {
 }
 
 // This goes a bit at a time, so that it shares nothing with the code.
-fn checksum(bytes: [u8], polynomial: Int, width: u8) -> Int {
+pub fn checksum(bytes: [u8], polynomial: Int, width: u8) -> Int {
   var sum = 0
   for byte in bytes {
     sum = sum ^ (Int(byte) << (width - 8))
@@ -113,7 +113,7 @@ pub fn flac_header(samples: Int, block_size: u16, format: FlacFormat = slow_mono
 }
 
 // This is UTF-8, stretched to 36 bits.
-fn coded_number(number: Int) -> List<u8> {
+pub fn coded_number(number: Int) -> List<u8> {
   if number < 128 { return [u8(number)] }
   var bytes = List<u8>(), rest = number, room = 64
   while rest >= room {
