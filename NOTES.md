@@ -16,6 +16,7 @@ None.
 10. A cut that's refused, or can't finish writing, leaves the earlier cut as it was.
 11. `--replace` removes from the folder only these plain files: recut.cue, ranges.csv, the WAV files that this ranges.csv gives as targets, `.DS_Store`, `Thumbs.db` and `desktop.ini`.
 12. A cut never deletes the running order, sheets or recordings that it's made from.
+13. A FLAC file with more sound than its header counts isn't measured.
 
 ## Other rules
 - A gap is never guessed at. If one that's next to a kept song isn't described as an introduction, applause, `split` or `neither`, the command stops and asks.
@@ -36,7 +37,8 @@ None.
 - A sheet is refused if it has an unknown command, a track that isn't AUDIO or has two titles, tracks or indexes out of order, an index past the end of its audio, or a title or other tag between one track's end and the next TRACK line, just after a FILE.
 - Each sheet needs its own file. The top of a sheet that's pasted below another is read as part of the track above, and is only noticed if both have a TITLE.
 - An audio file can be used only once in a concert, even under two spellings or through a link. A file that isn't at hand is known only by its path, in which `./` and doubled slashes don't count, so it can get in twice by `..`, a link or an absolute path. A FILE line that repeats the one before it goes on with the same recording.
-- A WAV or FLAC file that ends before its header says isn't measured, and needs a `--length`. Nor is a FLAC file with anything but an ID3v1 tag after its sound.
+- A WAV or FLAC file that ends before its header says isn't measured, and needs a `--length`. Nor is a FLAC file with anything but an ID3v1 tag after its sound, even zeros, or one whose blocks repeat or go back.
+- Measuring a FLAC file reads it through once, in memory that doesn't grow with its size. Damaged or missing blocks before the last are passed over, unless ruling them out takes more than reading the file again.
 - Audio is only measured if it's inside its sheet's folder. An absolute path (such as `/a.wav` or `C:\a.wav`), a path with `..` in it, or a link that leads out, needs a `--length`. That's checked against the file if the path leads into the folder, however it's spelled.
 - Input is UTF-8, or else is read as Windows-1252. A line ends with LF, CR LF, CR, or Unicode's line or paragraph separator. Output is UTF-8, with LF line endings, so a sheet is refused if the path to its folder isn't UTF-8.
 - A track's new file is named "NN Title.wav", with the title cut to 200 bytes, and `_` for each character that a file system may refuse.

@@ -10,7 +10,7 @@ Build it with `stet build`, which writes tmp/main. Put that on your PATH as `rec
 
     recut draft example/winter.cue --length example/winter.wav=12:30:00
 
-A sheet doesn't say how long its audio is, so recut reads that from the WAV or FLAC files in the sheet's folder. `--length` is for any other kind of file, or one that isn't at hand, as in this example. Times are MM:SS:FF, with 75 frames to the second.
+A sheet doesn't say how long its audio is, so recut reads that from the WAV or FLAC files in the sheet's folder. `--length` is for any other kind of file, or one that isn't at hand, as in this example. It's also for a FLAC file that doesn't end where its header says, such as two that were joined. Times are MM:SS:FF, with 75 frames to the second.
 
 Both commands refuse a `--length` that's longer than a file in the sheet's folder can hold, and say how much that is. An uncompressed WAV file can hold the whole frames from the start of its sound to the end of the file, whatever its header says, so a `--length` rescues a recording whose header was never finished. A FLAC file that can be measured holds its measured length. For any other file, or one that can't be read or is outside the folder, the `--length` is trusted, and one that's too long gives a range past the end.
 
@@ -118,7 +118,7 @@ Only tested:
 - Reading the sheets, the running order and the audio headers. That includes which song `play 2.3` names, which kind of credit a line is, which file and length a FILE line stands for, and that good input is accepted.
 - Noticing that two paths lead to one recording. A file that isn't at hand is known only by its path.
 - Refusing a `--length` that's longer than its file can hold.
-- Noticing that a WAV or FLAC file was cut short. The sound isn't decoded, so damage in the middle of a file isn't noticed.
+- Noticing that a WAV or FLAC file was cut short, or that a FLAC file has more than its header counts. That's tried on generated files and the three examples in FLAC's standard, and not on whole recordings from a real encoder. The sound isn't decoded, so damage in the middle of a file isn't noticed.
 - Writing the text of the sheet and the list, putting each in its own file, and making a file's name from a title. The whole command is compared with a frame-by-frame model, on concerts of several sheets and files, and is run on real WAV files.
 - Writing the audio: which recordings qualify, the new headers, copying the very samples that the ranges name, putting each planned fade on the right samples, how quiet each of those should be, reading and storing their values, and all fading of floats. The new files and the warnings of clicks are compared with a sample-by-sample model, for every kind of sample, and one test cuts more than 4 GiB in little memory.
 - Telling whether a folder is an earlier cut's, which of its files may be removed, and whether the running order, a sheet or a recording lies in it.

@@ -59,18 +59,14 @@ fn whole_frames(samples: Size, samples_per_second: Int) -> Frames {
 }
 
 fn flac_length<E>(start: [u8], file_size: Size, read: fn(Int, Int) -> List<u8>? fails E) -> Length {
-  // `bits` has the rate in 20 bits, 8 bits about the samples, and the count of samples in 36.
+  // `bits` has the rate in 20 bits, the channels in 3, their depth in 5, and the samples in 36.
   (some(block_size), some(bits)) =
     (start.be16(10), start.be64(18)) else panic("the caller read 26 bytes")
   samples = Int(bits & 0xf_ffff_ffff)
   stated = Length(samples, Int(bits >> 44))
 
-  count = min(file_size, flac.max_ending_bytes)
-  if not (read(file_size - count, count) is some(ending)
-      and flac.is_complete(ending, samples, block_size)) {
-    fail problem("it doesn't end where its header says")
-  }
-
+  stream = flac.Stream { samples, block_size, depth: Int((bits >> 36) & 0x1f) + 1 }
+  if not stream.fills(file_size, read) { fail problem("it doesn't end where its header says") }
   stated
 }
 
