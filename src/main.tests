@@ -1237,3 +1237,16 @@ test "a FLAC file with more sound than its header counts needs a --length, which
     expect saved_end("new") == length
   })
 }
+
+test "a 20-bit recording with a plain header is copied" with scenarios {
+  with_tool(() => {
+    // It's mono at 600 Hz, with 3 bytes to a sample.
+    format: List<u8> = [1, 0, 1, 0, 0x58, 2, 0, 0, 8, 7, 0, 0, 3, 0, 20, 0]
+    sound = "ABCDEFGHIJKLMNOPQRSTUVWX".bytes.flat_map(letter => concat(["@a", [letter]]))
+    write_file("a.cue", one_song("a.wav"))
+    write_file("a.wav", wav_file(format, sound))
+    write_file("order.txt", "play 1")
+    expect run_command("cut a.cue {with_audio}") == CommandResult {}
+    expect read_file_bytes("new/recut.wav") == wav_file(format, sound)
+  })
+}
