@@ -52,6 +52,11 @@ pub fn plain_format(tag: Int, channels: Int, rate: Int, bits: Int) -> List<u8> {
   body
 }
 
+// A plain header gives only the bits that are used. Its other sizes are those that are stored.
+pub fn with_used_bits(plain: [u8], used_bits: Int) -> List<u8> {
+  concat([plain[..14], u16(used_bits).le_bytes()])
+}
+
 pub fn extensible(plain: [u8], used_bits: Int, channel_mask: u32) -> List<u8> {
   guid = concat([plain[..2], [0, 0, 0, 0, 16, 0, 128, 0, 0, 170, 0, 56, 155, 113]])
   concat([[254, 255], plain[2..], [22, 0, u8(used_bits), 0], channel_mask.le_bytes(), guid])

@@ -2,7 +2,7 @@
 // write. Like that model, it calls none of the program's code.
 import random
 import ./model { Model, Song, Sound }
-import ./samples { chunk, extensible, plain_format, wav_file }
+import ./samples { chunk, extensible, plain_format, wav_file, with_used_bits }
 
 pub table Depth | tag: Int | bytes: Int {
   eight         | 1        | 1
@@ -12,10 +12,17 @@ pub table Depth | tag: Int | bytes: Int {
   float         | 3        | 4
 }
 
+type UnusedBits = Int where 0 <= it <= 7
 pub type Few = Int where 1 <= it <= 3
 
 // The seed settles the sound, and all that differs from one recording to the next.
-pub data Recorder { depth: Depth, channels: Few, samples_per_frame: Few, seed: u8 }
+pub data Recorder {
+  depth: Depth,
+  unused_bits: UnusedBits,
+  channels: Few,
+  samples_per_frame: Few,
+  seed: u8,
+}
 
 // `spare_samples` follow the last whole frame.
 data Take { format: List<u8>, sound: List<u8>, frames: Int, spare_samples: Int, has_length: Bool }
@@ -26,11 +33,16 @@ pub fn SoundModel.new(concert: Model, recorder: Recorder) -> SoundModel {
   var rng = random.new(recorder.seed), takes = Map<Text, Take>()
   bits = recorder.depth.bytes * 8
   plain = plain_format(recorder.depth.tag, recorder.channels, recorder.samples_per_frame * 75, bits)
+  used_bits = bits - recorder.unused_bits
   for at, frames in concert.lengths {
     spare_samples = rng.below(recorder.samples_per_frame)
     size = (frames * recorder.samples_per_frame + spare_samples) * recorder.channels * bits / 8
     takes["{at}.wav"] = Take {
-      format: if rng.below(2) == 0 { plain } else { extensible(plain, bits, u32(at)) },
+      format: if rng.below(2) == 0 {
+        with_used_bits(plain, used_bits)
+      } else {
+        extensible(plain, used_bits, u32(at))
+      },
       sound: List.filled_by(size, _ => u8(rng.below(256))),
       frames,
       spare_samples,
@@ -100,22 +112,26 @@ fn SoundModel.faded_in(self, samples: [Sample], fade: Int) -> List<Sample> {
   for k in 0..n {
     faded[k] = []
     for value in samples[k].chunks(@recorder.depth.bytes) {
-      faded[k].append(@recorder.depth.multiply(value, k, n))
+      faded[k].append(@recorder.depth.multiply(value, k, n, 1 << @recorder.unused_bits))
     }
   }
 
   faded
 }
 
-fn Depth.multiply(self, value: [u8], k: Int, n: Int) -> List<u8> {
-  if self is :eight { return [u8(128 + (Int(value[0]) - 128) * k / n)] }
+// An integer comes out as a multiple of `step`.
+fn Depth.multiply(self, value: [u8], k: Int, n: Int, step: Int) -> List<u8> {
+  if self is :eight {
+    return [u8(128 + (Int(value[0]) - 128) * k / (n * step) * step)]
+  }
+
   if self is :float and value.le32(0) is some(bits) {
     return concat([F32(F64(F32.from_bits(bits)) * F64(k) / F64(n)).bits().le_bytes()])
   }
 
   var level = Int(i8.wrap(value[@bytes - 1]))
   for byte in reverse value[..@bytes - 1] { level = level * 256 + byte }
-  copy u64.wrap(level * k / n).le_bytes()[..@bytes]
+  copy u64.wrap(level * k / (n * step) * step).le_bytes()[..@bytes]
 }
 
 fn number_of(name: Str) -> Int {

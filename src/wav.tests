@@ -1,4 +1,4 @@
-import ./samples { extensible, plain_format }
+import ./samples { extensible, plain_format, with_used_bits }
 
 test "each kind of sample is read from a plain header or an extensible one" {
   (tag, bits) = each((1, 8), (1, 16), (1, 24), (1, 32), (3, 32))
@@ -36,6 +36,18 @@ test "samples that we can't copy are refused, with the reason" {
   other_guid = concat([extensible(plain_format(1, 1, 75, 8), 8, 0)[..39], "x"])
   expect refusal(each(a_law, extensible(a_law, 8, 0), other_guid))
     == "its samples aren't plain integers or floats"
+}
+
+test "a plain header is read as an extensible one is, just if it stores no whole byte unused" {
+  (bits, used_bits) = (each(8, 16, 24, 32), each(1..=32))
+  full = plain_format(1, each(1, 2, 6), 48_000, bits)
+  chunk = with_used_bits(full, used_bits)
+  if 0 <= bits - used_bits < 8 {
+    encoding = parse_format(extensible(full, used_bits, 0)).encoding
+    expect parse_format(chunk) == Format { encoding, chunk }
+  } else {
+    expect refusal(chunk) == "its header is damaged"
+  }
 }
 
 test "a format that makes no sense is refused" {
