@@ -49,6 +49,7 @@ None.
 ### With `--audio`
 - Each WAV file that recut.cue names is written beside it, and holds just its ranges' samples. PREGAP and POSTGAP add none. Memory doesn't grow with the audio's length.
 - Each recording that a range uses has to be a WAV, RF64 or BW64 file that really lies in its sheet's folder, however its path is spelled. Its samples are integers of 8, 16, 24 or 32 bits or floats of 32, at a rate that's a multiple of 75. One that uses fewer bits than it stores, such as 24 in 32, qualifies by the stored size.
+- A plain header's bits are those that are used. Rounded up to whole bytes, they're the stored size, so 20 is 20 in 24. It's refused if its block size disagrees.
 - The recordings in one new file have to agree in rate, channels, bits, and integer or float. That's both the bits that are stored and those that are used. Their kinds of header and their channel masks may differ.
 - A new file has the format and any channel mask of the recording that's heard first in it, and no other chunk, not even `fact`. It's RF64 only if its size doesn't fit an ordinary header.
 - A recording whose size or modification time changes while it's being copied stops the cut.

@@ -69,7 +69,7 @@ There are seven kinds of credit: PERFORMER, SONGWRITER, COMPOSER, ARRANGER, REM 
 
     recut cut winter.cue --order order.txt --out album --audio --fade 00:02:00
 
-- Each recording that a range uses has to be a WAV file (RF64 and BW64 too) that really lies in its sheet's folder. It needs 8, 16, 24 or 32-bit integer samples or 32-bit float ones, at a rate that's a multiple of 75, as 44.1, 48 and 96 kHz are. FLAC isn't copied. A WAV file that's rescued by `--length` is.
+- Each recording that a range uses has to be a WAV file (RF64 and BW64 too) that really lies in its sheet's folder. It needs 8, 16, 24 or 32-bit integer samples or 32-bit float ones, at a rate that's a multiple of 75, as 44.1, 48 and 96 kHz are. Fewer bits that are stored in one of those sizes will do, such as 20 in 24. FLAC isn't copied. A WAV file that's rescued by `--length` is.
 - Nothing is converted, so the recordings that go into one new file have to agree in rate, channels, bits, and integer or float. Separate new files may differ.
 - A new file has the format and channel mask of its first recording, and no other metadata. PREGAP and POSTGAP add no samples. Past 4 GiB it's RF64, which some players can't read.
 - Part of a frame at the end of a recording is left out. If a track runs on from there into the next recording of its sheet, it may click, so recut warns you where to listen, unless that recording has a `--length`.

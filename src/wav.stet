@@ -46,7 +46,7 @@ pub const max_format_bytes = 40
 // Reads the body of a format chunk.
 pub fn parse_format(body: [u8]) -> Format {
   damaged = problem("its header is damaged")
-  (some(channels), some(rate), some(bytes_per_sample), some(bits)) =
+  (some(channels), some(rate), some(bytes_per_sample), some(stated_bits)) =
     (body.le16(2), body.le32(4), body.le16(12), body.le16(14)) else fail damaged
   is_extensible = body.le16(0) == extensible_tag
   if is_extensible and body.size < max_format_bytes { fail damaged }
@@ -57,15 +57,22 @@ pub fn parse_format(body: [u8]) -> Format {
     fail problem("its samples aren't plain integers or floats")
   }
 
+  // A plain header gives the bits that are used, and they're stored in whole bytes.
+  bits = if is_extensible { Int(stated_bits) } else { Int(stated_bits).round_up(8) }
   if not is_supported(bits, is_float) {
     supported = "8, 16, 24 or 32-bit integer, or 32-bit float"
-    fail problem("its samples are {kind_of(bits, is_float)}, and have to be {supported}")
+    fail problem("its samples are {kind_of(stated_bits, is_float)}, and have to be {supported}")
   }
 
   if rate % frames_per_second != 0 { fail problem("its rate of {rate} Hz isn't a multiple of 75") }
 
   // Some programs leave a zero here, if all of the bits are used.
-  used_bits = if is_extensible and body.le16(18) is some(used) and used > 0 { used } else { bits }
+  used_bits = if is_extensible and body.le16(18) is some(used) and used > 0 {
+    used
+  } else {
+    stated_bits
+  }
+
   if rate == 0 or channels == 0 or used_bits > bits { fail damaged }
   encoding = Encoding { rate, channels, bits, used_bits, is_float }
   if bytes_per_sample != encoding.bytes_per_sample() { fail damaged }

@@ -29,7 +29,9 @@ test "samples that we can't copy are refused, with the reason" {
   supported = "and have to be 8, 16, 24 or 32-bit integer, or 32-bit float"
   expect refusal(plain_format(3, 2, 75, 64)) == "its samples are 64-bit float, {supported}"
   expect refusal(plain_format(3, 2, 75, 16)) == "its samples are 16-bit float, {supported}"
-  expect refusal(plain_format(1, 2, 75, 12)) == "its samples are 12-bit integer, {supported}"
+  expect refusal(plain_format(1, 2, 75, 36)) == "its samples are 36-bit integer, {supported}"
+  expect refusal(extensible(plain_format(1, 2, 75, 12), 12, 3))
+    == "its samples are 12-bit integer, {supported}"
   expect refusal(plain_format(1, 2, 32_000, 16)) == "its rate of 32000 Hz isn't a multiple of 75"
 
   a_law = plain_format(6, 1, 75, 8)
@@ -57,6 +59,7 @@ test "a format that makes no sense is refused" {
       copy good[..15],
       copy extensible(good, 16, 3)[..39],
       extensible(good, 17, 3),
+      plain_format(1, 2, 75, 12),
       plain_format(1, 0, 75, 16),
       plain_format(1, 2, 0, 16),
       concat([good[..14], [8, 0]]),
