@@ -149,6 +149,23 @@ def test_a_running_order_may_come_from_a_pipe():
     subprocess.run(command, input=b"play 1", check=True, timeout=30)
 
 
+def other_group():
+    """Returns a group that we may give a folder to, and that a new one doesn't get."""
+    groups = [os.getegid() + 1] if os.geteuid() == 0 else os.getgroups()
+    return next((group for group in groups if group != os.getegid()), None)
+
+
+def shared(out):
+    return f"can't replace {out}, as it's shared with another group. Delete it, or use another --out"
+
+
+def test_a_folder_that_is_shared_with_a_group_is_refused():
+    earlier_cut("choir")
+    os.chown("choir", -1, other_group())
+    os.chmod("choir", 0o775)
+    expect_refusal(shared("choir"), "live.cue", "choir", "--replace")
+
+
 write_concert("live")
 pathlib.Path("order.txt").write_text("play 1")
 test_a_new_or_empty_folder_or_an_earlier_cut_ends_up_the_same()
@@ -160,3 +177,5 @@ test_the_sheet_and_the_list_have_to_be_plain_files()
 test_a_source_in_the_folder_is_noticed_however_it_is_reached()
 test_a_source_in_the_hidden_folder_is_noticed_however_it_is_reached()
 test_a_running_order_may_come_from_a_pipe()
+if other_group() is not None:
+    test_a_folder_that_is_shared_with_a_group_is_refused()
