@@ -166,6 +166,24 @@ def test_a_folder_that_is_shared_with_a_group_is_refused():
     expect_refusal(shared("choir"), "live.cue", "choir", "--replace")
 
 
+def test_a_folder_is_replaced_or_else_is_said_to_be_shared():
+    groups = [os.getegid(), other_group()]
+    modes = [0o700, 0o705, 0o750, 0o755, 0o770, 0o775, 0o777, 0o2755, 0o2775]
+    for parent_group, parent_mode, group, mode in itertools.product(groups, [0o755, 0o2755], groups, modes):
+        os.mkdir("stand")
+        os.chown("stand", -1, parent_group)
+        os.chmod("stand", parent_mode)
+        earlier_cut("stand/album")
+        usual_group = os.stat("stand/album").st_gid
+        os.chown("stand/album", -1, group)
+        os.chmod("stand/album", mode)
+        if group != usual_group and mode >> 3 & 7 != mode & 7:
+            expect_refusal(shared("stand/album"), "live.cue", "stand/album", "--replace")
+        else:
+            assert cut("live.cue", "stand/album", "--replace") == (0, ""), (parent_group, parent_mode, group, mode)
+        shutil.rmtree("stand")
+
+
 write_concert("live")
 pathlib.Path("order.txt").write_text("play 1")
 test_a_new_or_empty_folder_or_an_earlier_cut_ends_up_the_same()
@@ -179,3 +197,4 @@ test_a_source_in_the_hidden_folder_is_noticed_however_it_is_reached()
 test_a_running_order_may_come_from_a_pipe()
 if other_group() is not None:
     test_a_folder_that_is_shared_with_a_group_is_refused()
+    test_a_folder_is_replaced_or_else_is_said_to_be_shared()
