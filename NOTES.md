@@ -64,5 +64,6 @@ None.
 - If the folder holds anything that rule 11 doesn't list, even a link or an empty folder, the cut is refused before it writes. The message names one such thing, and says to move it.
 - Names have to match exactly. A target needn't be there, and counts as a WAV file if its name ends with `.wav`, in any case of letters. A ranges.csv that isn't valid CSV, or has no `target` column, gives no targets.
 - It's also refused if the running order, one of the cut's sheets, or a recording that they name, really lies in that folder or below it, however its path is spelled. That's so even if it's one of the earlier cut's files, or no range uses it.
+- An earlier cut that's shared with another group is refused, with the advice to delete it or use another `--out`. That's a folder whose group isn't the one that a new folder would get there, and has other permissions than everyone else.
 - Without `--replace`, the refusal suggests it just for an earlier cut's folder.
 - If all is written, and the disk then fails to confirm the swap of the two folders, the cut exits with 1 and says that it may or may not have been done. The folder holds one whole cut. If that's the new one, the earlier one is whole inside `.partial-tree-of-NAME`, until the next cut to that name.

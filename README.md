@@ -86,6 +86,7 @@ recut.cue and ranges.csv are the same with these options as without.
 - The new cut takes that folder's place, with no question asked. The folder may hold only these plain files, which all go: recut.cue, ranges.csv, the WAV files that this ranges.csv gives as targets, and the `.DS_Store`, `Thumbs.db` and `desktop.ini` that file browsers leave.
 - Anything else, even a link or an empty folder, stops the cut before it writes, and recut asks you to move it. It only looks once, so **what's put there during a cut isn't noticed**, and goes with the rest.
 - Any other folder that holds something is still refused. So is one that holds the running order, a sheet that you're cutting, or a recording that one of those sheets names.
+- An earlier cut that you've shared with another group is refused too, as the new folder wouldn't be shared. Delete it, or use another `--out`.
 - The earlier cut stays until the new one is all written, so the disk needs room for both. A cut that's refused, or can't finish writing, leaves it as it was.
 - If the disk fails just as the two folders are swapped, recut says that it may or may not have been done. The folder then holds one whole cut. If that's the new one, the earlier one is inside `.partial-tree-of-NAME` until you cut to that name again. To cut from it there, use another `--out`: with or without `--replace`, a cut is refused if its running order, a sheet or a recording is in the hidden folder of its own.
 - Some disks, such as exFAT cards and network shares, can't swap in one step. If recut is stopped in between, the folder is missing. The next cut to that name puts the earlier cut back and stops, so run it once more.

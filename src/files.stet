@@ -1,9 +1,11 @@
 // All of the program's reading and writing of files.
 import cli
 import error
+import file_details
 import file_trees
 import io
 import system
+import unix { Process }
 import ./audio { Length }
 import ./concert { AudioFile, Concert, Source }
 import ./encoding
@@ -231,8 +233,26 @@ pub fn save(
     tree.add_file(ranges_name, add => add(ranges_text))
     for file in new_files { tree.add_file(file.name, add => file.write(read_block, add)) }
   }) catch error.Error(e) {
+    if is_replacing and e.cause is :denied and is_shared(out) {
+      advice = "Delete it, or use another --out"
+      fail problem("can't replace {folder}, as it's shared with another group. {advice}")
+    }
+
     fail problem("can't make the new folder {folder}: {e.reason}")
   }
+}
+
+// The library won't replace a folder of ours if that would change what its group may do, but only
+// says that access is denied. If we can't tell whether that's why, its reason will have to do.
+fn is_shared(out: cli.File) -> Bool {
+  folder = (file_details.metadata(out.path(), true) catch _ { none }) else return false
+  above: Path = "{out.setting().parent_folder()}"
+  parent = (file_details.metadata(above, true) catch _ { none }) else return false
+
+  passes_on_its_group = parent.mode & 0o2000 != 0
+  new_group = if passes_on_its_group { parent.group } else { Process.group() }
+  has_own_permissions = (folder.mode >> 3) & 7 != folder.mode & 7
+  folder.user == Process.user() and folder.group != new_group and has_own_permissions
 }
 
 fn check_free(out: cli.File) {
