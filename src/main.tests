@@ -1250,3 +1250,11 @@ test "a 20-bit recording with a plain header is copied" with scenarios {
     expect read_file_bytes("new/recut.wav") == wav_file(format, sound)
   })
 }
+
+test "a Ctrl-Z at the end of a sheet or a running order is ignored" with scenarios {
+  with_tool(() => {
+    (path, text) = each(("live.cue", concert_sheet), ("order.txt", running_order))
+    write_file(path, "{text.replace("\n", "\r\n")}\u{1a}")
+    expect run_command(cut_command) == CommandResult {}
+  })
+}
