@@ -41,6 +41,7 @@ None.
 - Measuring a FLAC file reads it through once, in memory that doesn't grow with its size. Damaged or missing blocks before the last are passed over, unless ruling them out takes more than reading the file again.
 - Audio is only measured if it's inside its sheet's folder. An absolute path (such as `/a.wav` or `C:\a.wav`), a path with `..` in it, or a link that leads out, needs a `--length`. That's checked against the file if the path leads into the folder, however it's spelled.
 - Input is UTF-8, or else is read as Windows-1252. A line ends with LF, CR LF, CR, or Unicode's line or paragraph separator. Output is UTF-8, with LF line endings, so a sheet is refused if the path to its folder isn't UTF-8.
+- A Ctrl-Z is ignored if it's the last byte of a sheet or a running order. Anywhere else it's an ordinary character.
 - A track's new file is named "NN Title.wav", with the title cut to 200 bytes, and `_` for each character that a file system may refuse.
 - `--out .`, or a link, is refused even if the folder is empty, or is an earlier cut's and there's a `--replace`.
 - With or without `--replace`, a cut is refused, and changes nothing, if its running order, a sheet or a recording really lies in the hidden folder of its own `--out`. That's `.partial-tree-of-NAME`. If NAME has more than 238 bytes, it's `.partial-tree-` and a hash, and every such folder beside `--out` counts.

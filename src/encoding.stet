@@ -22,6 +22,9 @@ pub fn decode(bytes: [u8]) -> Text {
   text
 }
 
+// Some old Windows programs end a text file with a Ctrl-Z.
+pub fn without_end_mark(bytes: [u8]) -> [u8] { bytes.strip_suffix("\u{1a}") else bytes }
+
 // An editor shows each of these as a line break, so a comment or a title has to end there.
 pub fn with_plain_line_breaks(text: Str) -> Text {
   text.replace("\r\n", "\n").replace("\r", "\n").replace("\u{2028}", "\n").replace("\u{2029}", "\n")

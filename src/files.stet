@@ -22,7 +22,7 @@ const move_it = "Move it, or use another --out"
 
 pub fn read_text(path: Path) -> Text {
   bytes = io.read(path) catch e { fail problem(e.unquoted()) }
-  text = encoding.decode(bytes) catch e { fail e.at(path.display()) }
+  text = encoding.decode(encoding.without_end_mark(bytes)) catch e { fail e.at(path.display()) }
   encoding.with_plain_line_breaks(text)
 }
 
