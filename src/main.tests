@@ -1258,3 +1258,16 @@ test "a Ctrl-Z at the end of a sheet or a running order is ignored" with scenari
     expect run_command(cut_command) == CommandResult {}
   })
 }
+
+const to_be_copied =
+  "With --audio, a recording has to be a WAV file in its sheet's folder to be copied"
+
+test "with --audio, the advice for a missing recording says what can be copied" with scenarios {
+  with_letters(() => {
+    remove_file("a.wav")
+    expect_refusal(
+      "cut a.cue {with_audio}",
+      "can't tell how long a.wav is: no such file or folder. Add --length \"a.wav=MM:SS:FF\". {to_be_copied}",
+    )
+  })
+}

@@ -199,6 +199,25 @@ def test_a_length_is_only_checked_against_a_file_in_the_folder():
         assert (run.returncode, run.stderr) == ((1, refusal) if name in checked else (0, "")), run
 
 
+def draft_of(folder, name):
+    """Returns the exit code and the complaint, for a sheet that names this recording."""
+    with open(f"{folder}/a.cue", "w") as file:
+        file.write(f'FILE "{name}" WAVE\nTRACK 1 AUDIO\nINDEX 01 00:00:00\n')
+    run = subprocess.run([os.environ["PROGRAM"], "draft", f"{folder}/a.cue"], capture_output=True, text=True, timeout=30)
+    return run.returncode, run.stderr
+
+
+def unmeasured(path, reason="it isn't inside the sheet's folder"):
+    return 1, f"recut: can't tell how long {path} is: {reason}. Add --length \"{path}=MM:SS:FF\"\n"
+
+
+def test_a_link_that_leads_out_gets_only_our_own_message():
+    os.mkdir("loft")
+    write_wav("cellar.wav", bytes(BYTES_PER_FRAME))
+    os.symlink("../cellar.wav", "loft/a.wav")
+    assert draft_of("loft", "a.wav") == unmeasured("loft/a.wav")
+
+
 def test_a_folder_that_the_list_cannot_name_is_refused():
     os.mkdir(b"caf\xe9")
     with open(b"caf\xe9/a.cue", "w") as file:
@@ -234,5 +253,6 @@ test_more_recordings_than_can_be_open_at_once()
 test_a_link_is_the_same_recording()
 test_two_sheets_are_refused_just_if_they_share_a_recording()
 test_a_length_is_only_checked_against_a_file_in_the_folder()
+test_a_link_that_leads_out_gets_only_our_own_message()
 test_a_folder_that_the_list_cannot_name_is_refused()
 test_no_drift_after_a_month_of_songs()
