@@ -219,7 +219,11 @@ test "a --length doesn't let a recording into the concert twice" with scenarios 
 test "audio that can't be measured needs a --length" with scenarios {
   with_tool(() => {
     write_file("outside.wav", silent_wav(750, 100))
+    write_file("fri/short.wav", silent_wav(750, 100)[..50])
+    write_file("fri/short.flac", flac_file(100, 16, false)[..60])
     (name, path, reason) = each(
+      ("short.wav", "fri/short.wav", "it's shorter than its header says"),
+      ("short.flac", "fri/short.flac", "it doesn't end where its header says"),
       ("gone.wav", "fri/gone.wav", "no such file or folder"),
       ("a.cue", "fri/a.cue", "it isn't a WAV or a FLAC file"),
       ("../outside.wav", "fri/../outside.wav", "it isn't inside the sheet's folder"),
@@ -227,8 +231,10 @@ test "audio that can't be measured needs a --length" with scenarios {
     )
 
     write_file("fri/a.cue", one_song(name))
-    expect run_command("cut fri/a.cue --order order.txt --out new")
-      == refused("can't tell how long {path} is: {reason}. Add --length \"{path}=MM:SS:FF\"")
+    advice = "can't tell how long {path} is: {reason}. Add --length \"{path}=MM:SS:FF\""
+    expect run_command("draft fri/a.cue") == refused(advice)
+    expect run_command("cut fri/a.cue --order order.txt --out new") == refused(advice)
+    expect run_command("cut fri/a.cue {with_audio}") == refused("{advice}. {to_be_copied}")
   })
 }
 

@@ -218,6 +218,29 @@ def test_a_link_that_leads_out_gets_only_our_own_message():
     assert draft_of("loft", "a.wav") == unmeasured("loft/a.wav")
 
 
+def test_a_link_is_followed_just_if_it_never_leaves_the_folder():
+    os.makedirs("stage/wings")
+    os.symlink("stage", "stage-door")
+    for path in ["stage/take.wav", "street.wav"]:
+        write_wav(path, bytes(BYTES_PER_FRAME))
+    top = os.getcwd()
+    inside = ["take.wav", "./wings/../take.wav", f"{top}/stage/take.wav", f"{top}/stage/wings/../take.wav"]
+    outside = ["../street.wav", "../gone.wav", "../stage/take.wav", "wings/../../street.wav", "..", "/dev/zero"]
+    outside += [f"{top}/street.wav", f"{top}/stage/../stage/take.wav", f"{top}/stage-two/take.wav"]
+    for n, target in enumerate(inside + outside + ["gone.wav"]):
+        os.symlink(target, f"stage/{n}.wav")
+        os.symlink(f"../{n}.wav", f"stage/wings/{n}.wav")
+        os.symlink(os.path.dirname(target) or ".", f"stage/{n}")
+        names = [f"{n}.wav", f"wings/{n}.wav"] + ([f"{n}/{os.path.basename(target)}"] if target != ".." else [])
+        for folder, name in itertools.product(["stage", "stage-door"], names):
+            path = f"{folder}/{name}"
+            expected = unmeasured(path) if target in outside else unmeasured(path, "no such file or folder")
+            assert draft_of(folder, name) == ((0, "") if target in inside else expected), (target, path)
+
+    os.symlink("loop.wav", "stage/loop.wav")
+    assert draft_of("stage", "loop.wav") == unmeasured("stage/loop.wav", "the path or the operation is invalid")
+
+
 def test_a_folder_that_the_list_cannot_name_is_refused():
     os.mkdir(b"caf\xe9")
     with open(b"caf\xe9/a.cue", "w") as file:
@@ -254,5 +277,6 @@ test_a_link_is_the_same_recording()
 test_two_sheets_are_refused_just_if_they_share_a_recording()
 test_a_length_is_only_checked_against_a_file_in_the_folder()
 test_a_link_that_leads_out_gets_only_our_own_message()
+test_a_link_is_followed_just_if_it_never_leaves_the_folder()
 test_a_folder_that_the_list_cannot_name_is_refused()
 test_no_drift_after_a_month_of_songs()
