@@ -39,7 +39,7 @@ None.
 - An audio file can be used only once in a concert, even under two spellings or through a link. A file that isn't at hand is known only by its path, in which `./` and doubled slashes don't count, so it can get in twice by `..`, a link or an absolute path. A FILE line that repeats the one before it goes on with the same recording.
 - A WAV or FLAC file that ends before its header says isn't measured, and needs a `--length`. Nor is a FLAC file with anything but an ID3v1 tag after its sound, even zeros, or one whose blocks repeat or go back.
 - Measuring a FLAC file reads it through once, in memory that doesn't grow with its size. Damaged or missing blocks before the last are passed over, unless ruling them out takes more than reading the file again.
-- Audio is only measured if it's inside its sheet's folder. An absolute path (such as `/a.wav` or `C:\a.wav`), a path with `..` in it, or a link that leads out, needs a `--length`. That's checked against the file if the path leads into the folder, however it's spelled.
+- Audio is only measured if it's inside its sheet's folder. An absolute path (such as `/a.wav` or `C:\a.wav`), a path with `..` in it, or a link that leads out, even to come back in, needs a `--length`. That's checked against the file if the path leads into the folder, however it's spelled.
 - Input is UTF-8, or else is read as Windows-1252. A line ends with LF, CR LF, CR, or Unicode's line or paragraph separator. Output is UTF-8, with LF line endings, so a sheet is refused if the path to its folder isn't UTF-8.
 - A Ctrl-Z is ignored if it's the last byte of a sheet or a running order. Anywhere else it's an ordinary character.
 - A track's new file is named "NN Title.wav", with the title cut to 200 bytes, and `_` for each character that a file system may refuse.
@@ -51,6 +51,7 @@ None.
 - Each WAV file that recut.cue names is written beside it, and holds just its ranges' samples. PREGAP and POSTGAP add none. Memory doesn't grow with the audio's length.
 - Each recording that a range uses has to be a WAV, RF64 or BW64 file that really lies in its sheet's folder, however its path is spelled. Its samples are integers of 8, 16, 24 or 32 bits or floats of 32, at a rate that's a multiple of 75. One that uses fewer bits than it stores, such as 24 in 32, qualifies by the stored size.
 - A plain header's bits are those that are used. Rounded up to whole bytes, they're the stored size, so 20 is 20 in 24. It's refused if its block size disagrees.
+- When a recording can't be measured, for whatever reason, the advice to add a `--length` also says that a recording has to be a WAV file in its sheet's folder to be copied.
 - The recordings in one new file have to agree in rate, channels, bits, and integer or float. That's both the bits that are stored and those that are used. Their kinds of header and their channel masks may differ.
 - A new file has the format and any channel mask of the recording that's heard first in it, and no other chunk, not even `fact`. It's RF64 only if its size doesn't fit an ordinary header.
 - A recording whose size or modification time changes while it's being copied stops the cut.

@@ -27,9 +27,13 @@ pub fn read_text(path: Path) -> Text {
 }
 
 // `lengths` has the lengths that the user gave, by the audio files' paths. We measure the rest.
-pub fn read_concert(sheets: [cli.File], lengths: Map<Text, Frames>) -> Concert {
+// `is_copying` only changes the advice, if we can't.
+pub fn read_concert(sheets: [cli.File], lengths: Map<Text, Frames>, is_copying: Bool) -> Concert {
   var sources = List<Source>(), seen = Map<Identity, Text>()
-  for file in sheets { sources.push(read_source(file, lengths, edit seen)) }
+  for file in sheets {
+    sources.push(read_source(file, lengths, is_copying, edit seen))
+  }
+
   whole = Concert(sources)
   for path, _ in lengths {
     if not whole.recordings.any(recording => recording.path == path) {
@@ -48,6 +52,7 @@ type Identity = on_disk(device: Int, inode: Int) | absent(is_absolute: Bool, nam
 fn read_source(
   file: cli.File,
   lengths: Map<Text, Frames>,
+  is_copying: Bool,
   edit seen: Map<Identity, Text>,
 ) -> Source {
   text = read_text(file.path())
@@ -65,9 +70,7 @@ fn read_source(
       check_length(given, path, folder)
       (Length { frames: given, spare_samples: 0 }, identify(path))
     } else {
-      measure(folder, name) catch e {
-        fail problem("can't tell how long {path} is: {e.message}. Add --length \"{path}=MM:SS:FF\"")
-      }
+      measure(folder, name) catch e { fail cannot_measure(path, e.message, is_copying) }
     }
 
     if seen.put(identity, path) is some(other) and other != path {
@@ -78,6 +81,14 @@ fn read_source(
   }
 
   Source { path: file.text(), sheet: parsed, files: audio_files }
+}
+
+fn cannot_measure(path: Str, reason: Str, is_copying: Bool) -> Problem {
+  message = "can't tell how long {path} is: {reason}. Add --length \"{path}=MM:SS:FF\""
+  if not is_copying { return problem(message) }
+  problem(
+    "{message}. With --audio, a recording has to be a WAV file in its sheet's folder to be copied"
+  )
 }
 
 // A sheet names its audio from its own folder. Two sheets in different folders may well use the
@@ -140,6 +151,7 @@ fn measure(folder: system.Setting, name: Str) -> (Length, Identity) {
   relative = relative_path(name) else fail outside
   path = folder.inside(relative) else fail outside
   {
+    if leads_out("{folder}", relative) { fail outside }
     file = io.open(path)
     stat = file.stat()
     length = audio.length(file.size(), (at, count) => file.read_exact(at, count))
@@ -147,6 +159,54 @@ fn measure(folder: system.Setting, name: Str) -> (Length, Identity) {
   } catch io.Error(e) {
     fail problem("{e.reason}")
   }
+}
+
+// Linux takes more links than this in one path for a loop.
+const max_links = 40
+
+// Whether a link on the way leaves the folder, even to come back. Stet's library wouldn't follow it
+// either, but would print advice for programmers.
+fn leads_out(folder: Path, relative: Str) -> Bool {
+  var passed = List<Text>(), ahead = names_in(relative), links = 0
+  while not ahead.is_empty() and links <= max_links {
+    name = ahead.remove(0)
+    if name == ".." {
+      if passed.pop() is none { return true }
+      continue
+    }
+
+    passed.push(name)
+    path = folder.inside(passed.join("/")) else return true
+    kind = io.stat_no_follow(path)?.kind
+    if kind == :folder { continue }
+    if kind != :link { return false }
+
+    _ = passed.pop()
+    links += 1
+    target = system.decode_file_name(file_details.link_target(path))
+    var names = names_in(target)
+    if target.starts_with("/") {
+      // It has to name the folder before it has any `..`.
+      end = names.find("..") else names.size
+      below = absolute(folder)
+          .relative_path_of("/{names[..end].join("/")}") catch system.OutsideError(_) {
+        return true
+      }
+
+      names = names_in(below) + names[end..]
+      passed.clear()
+    }
+
+    ahead = names + ahead
+  }
+
+  false
+}
+
+// This leaves any links in the path as they are.
+fn absolute(path: Path) -> Path {
+  if path.display().starts_with("/") { return path }
+  system.any_path("{io.real_path(".")}/{names_in(path.display()).join("/")}")
 }
 
 // Returns each recording that a range uses, by its position in the concert.

@@ -66,7 +66,7 @@ fn parse_lengths(arguments: [Text]) -> Map<Text, Frames> {
 }
 
 fn print_draft(sheets: [cli.File], lengths: Map<Text, Frames>) {
-  Console.print(draft.format(files.read_concert(sheets, lengths)).trim_end())
+  Console.print(draft.format(files.read_concert(sheets, lengths, is_copying: false)).trim_end())
 }
 
 fn cut(sheets: [cli.File], lengths: Map<Text, Frames>, options: Cut) {
@@ -74,7 +74,7 @@ fn cut(sheets: [cli.File], lengths: Map<Text, Frames>, options: Cut) {
   // layout.
   claim before files.save(out, _, sheet_text, ranges_text, new_files) {
     out == options.out
-      and last files.read_concert(sheets_read, lengths_used) returned concert
+      and last files.read_concert(sheets_read, lengths_used, _) returned concert
       and sheets_read == sheets
       and lengths_used == lengths
       and last files.read_text(order_path) returned order_text
@@ -112,7 +112,7 @@ fn cut(sheets: [cli.File], lengths: Map<Text, Frames>, options: Cut) {
     if is_replacing {
       options.replace
         and last files.is_earlier_cut(options.out) returned true
-        and last files.read_concert(_, _) returned concert
+        and last files.read_concert(_, _, _) returned concert
         and files.check_all_outside(
           options.out.path(),
           options.order.path(),
@@ -127,7 +127,7 @@ fn cut(sheets: [cli.File], lengths: Map<Text, Frames>, options: Cut) {
   // Saving also clears the hidden folder, with or without --replace, so our sources aren't there.
   claim before files.save(_, _, _, _, _) {
     last files.hidden_folders(options.out) returned hidden
-      and last files.read_concert(_, _) returned concert
+      and last files.read_concert(_, _, _) returned concert
       and every folder in hidden {
         files.check_all_outside(folder, options.order.path(), sheets, concert, _) returned _
       }
@@ -135,7 +135,7 @@ fn cut(sheets: [cli.File], lengths: Map<Text, Frames>, options: Cut) {
 
   claim if succeeds { files.save returned _ }
 
-  whole = files.read_concert(sheets, lengths)
+  whole = files.read_concert(sheets, lengths, is_copying: options.audio)
   text = files.read_text(options.order.path())
   recut = plan.make(whole, order.parse(text, whole), options.layout) catch e {
     fail e.at(options.order.text())

@@ -237,6 +237,8 @@ def test_a_link_is_followed_just_if_it_never_leaves_the_folder():
             expected = unmeasured(path) if target in outside else unmeasured(path, "no such file or folder")
             assert draft_of(folder, name) == ((0, "") if target in inside else expected), (target, path)
 
+    os.symlink(f"{top}/stage-door/take.wav", "stage/by-the-door.wav")
+    assert draft_of("stage-door", "by-the-door.wav") == (0, "")
     os.symlink("loop.wav", "stage/loop.wav")
     assert draft_of("stage", "loop.wav") == unmeasured("stage/loop.wav", "the path or the operation is invalid")
 
