@@ -1277,3 +1277,23 @@ test "with --audio, the advice for a missing recording says what can be copied" 
     )
   })
 }
+
+test "a target with a comma in its name goes, but an encore beside it stops the cut"
+    with scenarios {
+  with_tool(() => {
+    write_file("a.cue", "{one_song("a.wav")}TITLE \"Sing, Sing\"\r\n\u{1a}")
+    write_file("a.wav", letters_wav(75, "abcdefgh"))
+    write_file("order.txt", "play 1\n")
+    command = "cut a.cue {with_audio} --replace"
+    expect run_command("{command} --layout file-per-track") == CommandResult {}
+    write_file("new/.DS_Store", "x")
+    write_file("new/02 Encore.wav", letters_wav(75, "ABCD"))
+    expect_refusal(command, not_its_own("new/02 Encore.wav"))
+    expect drafted_songs(each("a.cue", "new/recut.cue")) == [`play 1      # 00:00:08  "Sing, Sing"`]
+
+    remove_file("new/02 Encore.wav")
+    expect run_command(command) == CommandResult {}
+    expect files_in("new").keys().sorted() == ["ranges.csv", "recut.cue", "recut.wav"]
+    expect read_file_bytes("new/recut.wav") == letters_wav(75, "abcdefgh")
+  })
+}
