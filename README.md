@@ -122,7 +122,7 @@ Only tested:
 - Noticing that a WAV or FLAC file was cut short, or that a FLAC file has more than its header counts. That's tried on generated files and the three examples in FLAC's standard, and not on whole recordings from a real encoder. The sound isn't decoded, so damage in the middle of a file isn't noticed.
 - Writing the text of the sheet and the list, putting each in its own file, and making a file's name from a title. The whole command is compared with a frame-by-frame model, on concerts of several sheets and files, and is run on real WAV files.
 - Writing the audio: which recordings qualify, the new headers, copying the very samples that the ranges name, putting each planned fade on the right samples, how quiet each of those should be, reading and storing their values, and all fading of floats. The new files and the warnings of clicks are compared with a sample-by-sample model, for every kind of sample, and one test cuts more than 4 GiB in little memory.
-- Telling whether a folder is an earlier cut's, which of its files may be removed, and whether the running order, a sheet or a recording lies in it.
+- Telling whether a folder is an earlier cut's, which of its files may be removed, and whether the running order, a sheet or a recording lies in it. A path that recut isn't allowed to follow counts as outside.
 - Finding the hidden folder that the library would delete, and telling what lies in it.
 - That the library replaces a folder that holds something only when it's asked to, and that the files appear together or not at all, even after a crash or a power cut.
 - That a replaced folder holds just what a new one would, and that a cut that's refused, or can't finish writing, leaves the earlier one as it was.

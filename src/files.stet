@@ -449,5 +449,9 @@ fn check_outside(folder: Path, path: Path, refusal: Str) {
 // disk, doesn't show that it isn't there.
 fn is_at_hand(path: Path) -> Bool {
   stat = io.stat(path) catch io.Error { reason: :denied | :invalid, .. } { none }
-  stat is not none
+  if stat is none { return false }
+
+  // Something may be there and yet in no folder, as when /dev/fd/63 is a pipe.
+  _ = io.real_path(path) catch io.Error { reason: :missing | :denied, .. } { return false }
+  true
 }

@@ -5,6 +5,7 @@ import os
 import pathlib
 import shutil
 import subprocess
+import tempfile
 import wave
 
 MOVE_IT = "Move it, or use another --out"
@@ -142,11 +143,16 @@ def test_a_source_in_the_hidden_folder_is_noticed_however_it_is_reached():
                 assert contents(".") == before
 
 
-def test_a_running_order_may_come_from_a_pipe():
+def test_a_running_order_may_come_from_a_pipe_or_a_deleted_file():
     earlier_cut("piped")
-    os.mkdir(".partial-tree-of-piped", 0o700)
-    command = [os.environ["PROGRAM"], "cut", "live.cue", "--order", "/dev/stdin", "--out", "piped", "--replace"]
-    subprocess.run(command, input=b"play 1", check=True, timeout=30)
+    for order in ["/dev/stdin", "/dev/fd/0"]:
+        command = [os.environ["PROGRAM"], "cut", "live.cue", "--order", order, "--out", "piped", "--replace"]
+        with tempfile.TemporaryFile() as deleted:
+            deleted.write(b"play 1")
+            deleted.seek(0)
+            for source in [{"input": b"play 1"}, {"stdin": deleted}]:
+                os.mkdir(".partial-tree-of-piped", 0o700)
+                subprocess.run(command, **source, check=True, timeout=30)
 
 
 def other_group():
@@ -194,7 +200,7 @@ test_a_link_or_the_working_folder_is_refused()
 test_the_sheet_and_the_list_have_to_be_plain_files()
 test_a_source_in_the_folder_is_noticed_however_it_is_reached()
 test_a_source_in_the_hidden_folder_is_noticed_however_it_is_reached()
-test_a_running_order_may_come_from_a_pipe()
+test_a_running_order_may_come_from_a_pipe_or_a_deleted_file()
 if other_group() is not None:
     test_a_folder_that_is_shared_with_a_group_is_refused()
     test_a_folder_is_replaced_or_else_is_said_to_be_shared()
