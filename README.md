@@ -111,7 +111,7 @@ Proved, for any concert and running order:
 - The recordings that are put into one new file agree in rate, channels, bits, and integer or float, going by the headers that were read.
 - The sheet, the list and any audio are made from one and the same plan, of the sheets and the running order that you named.
 - recut changes the disk only by asking Stet's library to save the `--out` folder. The library also deletes any `.partial-tree-of-NAME` that an earlier cut left beside it. So recut only asks once it has looked for this cut's running order, sheets and recordings in each such folder that it found, and none was there.
-- recut asks to replace a folder that holds something only if you gave `--replace`, it took the folder for an earlier cut's, and it looked for this cut's running order and each of its sheets and recordings and found none in there. It has also listed the folder, and taken each thing in it for one that may be removed.
+- recut asks to replace a folder that holds something only if you gave `--replace`, it took the folder for an earlier cut's, and it looked for this cut's running order and each of its sheets and recordings and found none in there. It has also taken each thing that it found in the folder for one that may be removed.
 
 Checked on every run: the songs and gaps that were read follow one another with no hole or overlap, and end where the audio does.
 
@@ -122,7 +122,7 @@ Only tested:
 - Noticing that a WAV or FLAC file was cut short, or that a FLAC file has more than its header counts. That's tried on generated files and the three examples in FLAC's standard, and not on whole recordings from a real encoder. The sound isn't decoded, so damage in the middle of a file isn't noticed.
 - Writing the text of the sheet and the list, putting each in its own file, and making a file's name from a title. The whole command is compared with a frame-by-frame model, on concerts of several sheets and files, and is run on real WAV files.
 - Writing the audio: which recordings qualify, the new headers, copying the very samples that the ranges name, putting each planned fade on the right samples, how quiet each of those should be, reading and storing their values, and all fading of floats. The new files and the warnings of clicks are compared with a sample-by-sample model, for every kind of sample, and one test cuts more than 4 GiB in little memory.
-- Telling whether a folder is an earlier cut's, which of its files may be removed, and whether the running order, a sheet or a recording lies in it. A path that recut isn't allowed to follow counts as outside.
+- Telling whether a folder is an earlier cut's, what it holds, which of its files may be removed, and whether the running order, a sheet or a recording lies in it. A path that recut isn't allowed to follow counts as outside.
 - Finding the hidden folder that the library would delete, and telling what lies in it.
 - That the library replaces a folder that holds something only when it's asked to, and that the files appear together or not at all, even after a crash or a power cut.
 - That a replaced folder holds just what a new one would, and that a cut that's refused, or can't finish writing, leaves the earlier one as it was.
