@@ -62,8 +62,10 @@ pub fn Stream.fills<E>(self, file_size: Size, read: fn(Int, Int) -> List<u8>? fa
 }
 
 fn Stream.has_last_header(self, ending: [u8]) -> Bool {
-  for at in reverse 0..ending.size {
-    if @header_of(ending[at..])?.end() == @samples { return true }
+  var start = 0
+  while @next_header(ending, start) is some((at, block)) {
+    if block.end() == @samples { return true }
+    start = at + 1
   }
 
   false
@@ -115,16 +117,13 @@ fn Stream.next_header(self, bytes: [u8], start: Int) -> (Int, Block)? {
   var at = start
   while bytes[at..].find(0xff) is some(skipped) {
     at += skipped
-    if @header_of(bytes[at..]) is some(block) { return (at, block) }
+    var reader = bits.reader(bytes[at..])
+    header = @read_header(edit reader) catch cursor.Error(_) { none }
+    if header is some(block) { return (at, block) }
     at += 1
   }
 
   none
-}
-
-fn Stream.header_of(self, bytes: [u8]) -> Block? {
-  var reader = bits.reader(bytes)
-  @read_header(edit reader) catch cursor.Error(_) { none }
 }
 
 fn Stream.read_header(self, edit reader: bits.Reader) -> Block? {
