@@ -3,7 +3,8 @@ stet 55 sha384:26ddffcae810c9e652173bd82c143449b901fbec22662ef3d37be99e9c436ea6b
 // All that this program may access. If its code needs more, stet check says what to add.
 limits src/main.stet
   may run nothing
-  // A sheet may be anywhere, and its audio is beside it. src/files keeps to that folder.
+  // A sheet may be anywhere, and its audio is beside it. src/files/audio_paths keeps to that folder.
   may read anything
   may edit $--out
-  only src/files may use files
+  only src/files/ may use files
+  only src/files/out_folder may use files except files.read

@@ -1,18 +1,20 @@
-// The command line. The files module does the reading and writing, and the rest use no ports.
+// The command line. The modules in files/ do the reading and writing, and the rest use no ports.
 import cli
 import io
 import system
 import ./clicks
 import ./draft
-import ./files
+import ./files/copying
+import ./files/out_folder
+import ./files/reading
 import ./frames { Frames }
 import ./layout { Layout }
 import ./new_audio { NewFile }
 import ./order
 import ./plan
 
-// Only `files.save` changes the disk, and it only makes or replaces the --out folder.
-claim never uses files except [files.read, files.save]
+// Only `out_folder.save` changes the disk, and it only makes or replaces the --out folder.
+claim never uses files except [files.read, out_folder.save]
 
 // Drops and reorders the songs of a live concert's CUE sheets.
 data Options {
@@ -66,18 +68,18 @@ fn parse_lengths(arguments: [Text]) -> Map<Text, Frames> {
 }
 
 fn print_draft(sheets: [cli.File], lengths: Map<Text, Frames>) {
-  Console.print(draft.format(files.read_concert(sheets, lengths, is_copying: false)).trim_end())
+  Console.print(draft.format(reading.read_concert(sheets, lengths, is_copying: false)).trim_end())
 }
 
 fn cut(sheets: [cli.File], lengths: Map<Text, Frames>, options: Cut) {
   // All the files are written from one plan, which was made from this run's sheets, order and
   // layout.
-  claim before files.save(out, _, sheet_text, ranges_text, new_files) {
+  claim before out_folder.save(out, _, sheet_text, ranges_text, new_files) {
     out == options.out
-      and last files.read_concert(sheets_read, lengths_used, _) returned concert
+      and last reading.read_concert(sheets_read, lengths_used, _) returned concert
       and sheets_read == sheets
       and lengths_used == lengths
-      and last files.read_text(order_path) returned order_text
+      and last reading.read_text(order_path) returned order_text
       and order_path == options.order.path()
       and last order.parse(parsed_text, parsed_for) returned running_order
       and parsed_text == order_text
@@ -89,7 +91,7 @@ fn cut(sheets: [cli.File], lengths: Map<Text, Frames>, options: Cut) {
       and sheet_text == made.sheet.format()
       and ranges_text == made.format_ranges(concert)
       and if options.audio {
-        last files.read_inputs(input_sheets, input_concert, input_plan) returned inputs
+        last copying.read_inputs(input_sheets, input_concert, input_plan) returned inputs
           and input_sheets == sheets
           and input_concert == concert
           and input_plan == made
@@ -108,63 +110,69 @@ fn cut(sheets: [cli.File], lengths: Map<Text, Frames>, options: Cut) {
 
   // Only an earlier cut is replaced, only if we were asked to, and never along with our sources or
   // anything else of the user's.
-  claim before files.save(_, is_replacing, _, _, _) {
+  claim before out_folder.save(_, is_replacing, _, _, _) {
     if is_replacing {
       options.replace
-        and last files.is_earlier_cut(options.out) returned true
-        and last files.read_concert(_, _, _) returned concert
-        and files.check_all_outside(
+        and last out_folder.is_earlier_cut(options.out) returned true
+        and last reading.read_concert(_, _, _) returned concert
+        and out_folder.check_all_outside(
           options.out.path(),
           options.order.path(),
           sheets,
           concert,
           _,
         ) returned _
-        and files.check_holds_only_a_cut(options.out.path()) returned _
+        and out_folder.check_holds_only_a_cut(options.out.path()) returned _
     }
   }
 
   // Saving also clears the hidden folder, with or without --replace, so our sources aren't there.
-  claim before files.save(_, _, _, _, _) {
-    last files.hidden_folders(options.out) returned hidden
-      and last files.read_concert(_, _, _) returned concert
+  claim before out_folder.save(_, _, _, _, _) {
+    last out_folder.hidden_folders(options.out) returned hidden
+      and last reading.read_concert(_, _, _) returned concert
       and every folder in hidden {
-        files.check_all_outside(folder, options.order.path(), sheets, concert, _) returned _
+        out_folder.check_all_outside(folder, options.order.path(), sheets, concert, _) returned _
       }
   }
 
-  claim if succeeds { files.save returned _ }
+  claim if succeeds { out_folder.save returned _ }
 
-  whole = files.read_concert(sheets, lengths, is_copying: options.audio)
-  text = files.read_text(options.order.path())
+  whole = reading.read_concert(sheets, lengths, is_copying: options.audio)
+  text = reading.read_text(options.order.path())
   recut = plan.make(whole, order.parse(text, whole), options.layout) catch e {
     fail e.at(options.order.text())
   }
 
   var new_files = List<NewFile>()
   if options.audio {
-    inputs = files.read_inputs(sheets, whole, recut)
+    inputs = copying.read_inputs(sheets, whole, recut)
     new_files = new_audio.assemble(recut, whole, inputs, options.fade?.count else 0)
   }
 
   out = options.out.path()
-  hidden = files.hidden_folders(options.out)
+  hidden = out_folder.hidden_folders(options.out)
   for at, folder in hidden {
     invariant every done in hidden[..at] {
-      files.check_all_outside(done, options.order.path(), sheets, whole, _) returned _
+      out_folder.check_all_outside(done, options.order.path(), sheets, whole, _) returned _
     }
 
     refusal = "can't cut to {out} without deleting its hidden folder"
-    files.check_all_outside(folder, options.order.path(), sheets, whole, refusal)
+    out_folder.check_all_outside(folder, options.order.path(), sheets, whole, refusal)
   }
 
-  is_replacing = options.replace and files.is_earlier_cut(options.out)
+  is_replacing = options.replace and out_folder.is_earlier_cut(options.out)
   if is_replacing {
-    files.check_all_outside(out, options.order.path(), sheets, whole, "can't replace {out}")
-    files.check_holds_only_a_cut(out)
+    out_folder.check_all_outside(out, options.order.path(), sheets, whole, "can't replace {out}")
+    out_folder.check_holds_only_a_cut(out)
   }
 
-  files.save(options.out, is_replacing, recut.sheet.format(), recut.format_ranges(whole), new_files)
+  out_folder.save(
+    options.out,
+    is_replacing,
+    recut.sheet.format(),
+    recut.format_ranges(whole),
+    new_files,
+  )
   if options.audio {
     for warning in clicks.warnings(recut, whole) {
       Log.line("recut: warning: {system.unquoted_line(warning)}")

@@ -1,0 +1,120 @@
+// Reads the sheets and the running order, and finds out how long each recording is.
+import cli
+import io
+import system
+import ../audio { Length }
+import ../concert { AudioFile, Concert, Source }
+import ../encoding
+import ../frames { Frames }
+import ../problem { Problem, problem }
+import ../sheet
+import ./audio_paths { as_path, audio_path, leads_out, names_in, open_inside, relative_path }
+
+pub fn read_text(path: Path) -> Text {
+  bytes = io.read(path) catch e { fail problem(e.unquoted()) }
+  text = encoding.decode(encoding.without_end_mark(bytes)) catch e { fail e.at(path.display()) }
+  encoding.with_plain_line_breaks(text)
+}
+
+// `lengths` has the lengths that the user gave, by the audio files' paths. We measure the rest.
+// `is_copying` only changes the advice, if we can't.
+pub fn read_concert(sheets: [cli.File], lengths: Map<Text, Frames>, is_copying: Bool) -> Concert {
+  var sources = List<Source>(), seen = Map<Identity, Text>()
+  for file in sheets {
+    sources.push(read_source(file, lengths, is_copying, edit seen))
+  }
+
+  whole = Concert(sources)
+  for path, _ in lengths {
+    if not whole.recordings.any(recording => recording.path == path) {
+      fail problem("--length names {path}, which isn't in any of the sheets")
+    }
+  }
+
+  whole
+}
+
+// This is the same for one file, however its path is spelled. A file that isn't at hand can only be
+// known by the names in its path.
+type Identity = on_disk(device: Int, inode: Int) | absent(is_absolute: Bool, names: List<Text>)
+
+// `seen` has the path of each audio file so far.
+fn read_source(
+  file: cli.File,
+  lengths: Map<Text, Frames>,
+  is_copying: Bool,
+  edit seen: Map<Identity, Text>,
+) -> Source {
+  text = read_text(file.path())
+  parsed = sheet.parse(text) catch e { fail e.at(file.text()) }
+  folder = file.setting().parent_folder()
+  if folder.exact_bytes().utf8() is none {
+    fail problem("its folder's name isn't UTF-8, so the list of ranges couldn't name its audio")
+      .at(file.text())
+  }
+
+  var audio_files = List<AudioFile>()
+  for name in parsed.files {
+    path = audio_path(folder, name)
+    (length, identity) = if lengths.get(path) is some(given) {
+      check_length(given, path, folder)
+      (Length { frames: given, spare_samples: 0 }, identify(path))
+    } else {
+      measure(folder, name) catch e { fail cannot_measure(path, e.message, is_copying) }
+    }
+
+    if seen.put(identity, path) is some(other) and other != path {
+      fail problem("{other} is used twice, the second time as {path}")
+    }
+
+    audio_files.push(AudioFile { path, length: length.frames, spare_samples: length.spare_samples })
+  }
+
+  Source { path: file.text(), sheet: parsed, files: audio_files }
+}
+
+fn cannot_measure(path: Str, reason: Str, is_copying: Bool) -> Problem {
+  message = "can't tell how long {path} is: {reason}. Add --length \"{path}=MM:SS:FF\""
+  if not is_copying { return problem(message) }
+  problem(
+    "{message}. With --audio, a recording has to be a WAV file in its sheet's folder to be copied"
+  )
+}
+
+// Looks a file up without opening it. --length is also for files that we can't reach, whatever the
+// reason is.
+fn identify(typed_path: Str) -> Identity {
+  found = io.stat(as_path(typed_path)) catch _ { none }
+  stat = found else return :absent(typed_path.starts_with("/"), names_in(typed_path))
+  :on_disk(stat.device, stat.inode)
+}
+
+// A length is trusted if we can't tell what its file holds, whatever the reason is.
+fn check_length(given: Frames, typed_path: Str, folder: system.Setting) {
+  most = capacity(as_path(typed_path), "{folder}") catch _ { return }
+  if given > most {
+    (typed, held) = (frames.format(given), frames.format(most))
+    fail problem("the --length of {typed_path} is {typed}, but it holds at most {held}")
+  }
+}
+
+fn capacity(path: Path, folder: Path) -> Frames {
+  file = open_inside(path, folder)
+  audio.capacity(file.size(), (at, count) => file.read_exact(at, count))
+}
+
+// The sheet may be someone else's, so it can only have us open files that are in its own folder.
+fn measure(folder: system.Setting, name: Str) -> (Length, Identity) {
+  outside = problem("it isn't inside the sheet's folder")
+  relative = relative_path(name) else fail outside
+  path = folder.inside(relative) else fail outside
+  {
+    if leads_out("{folder}", relative) { fail outside }
+    file = io.open(path)
+    stat = file.stat()
+    length = audio.length(file.size(), (at, count) => file.read_exact(at, count))
+    (length, Identity.on_disk(stat.device, stat.inode))
+  } catch io.Error(e) {
+    fail problem("{e.reason}")
+  }
+}
