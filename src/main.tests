@@ -679,6 +679,22 @@ test "a recording that's rescued by a --length is copied" with scenarios {
   })
 }
 
+test "a path that leaves the sheet's folder and comes back needs a --length, and is then copied"
+    with scenarios {
+  with_tool(() => {
+    write_file("s/a.cue", one_song("../s/a.wav"))
+    write_file("s/a.wav", letters_wav(75, "abcdefgh"))
+    write_file("order.txt", "play 1")
+    path = "s/../s/a.wav"
+    expect run_command("draft s/a.cue") == refused(
+      "can't tell how long {path} is: it isn't inside the sheet's folder. Add --length \"{path}=MM:SS:FF\""
+    )
+
+    expect run_command("cut s/a.cue --length {path}=00:00:06 {with_audio}") == CommandResult {}
+    expect read_file_bytes("new/recut.wav") == letters_wav(75, "abcdef")
+  })
+}
+
 // The first song's applause runs on from p.wav, which ends with 3 samples of a frame of 4.
 fn with_applause_across_recordings(scene: fn()) {
   with_tool(() => {

@@ -12,7 +12,7 @@ internal fn audio_path(folder: Str, name: Str) -> Text {
 }
 
 // Returns none for an absolute path. The sheet may have been written on Windows.
-internal fn relative_path(name: Str) -> Text? {
+fn relative_path(name: Str) -> Text? {
   path = name.replace("\\", "/")
   is_on_a_drive = path.bytes is [letter, ':', '/', ..] and letter.is_letter()
   if path.starts_with("/") or is_on_a_drive { return none }
@@ -25,14 +25,31 @@ internal fn names_in(path: Str) -> List<Text> {
 }
 
 // The file may be anywhere, so only pass a path that the user has typed after --length, or one that
-// `measure` has accepted. Each of a concert's recordings has one or the other.
+// `open_if_never_outside` has accepted. Each of a concert's recordings has one or the other.
 internal fn as_path(path: Str) -> Path { system.any_path(path) }
 
-// Only a plain file in the sheet's folder is opened. To read a pipe would wait for its writer.
-internal fn open_inside(path: Path, folder: Path) -> io.File {
+// Two rules keep a sheet to its own folder. They differ on purpose for a path that leaves the
+// folder and comes back, such as ../friday/a.wav in a sheet in friday:
+// - The sheet may be someone else's, so its word alone never has us look outside. To measure a
+//   file, `open_if_never_outside` refuses such a path without following it.
+// - Once the user has typed the path after --length, we may follow it anywhere. To check that
+//   length or to copy the sound, `open_if_ends_inside` only asks where the file really lies.
+const outside = problem("it isn't inside the sheet's folder")
+
+// `name` is as the sheet has it.
+internal fn open_if_never_outside(folder: system.Setting, name: Str) -> io.File {
+  relative = relative_path(name) else fail outside
+  path = folder.inside(relative) else fail outside
+  if leads_out("{folder}", relative) { fail outside }
+  io.open(path)
+}
+
+// `path` is a recording's, as for `as_path`. Only a plain file is opened, since to read a pipe
+// would wait for its writer.
+internal fn open_if_ends_inside(folder: Path, path: Path) -> io.File {
   stat = io.stat(path) else fail io.error(path, :missing)
   if stat.kind is not :file { fail problem("it isn't a plain file") }
-  if not io.is_within(path, folder) { fail problem("it isn't inside the sheet's folder") }
+  if not io.is_within(path, folder) { fail outside }
   io.open(path)
 }
 
@@ -41,7 +58,7 @@ const max_links = 40
 
 // Whether a link on the way leaves the folder, even to come back. Stet's library wouldn't follow it
 // either, but would print advice for programmers.
-internal fn leads_out(folder: Path, relative: Str) -> Bool {
+fn leads_out(folder: Path, relative: Str) -> Bool {
   var passed = List<Text>(), ahead = names_in(relative), links = 0
   while not ahead.is_empty() and links <= max_links {
     name = ahead.remove(0)

@@ -6,7 +6,7 @@ import ../concert { Concert }
 import ../new_audio { Input }
 import ../plan { Plan }
 import ../problem { Problem, problem }
-import ./audio_paths { as_path, open_inside }
+import ./audio_paths { as_path, open_if_ends_inside }
 
 // Returns each recording that a range uses, by its position in the concert.
 pub fn read_inputs(sheets: [cli.File], whole: Concert, recut: Plan) -> Map<Size, Input> {
@@ -23,7 +23,7 @@ pub fn read_inputs(sheets: [cli.File], whole: Concert, recut: Plan) -> Map<Size,
 
 fn read_input(path: Str, folder: Path) -> Input {
   {
-    file = open_inside(as_path(path), folder)
+    file = open_if_ends_inside(folder, as_path(path))
     stat = file.stat()
     Input { path, stat, sound: audio.find_sound((at, count) => file.read_exact(at, count)) }
   } catch e {

@@ -8,7 +8,7 @@ import ../encoding
 import ../frames { Frames }
 import ../problem { Problem, problem }
 import ../sheet
-import ./audio_paths { as_path, audio_path, leads_out, names_in, open_inside, relative_path }
+import ./audio_paths { as_path, audio_path, names_in, open_if_ends_inside, open_if_never_outside }
 
 pub fn read_text(path: Path) -> Text {
   bytes = io.read(path) catch e { fail problem(e.unquoted()) }
@@ -99,18 +99,13 @@ fn check_length(given: Frames, typed_path: Str, folder: system.Setting) {
 }
 
 fn capacity(path: Path, folder: Path) -> Frames {
-  file = open_inside(path, folder)
+  file = open_if_ends_inside(folder, path)
   audio.capacity(file.size(), (at, count) => file.read_exact(at, count))
 }
 
-// The sheet may be someone else's, so it can only have us open files that are in its own folder.
 fn measure(folder: system.Setting, name: Str) -> (Length, Identity) {
-  outside = problem("it isn't inside the sheet's folder")
-  relative = relative_path(name) else fail outside
-  path = folder.inside(relative) else fail outside
   {
-    if leads_out("{folder}", relative) { fail outside }
-    file = io.open(path)
+    file = open_if_never_outside(folder, name)
     stat = file.stat()
     length = audio.length(file.size(), (at, count) => file.read_exact(at, count))
     (length, Identity.on_disk(stat.device, stat.inode))
