@@ -6,12 +6,13 @@ import ./clicks
 import ./draft
 import ./files/copying
 import ./files/out_folder
-import ./files/reading
+import ./files/reading { Unmeasured }
 import ./frames { Frames }
 import ./layout { Layout }
 import ./new_audio { NewFile }
 import ./order
 import ./plan
+import ./problem { Problem }
 
 // Only `out_folder.save` changes the disk, and it only makes or replaces the --out folder.
 claim never uses files except [files.read, out_folder.save]
@@ -68,7 +69,7 @@ fn parse_lengths(arguments: [Text]) -> Map<Text, Frames> {
 }
 
 fn print_draft(sheets: [cli.File], lengths: Map<Text, Frames>) {
-  Console.print(draft.format(reading.read_concert(sheets, lengths, is_copying: false)).trim_end())
+  Console.print(draft.format(reading.read_concert(sheets, lengths)).trim_end())
 }
 
 fn cut(sheets: [cli.File], lengths: Map<Text, Frames>, options: Cut) {
@@ -76,7 +77,7 @@ fn cut(sheets: [cli.File], lengths: Map<Text, Frames>, options: Cut) {
   // layout.
   claim before out_folder.save(out, _, sheet_text, ranges_text, new_files) {
     out == options.out
-      and last reading.read_concert(sheets_read, lengths_used, _) returned concert
+      and last reading.read_concert(sheets_read, lengths_used) returned concert
       and sheets_read == sheets
       and lengths_used == lengths
       and last reading.read_text(order_path) returned order_text
@@ -114,7 +115,7 @@ fn cut(sheets: [cli.File], lengths: Map<Text, Frames>, options: Cut) {
     if is_replacing {
       options.replace
         and last out_folder.is_earlier_cut(options.out) returned true
-        and last reading.read_concert(_, _, _) returned concert
+        and last reading.read_concert(_, _) returned concert
         and out_folder.check_all_outside(
           options.out.path(),
           options.order.path(),
@@ -129,7 +130,7 @@ fn cut(sheets: [cli.File], lengths: Map<Text, Frames>, options: Cut) {
   // Saving also clears the hidden folder, with or without --replace, so our sources aren't there.
   claim before out_folder.save(_, _, _, _, _) {
     last out_folder.hidden_folders(options.out) returned hidden
-      and last reading.read_concert(_, _, _) returned concert
+      and last reading.read_concert(_, _) returned concert
       and every folder in hidden {
         out_folder.check_all_outside(folder, options.order.path(), sheets, concert, _) returned _
       }
@@ -137,7 +138,7 @@ fn cut(sheets: [cli.File], lengths: Map<Text, Frames>, options: Cut) {
 
   claim if succeeds { out_folder.save returned _ }
 
-  whole = reading.read_concert(sheets, lengths, is_copying: options.audio)
+  whole = reading.read_concert(sheets, lengths)
   text = reading.read_text(options.order.path())
   recut = plan.make(whole, order.parse(text, whole), options.layout) catch e {
     fail e.at(options.order.text())
@@ -180,6 +181,16 @@ fn cut(sheets: [cli.File], lengths: Map<Text, Frames>, options: Cut) {
   }
 }
 
+fn ask_for_length(recording: Unmeasured, command: Command) -> Text {
+  path = recording.path
+  advice = "can't tell how long {path} is: {recording.reason}. Add --length \"{path}=MM:SS:FF\""
+  if command is :cut(_, options) and options.audio {
+    "{advice}. With --audio, a recording has to be a WAV file in its sheet's folder to be copied"
+  } else {
+    advice
+  }
+}
+
 fn main() -> u8 {
   options = cli.read<Options>("recut") catch e { return cli.report(e) }
   lengths = parse_lengths(options.length) catch e { return cli.report(e) }
@@ -187,7 +198,12 @@ fn main() -> u8 {
     :draft(sheets) => print_draft(sheets, lengths)
     :cut(sheets, cut_options) => cut(sheets, lengths, cut_options)
   } catch e {
-    return io.report(1, "recut: {system.unquoted_line(e.message)}")
+    message = match e {
+      Problem(mistake) => mistake.message
+      Unmeasured(recording) => ask_for_length(recording, options.command)
+    }
+
+    return io.report(1, "recut: {system.unquoted_line(message)}")
   }
 
   0

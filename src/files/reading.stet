@@ -6,7 +6,7 @@ import ../audio { Length }
 import ../concert { AudioFile, Concert, Source }
 import ../encoding
 import ../frames { Frames }
-import ../problem { Problem, problem }
+import ../problem { problem }
 import ../sheet
 import ./audio_paths { as_path, audio_path, names_in, open_if_ends_inside, open_if_never_outside }
 
@@ -16,13 +16,13 @@ pub fn read_text(path: Path) -> Text {
   encoding.with_plain_line_breaks(text)
 }
 
+// A recording has no --length, and we can't tell how long it is.
+pub data Unmeasured { path: Text, reason: Text }
+
 // `lengths` has the lengths that the user gave, by the audio files' paths. We measure the rest.
-// `is_copying` only changes the advice, if we can't.
-pub fn read_concert(sheets: [cli.File], lengths: Map<Text, Frames>, is_copying: Bool) -> Concert {
+pub fn read_concert(sheets: [cli.File], lengths: Map<Text, Frames>) -> Concert {
   var sources = List<Source>(), seen = Map<Identity, Text>()
-  for file in sheets {
-    sources.push(read_source(file, lengths, is_copying, edit seen))
-  }
+  for file in sheets { sources.push(read_source(file, lengths, edit seen)) }
 
   whole = Concert(sources)
   for path, _ in lengths {
@@ -42,7 +42,6 @@ type Identity = on_disk(device: Int, inode: Int) | absent(is_absolute: Bool, nam
 fn read_source(
   file: cli.File,
   lengths: Map<Text, Frames>,
-  is_copying: Bool,
   edit seen: Map<Identity, Text>,
 ) -> Source {
   text = read_text(file.path())
@@ -60,7 +59,7 @@ fn read_source(
       check_length(given, path, folder)
       (Length { frames: given, spare_samples: 0 }, identify(path))
     } else {
-      measure(folder, name) catch e { fail cannot_measure(path, e.message, is_copying) }
+      measure(folder, name) catch e { fail Unmeasured { path, reason: e.message } }
     }
 
     if seen.put(identity, path) is some(other) and other != path {
@@ -71,14 +70,6 @@ fn read_source(
   }
 
   Source { path: file.text(), sheet: parsed, files: audio_files }
-}
-
-fn cannot_measure(path: Str, reason: Str, is_copying: Bool) -> Problem {
-  message = "can't tell how long {path} is: {reason}. Add --length \"{path}=MM:SS:FF\""
-  if not is_copying { return problem(message) }
-  problem(
-    "{message}. With --audio, a recording has to be a WAV file in its sheet's folder to be copied"
-  )
 }
 
 // Looks a file up without opening it. --length is also for files that we can't reach, whatever the
