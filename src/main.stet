@@ -3,15 +3,17 @@ import cli
 import io
 import system
 import ./clicks
+import ./concert { Concert }
 import ./draft
 import ./files/copying
+import ./files/originals { Originals }
 import ./files/out_folder
 import ./files/reading { Unmeasured }
 import ./frames { Frames }
 import ./layout { Layout }
 import ./new_audio { NewFile }
 import ./order
-import ./plan
+import ./plan { Plan }
 import ./problem { Problem }
 
 // Only `out_folder.save` changes the disk, and it only makes or replaces the --out folder.
@@ -74,65 +76,16 @@ fn print_draft(sheets: [cli.File], lengths: Map<Text, Frames>) {
 
 fn cut(sheets: [cli.File], lengths: Map<Text, Frames>, options: Cut) {
   // All the files are written from one plan, which was made from this run's sheets, order and
-  // layout.
-  claim before out_folder.save(out, _, sheet_text, ranges_text, new_files) {
+  // layout. Those are also the originals that the save has to spare.
+  claim before out_folder.save(out, may_replace, originals, recut, new_files) {
     out == options.out
-      and last reading.read_concert(sheets_read, lengths_used) returned concert
-      and sheets_read == sheets
-      and lengths_used == lengths
-      and last reading.read_text(order_path) returned order_text
-      and order_path == options.order.path()
-      and last order.parse(parsed_text, parsed_for) returned running_order
-      and parsed_text == order_text
-      and parsed_for == concert
-      and last plan.make(planned, planned_order, new_layout) returned made
-      and planned == concert
-      and planned_order == running_order
-      and new_layout == options.layout
-      and sheet_text == made.sheet.format()
-      and ranges_text == made.format_ranges(concert)
+      and may_replace == options.replace
+      and were_read(originals, options.order, sheets, lengths)
+      and was_planned(recut, originals, options.layout)
       and if options.audio {
-        last copying.read_inputs(input_sheets, input_concert, input_plan) returned inputs
-          and input_sheets == sheets
-          and input_concert == concert
-          and input_plan == made
-          and last new_audio.assemble(
-            audio_plan, audio_concert, audio_inputs, fade,
-          ) returned assembled
-          and audio_plan == made
-          and audio_concert == concert
-          and audio_inputs == inputs
-          and fade == (options.fade?.count else 0)
-          and new_files == assembled
+        were_assembled(new_files, recut, originals, options.fade?.count else 0)
       } else {
         new_files.is_empty()
-      }
-  }
-
-  // Only an earlier cut is replaced, only if we were asked to, and never along with our sources or
-  // anything else of the user's.
-  claim before out_folder.save(_, is_replacing, _, _, _) {
-    if is_replacing {
-      options.replace
-        and last out_folder.is_earlier_cut(options.out) returned true
-        and last reading.read_concert(_, _) returned concert
-        and out_folder.check_all_outside(
-          options.out.path(),
-          options.order.path(),
-          sheets,
-          concert,
-          _,
-        ) returned _
-        and out_folder.check_holds_only_a_cut(options.out.path()) returned _
-    }
-  }
-
-  // Saving also clears the hidden folder, with or without --replace, so our sources aren't there.
-  claim before out_folder.save(_, _, _, _, _) {
-    last out_folder.hidden_folders(options.out) returned hidden
-      and last reading.read_concert(_, _) returned concert
-      and every folder in hidden {
-        out_folder.check_all_outside(folder, options.order.path(), sheets, concert, _) returned _
       }
   }
 
@@ -144,40 +97,20 @@ fn cut(sheets: [cli.File], lengths: Map<Text, Frames>, options: Cut) {
     fail e.at(options.order.text())
   }
 
+  originals = Originals { order: options.order, sheets, concert: whole }
   var new_files = List<NewFile>()
   if options.audio {
-    inputs = copying.read_inputs(sheets, whole, recut)
+    inputs = copying.read_inputs(originals, recut)
     new_files = new_audio.assemble(recut, whole, inputs, options.fade?.count else 0)
   }
 
-  out = options.out.path()
-  hidden = out_folder.hidden_folders(options.out)
-  for at, folder in hidden {
-    invariant every done in hidden[..at] {
-      out_folder.check_all_outside(done, options.order.path(), sheets, whole, _) returned _
-    }
+  out_folder.save(options.out, options.replace, originals, recut, new_files)
+  if options.audio { warn_of_clicks(recut, whole) }
+}
 
-    refusal = "can't cut to {out} without deleting its hidden folder"
-    out_folder.check_all_outside(folder, options.order.path(), sheets, whole, refusal)
-  }
-
-  is_replacing = options.replace and out_folder.is_earlier_cut(options.out)
-  if is_replacing {
-    out_folder.check_all_outside(out, options.order.path(), sheets, whole, "can't replace {out}")
-    out_folder.check_holds_only_a_cut(out)
-  }
-
-  out_folder.save(
-    options.out,
-    is_replacing,
-    recut.sheet.format(),
-    recut.format_ranges(whole),
-    new_files,
-  )
-  if options.audio {
-    for warning in clicks.warnings(recut, whole) {
-      Log.line("recut: warning: {system.unquoted_line(warning)}")
-    }
+fn warn_of_clicks(recut: Plan, whole: Concert) {
+  for warning in clicks.warnings(recut, whole) {
+    Log.line("recut: warning: {system.unquoted_line(warning)}")
   }
 }
 
@@ -207,4 +140,52 @@ fn main() -> u8 {
   }
 
   0
+}
+
+// The terms of `cut`'s claim. Each says which calls a value has come from.
+
+spec fn were_read(
+  originals: Originals,
+  order_file: cli.File,
+  sheets: [cli.File],
+  lengths: Map<Text, Frames>,
+) -> Bool {
+  last reading.read_concert(sheets_read, lengths_used) returned concert_read
+    and sheets_read == sheets
+    and lengths_used == lengths
+    and originals.concert == concert_read
+    and originals.sheets == sheets
+    and originals.order == order_file
+}
+
+spec fn was_planned(recut: Plan, originals: Originals, new_layout: Layout) -> Bool {
+  last reading.read_text(order_path) returned order_text
+    and order_path == originals.order.path()
+    and last order.parse(parsed_text, parsed_for) returned running_order
+    and parsed_text == order_text
+    and parsed_for == originals.concert
+    and last plan.make(planned, planned_order, planned_layout) returned made
+    and planned == originals.concert
+    and planned_order == running_order
+    and planned_layout == new_layout
+    and recut == made
+}
+
+spec fn were_assembled(
+  new_files: [NewFile],
+  recut: Plan,
+  originals: Originals,
+  fade: Frames,
+) -> Bool {
+  last copying.read_inputs(input_originals, input_plan) returned inputs
+    and input_originals == originals
+    and input_plan == recut
+    and last new_audio.assemble(
+      audio_plan, audio_concert, audio_inputs, audio_fade,
+    ) returned assembled
+    and audio_plan == recut
+    and audio_concert == originals.concert
+    and audio_inputs == inputs
+    and audio_fade == fade
+    and new_files == assembled
 }

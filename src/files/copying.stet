@@ -1,20 +1,19 @@
 // Reads the recordings' sound, for --audio.
-import cli
 import io
 import ../audio
-import ../concert { Concert }
 import ../new_audio { Input }
 import ../plan { Plan }
 import ../problem { Problem, problem }
 import ./audio_paths { as_path, open_if_ends_inside }
+import ./originals { Originals }
 
 // Returns each recording that a range uses, by its position in the concert.
-pub fn read_inputs(sheets: [cli.File], whole: Concert, recut: Plan) -> Map<Size, Input> {
+pub fn read_inputs(originals: Originals, recut: Plan) -> Map<Size, Input> {
   var inputs = Map<Size, Input>()
   for range in recut.cuts.flat_map(cut => cut.ranges) {
     if inputs.has(range.recording) { continue }
-    recording = whole.recordings[range.recording]
-    folder = sheets[recording.sheet].setting().parent_folder()
+    recording = originals.concert.recordings[range.recording]
+    folder = originals.sheets[recording.sheet].setting().parent_folder()
     inputs[range.recording] = read_input(recording.path, "{folder}")
   }
 
