@@ -234,7 +234,8 @@ test "audio that can't be measured needs a --length" with scenarios {
     advice = "can't tell how long {path} is: {reason}. Add --length \"{path}=MM:SS:FF\""
     expect run_command("draft fri/a.cue") == refused(advice)
     expect run_command("cut fri/a.cue --order order.txt --out new") == refused(advice)
-    expect run_command("cut fri/a.cue {with_audio}") == refused("{advice}. {to_be_copied}")
+    expect run_command("cut fri/a.cue --order order.txt --out new --audio")
+      == refused("{advice}. {to_be_copied}")
   })
 }
 
@@ -517,8 +518,6 @@ const letters_sheet = """
       INDEX 01 00:00:16
   """
 
-const with_audio = "--order order.txt --out new --audio"
-
 fn with_letters(scene: fn()) {
   with_tool(() => {
     write_file("a.cue", letters_sheet)
@@ -534,7 +533,7 @@ test "--audio writes a folder that recut can read back" with scenarios {
       write_file("a.cue", "{letters_sheet}\nPREGAP 0:2:0\nPOSTGAP 0:2:0")
     }
 
-    expect run_command("cut a.cue {with_audio}") == CommandResult {}
+    expect run_command("cut a.cue --order order.txt --out new --audio") == CommandResult {}
     expect read_file_bytes("new/recut.wav") == letters_wav(75, "nopqrstabcdefgh")
     expect run_command("draft new/recut.cue").stdout.ends_with("""
       play 1      # 00:00:04  "Three"
@@ -555,10 +554,15 @@ test "without --audio there's no audio" with scenarios {
 }
 
 test "whatever fails, the folder has all of its audio or isn't there" with scenarios {
-  with_letters(() => check_all_or_nothing("cut a.cue {with_audio} --layout file-per-track"))
+  with_letters(
+    () => check_all_or_nothing(
+      "cut a.cue --order order.txt --out new --audio --layout file-per-track"
+    )
+  )
 }
 
-const cut_three_sheets = "cut a.cue b.cue c.cue --length lost.wav=03:00:00 {with_audio}"
+const cut_three_sheets =
+  "cut a.cue b.cue c.cue --length lost.wav=03:00:00 --order order.txt --out new --audio"
 
 fn with_three_sheets(scene: fn()) {
   with_tool(() => {
@@ -663,7 +667,7 @@ test "a --length doesn't make a recording fit to copy" with scenarios {
     write_file("fri/a.cue", one_song(name))
     write_file("order.txt", "play 2.1")
     lengths = "--length live.wav=7:0:0 --length fri/{name}=0:0:1"
-    expect run_command("cut live.cue fri/a.cue {lengths} {with_audio}")
+    expect run_command("cut live.cue fri/a.cue {lengths} --order order.txt --out new --audio")
       == refused("can't copy from fri/{name}: {reason}")
     expect read_file("new/recut.cue") is none
   })
@@ -674,7 +678,8 @@ test "a recording that's rescued by a --length is copied" with scenarios {
     write_file("a.cue", one_song("a.wav"))
     write_file("a.wav", warm_up(each(0, 30, 1000)))
     write_file("order.txt", "play 1")
-    expect run_command("cut a.cue --length a.wav=00:01:15 {with_audio}") == CommandResult {}
+    expect run_command("cut a.cue --length a.wav=00:01:15 --order order.txt --out new --audio")
+      == CommandResult {}
     expect read_file_bytes("new/recut.wav") == warm_up(90)
   })
 }
@@ -690,7 +695,8 @@ test "a path that leaves the sheet's folder and comes back needs a --length, and
       "can't tell how long {path} is: it isn't inside the sheet's folder. Add --length \"{path}=MM:SS:FF\""
     )
 
-    expect run_command("cut s/a.cue --length {path}=00:00:06 {with_audio}") == CommandResult {}
+    expect run_command("cut s/a.cue --length {path}=00:00:06 --order order.txt --out new --audio")
+      == CommandResult {}
     expect read_file_bytes("new/recut.wav") == letters_wav(75, "abcdef")
   })
 }
@@ -726,7 +732,8 @@ const click_warning = "recut: warning: recut.wav may click at 00:00:02, where it
 
 test "--audio warns of part of a frame that's left out in mid-track" with scenarios {
   with_applause_across_recordings(() => {
-    expect run_command("cut p.cue {with_audio}") == CommandResult { stderr: click_warning }
+    expect run_command("cut p.cue --order order.txt --out new --audio")
+      == CommandResult { stderr: click_warning }
     expect read_file_bytes("new/recut.wav") == letters_wav(300, "abcdefghABCDIJKL")
   })
 }
@@ -754,8 +761,9 @@ test "--fade needs --audio, and a time" with scenarios {
 
 test "introductions fade in and applause fades out, in a file for each track" with scenarios {
   with_letters(() => {
-    expect run_command("cut a.cue {with_audio} --layout file-per-track --fade 00:00:02")
-      == CommandResult {}
+    expect run_command(
+      "cut a.cue --order order.txt --out new --audio --layout file-per-track --fade 00:00:02"
+    ) == CommandResult {}
     expect read_file_bytes("new/01 Three.wav") == letters_wav(75, concat([[128, 120], "pqrst"]))
     expect read_file_bytes("new/02 One.wav")
       == letters_wav(75, concat([[128, 113], "cdef", [116, 128]]))
@@ -765,7 +773,8 @@ test "introductions fade in and applause fades out, in a file for each track" wi
 test "a long fade touches no song, and no gap between tracks that stay together" with scenarios {
   with_letters(() => {
     write_file("order.txt", "play 1\nplay 2\ngap 1 intro\ngap 2 split 00:00:01\ngap 3 applause")
-    expect run_command("cut a.cue {with_audio} --fade 00:03:00") == CommandResult {}
+    expect run_command("cut a.cue --order order.txt --out new --audio --fade 00:03:00")
+      == CommandResult {}
     expect read_file_bytes("new/recut.wav")
       == letters_wav(75, concat([[128, 113], "cdefghijkl", [114, 119, 124, 128]]))
   })
@@ -773,7 +782,7 @@ test "a long fade touches no song, and no gap between tracks that stay together"
 
 test "a fade runs on across a change of recording" with scenarios {
   with_applause_across_recordings(() => {
-    expect run_command("cut p.cue {with_audio} --fade 00:01:00")
+    expect run_command("cut p.cue --order order.txt --out new --audio --fade 00:01:00")
       == CommandResult { stderr: click_warning }
     expect read_file_bytes("new/recut.wav")
       == letters_wav(300, concat(["abcd", [105, 109, 113, 116, 105, 113, 121, 128], "IJKL"]))
@@ -788,7 +797,9 @@ test "leaving out part of a frame, or sound past a --length, doesn't make a spli
     write_file("a.wav", letters_wav(300, sound))
     write_file("b.wav", letters_wav(300, "ABCDEFGH"))
     write_file("order.txt", "play 1.1\nplay 2.1\ngap 2.1 introduction")
-    expect run_command("cut a.cue b.cue {length} {with_audio} --fade 00:01:00") == CommandResult {}
+    expect run_command(
+      "cut a.cue b.cue {length} --order order.txt --out new --audio --fade 00:01:00"
+    ) == CommandResult {}
     expect read_file_bytes("new/recut.wav") == letters_wav(300, "abcdABCDEFGH")
   })
 }
@@ -803,7 +814,7 @@ test "any concert's audio comes out as the model says, bit for bit" (
   expected = Model([first] + rest, is_one_file)
   sound = SoundModel(expected, recorder)
   chosen = if is_one_file { "one-file" } else { "file-per-track" }
-  options = "{with_audio} --layout {chosen} --fade {model.time(fade)}"
+  options = "--order order.txt --out new --audio --layout {chosen} --fade {model.time(fade)}"
   with_tool(() => {
     for at, text in expected.sheets { write_file("{at}.cue", text) }
     for (name, bytes) in sound.recordings() { write_file(name, bytes) }
@@ -824,8 +835,9 @@ const cut_again = "cut a.cue --order again.txt --out new --audio --replace"
 fn with_earlier_cut(scene: fn()) {
   with_letters(() => {
     write_file("again.txt", "play 2\ngap 2 introduction\ngap 3 applause\n")
-    expect run_command("cut a.cue {with_audio} --layout file-per-track --replace")
-      == CommandResult {}
+    expect run_command(
+      "cut a.cue --order order.txt --out new --audio --layout file-per-track --replace"
+    ) == CommandResult {}
     scene()
   })
 }
@@ -1008,7 +1020,9 @@ test "a cut makes no more calls to the disk than we try failing" with scenarios 
 
 test "two cuts that replace one folder don't mix their files" with scenarios {
   with_earlier_cut(() => {
-    check_concurrent(cut_again, "cut a.cue {with_audio} --replace", busy: ["busy"])
+    check_concurrent(cut_again, "cut a.cue --order order.txt --out new --audio --replace", busy: [
+      "busy",
+    ])
   })
 }
 
@@ -1268,7 +1282,7 @@ test "a 20-bit recording with a plain header is copied" with scenarios {
     write_file("a.cue", one_song("a.wav"))
     write_file("a.wav", wav_file(format, sound))
     write_file("order.txt", "play 1")
-    expect run_command("cut a.cue {with_audio}") == CommandResult {}
+    expect run_command("cut a.cue --order order.txt --out new --audio") == CommandResult {}
     expect read_file_bytes("new/recut.wav") == wav_file(format, sound)
   })
 }
@@ -1288,7 +1302,7 @@ test "with --audio, the advice for a missing recording says what can be copied" 
   with_letters(() => {
     remove_file("a.wav")
     expect_refusal(
-      "cut a.cue {with_audio}",
+      "cut a.cue --order order.txt --out new --audio",
       "can't tell how long a.wav is: no such file or folder. Add --length \"a.wav=MM:SS:FF\". {to_be_copied}",
     )
   })
@@ -1300,7 +1314,7 @@ test "a target with a comma in its name goes, but an encore beside it stops the 
     write_file("a.cue", "{one_song("a.wav")}TITLE \"Sing, Sing\"\r\n\u{1a}")
     write_file("a.wav", letters_wav(75, "abcdefgh"))
     write_file("order.txt", "play 1\n")
-    command = "cut a.cue {with_audio} --replace"
+    command = "cut a.cue --order order.txt --out new --audio --replace"
     expect run_command("{command} --layout file-per-track") == CommandResult {}
     write_file("new/.DS_Store", "x")
     write_file("new/02 Encore.wav", letters_wav(75, "ABCD"))
