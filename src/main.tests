@@ -3,15 +3,15 @@ import server/scenarios {
   CommandResult, check_all_or_nothing, check_concurrent, main_host, read_file, read_file_bytes,
   remove_file, run_command, start_command, wait, write_file,
 }
-import ./frames
 import ./model { Model, Performance, Short }
-import ./samples {
-  chunk, extensible, flac_file, flac_header, format_chunk, letters_wav, plain_format, silent_wav,
-  wav_file,
+import ./samples { extensible, flac_file, letters_wav, plain_format, silent_wav, wav_file }
+import ./scenes/helpers {
+  all_files, drafted_songs, expect_refusal, letters_sheet, one_song, refused, saved_end, warm_up,
+  with_letters,
 }
 import ./sound_model { Recorder, SoundModel }
 
-const concert_sheet = """
+pub const concert_sheet = """
   PERFORMER "The Fermatas"
   FILE "live.wav" WAVE
     TRACK 01 AUDIO
@@ -25,20 +25,17 @@ const concert_sheet = """
 
   """
 
-const running_order = "play 2\nplay 1\ngap 2 split 00:08:01\n"
-const cut_command = "cut live.cue --length live.wav=07:00:00 --order order.txt --out new"
+pub const running_order = "play 2\nplay 1\ngap 2 split 00:08:01\n"
+pub const cut_command = "cut live.cue --length live.wav=07:00:00 --order order.txt --out new"
 
-fn with_tool(scene: fn()) {
+// The machine has live.cue and order.txt, but no recording.
+pub fn with_tool(scene: fn()) {
   scenarios.run(
     main,
     autostart: false,
     files: [("live.cue", concert_sheet), ("order.txt", running_order)],
     scene,
   )
-}
-
-fn refused(message: Str) -> CommandResult {
-  CommandResult { exit_code: 1, stderr: "recut: {message}\n" }
 }
 
 test "cut writes the new sheet and the ranges" with scenarios {
@@ -90,15 +87,6 @@ test "a wrong command line exits with 2" with scenarios {
   })
 }
 
-test "a wrong --length is refused" with scenarios {
-  with_tool(() => {
-    expect run_command("{cut_command} --length {each("x", "x=1:2", "live.wav=8:0:0")}").exit_code
-      == 2
-    expect run_command("{cut_command} --length x=1:2:3")
-      == refused("--length names x, which isn't in any of the sheets")
-  })
-}
-
 test "nothing that exists is replaced" with scenarios {
   with_tool(() => {
     write_file("old/recut.cue", "precious")
@@ -117,239 +105,6 @@ test "two cuts into one folder don't mix their files" with scenarios {
   with_tool(() => check_concurrent(cut_command, "{cut_command} --layout file-per-track", busy: [
     "busy",
   ]))
-}
-
-fn one_song(audio_name: Str) -> Text {
-  "FILE \"{audio_name}\" WAVE\r\nTRACK 01 AUDIO\r\nINDEX 01 00:00:00\r\n"
-}
-
-test "each sheet's audio is measured in that sheet's folder" with scenarios {
-  with_tool(() => {
-    write_file("fri/a.cue", one_song("live.wav"))
-    write_file("fri/live.wav", silent_wav(750, 100))
-    write_file("sat/a.cue", "\u{feff}{one_song(".\\live.wav")}")
-    write_file("sat/live.wav", silent_wav(750, 209))
-    write_file("order.txt", "play 2.1\nplay 1.1")
-    expect run_command("cut fri/a.cue sat/a.cue --order order.txt --out new").exit_code == 0
-    expect read_file("new/ranges.csv") == """
-      track,source,start,end,target,at,start_time,end_time,at_time
-      1,sat/live.wav,0,20,recut.wav,0,00:00:00,00:00:20,00:00:00
-      2,fri/live.wav,0,10,recut.wav,20,00:00:00,00:00:10,00:00:20
-
-      """
-  })
-}
-
-test "audio in the sheet's folder is found, and listed by its real path" with scenarios {
-  with_tool(() => {
-    (name, path) = each(("1: Opener.wav", "fri/1: Opener.wav"), ("wav/./a.wav", "fri/wav/a.wav"))
-    write_file("fri/a.cue", one_song(name))
-    write_file(path, silent_wav(750, 100))
-    write_file("order.txt", "play 1")
-    expect run_command("cut fri/a.cue --order order.txt --out new") == CommandResult {}
-    expect (read_file("new/ranges.csv") else "").contains("\n1,{path},0,10,")
-  })
-}
-
-type Letters = List<Letter> where 1 <= it.size <= 3
-type Route = List<(Separator, Letters)> where 1 <= it.size <= 3
-
-table Letter | character: Str {
-  capital    | "C"
-  digit      | "1"
-  colon      | ":"
-  dot        | "."
-  space      | " "
-  equals     | "="
-  accented   | "ë"
-}
-
-table Separator | characters: Str | at_start: Str {
-  slash         | "/"             | ""
-  backslash     | "\\"            | ".\\"
-  doubled       | "//"            | ".//"
-  dotted        | "/./"           | "././"
-}
-
-test "a range's source is the file that its sheet leads to" (route: Route) with scenarios {
-  var name = "", path = "fri"
-  for at, (separator, letters) in route {
-    // The last letter keeps a name from being ., .. or a drive, which aren't in the folder.
-    part = "{letters.map(letter => letter.character).join("")}x"
-    name.add("{if at == 0 { separator.at_start } else { separator.characters }}{part}")
-    path.add("/{part}")
-  }
-
-  with_tool(() => {
-    write_file("fri/a.cue", one_song(name))
-    write_file(path, silent_wav(750, 100))
-    write_file("order.txt", "play 1")
-    expect run_command("cut fri/a.cue --order order.txt --out new") == CommandResult {}
-    expect (read_file("new/ranges.csv") else "").contains("\n1,{path},0,10,")
-  })
-}
-
-test "a recording can't be in the concert twice, however its path is spelled" with scenarios {
-  with_tool(() => {
-    write_file("fri/a.cue", one_song("live.wav"))
-    write_file("fri/live.wav", silent_wav(750, 100))
-    write_file("order.txt", "play 1.1\nplay 2.1")
-    (second_sheet, ending) = each(
-      ("fri/a.cue", ""),
-      ("./fri/a.cue", ", the second time as ./fri/live.wav"),
-      ("fri/../fri/a.cue", ", the second time as fri/../fri/live.wav"),
-    )
-
-    expect run_command("cut fri/a.cue {second_sheet} --order order.txt --out new")
-      == refused("fri/live.wav is used twice{ending}")
-  })
-}
-
-test "a --length doesn't let a recording into the concert twice" with scenarios {
-  with_tool(() => {
-    write_file("fri/a.cue", one_song("live.mp3"))
-    if each(true, false) { write_file("fri/live.mp3", "sound") }
-    write_file("order.txt", "play 1.1\nplay 2.1")
-    lengths = "--length fri/live.mp3=1:0:0 --length ./fri/live.mp3=1:0:0"
-    expect run_command("cut fri/a.cue ./fri/a.cue {lengths} --order order.txt --out new")
-      == refused("fri/live.mp3 is used twice, the second time as ./fri/live.mp3")
-  })
-}
-
-test "audio that can't be measured needs a --length" with scenarios {
-  with_tool(() => {
-    write_file("outside.wav", silent_wav(750, 100))
-    write_file("fri/short.wav", silent_wav(750, 100)[..50])
-    write_file("fri/short.flac", flac_file(100, 16, false)[..60])
-    (name, path, reason) = each(
-      ("short.wav", "fri/short.wav", "it's shorter than its header says"),
-      ("short.flac", "fri/short.flac", "it doesn't end where its header says"),
-      ("gone.wav", "fri/gone.wav", "no such file or folder"),
-      ("a.cue", "fri/a.cue", "it isn't a WAV or a FLAC file"),
-      ("../outside.wav", "fri/../outside.wav", "it isn't inside the sheet's folder"),
-      ("/outside.wav", "/outside.wav", "it isn't inside the sheet's folder"),
-    )
-
-    write_file("fri/a.cue", one_song(name))
-    advice = "can't tell how long {path} is: {reason}. Add --length \"{path}=MM:SS:FF\""
-    expect run_command("draft fri/a.cue") == refused(advice)
-    expect run_command("cut fri/a.cue --order order.txt --out new") == refused(advice)
-    expect run_command("cut fri/a.cue --order order.txt --out new --audio")
-      == refused("{advice}. {to_be_copied}")
-  })
-}
-
-// It holds 00:01:15 of 8-bit mono, at one sample to the frame, whatever size its header gives.
-fn warm_up(stated_size: u32) -> List<u8> {
-  format = chunk("fmt ", 16, [1, 0, 1, 0, 75, 0, 0, 0, 75, 0, 0, 0, 1, 0, 8, 0])
-  sound = chunk("data", stated_size, "~".repeat(90))
-  chunk("RIFF", 36 + stated_size, concat(["WAVE", format, sound]))
-}
-
-fn too_long(path: Str, given: Str, most: Str) -> CommandResult {
-  refused("the --length of {path} is {given}, but it holds at most {most}")
-}
-
-test "a --length that's longer than its file is refused" with scenarios {
-  with_tool(() => {
-    write_file("a.cue", one_song("a.wav"))
-    write_file("a.wav", warm_up(90))
-    write_file("order.txt", "play 1")
-    expect run_command("cut a.cue --length a.wav=01:15:00 --order order.txt --out new")
-      == too_long("a.wav", "01:15:00", "00:01:15")
-    expect read_file("new/ranges.csv") is none
-    write_file("a.wav", warm_up(30))
-    expect run_command("draft a.cue --length a.wav=00:01:16")
-      == too_long("a.wav", "00:01:16", "00:01:15")
-  })
-}
-
-test "a --length rescues a recording whose header was never finished" with scenarios {
-  with_tool(() => {
-    write_file("a.cue", one_song("a.wav"))
-    write_file("a.wav", warm_up(0))
-    expect drafted_songs("a.cue --length a.wav=00:01:15") == ["play 1      # 00:01:15  track 1"]
-  })
-}
-
-test "a --length is trusted if we can't tell what its file holds" with scenarios {
-  with_tool(() => {
-    write_file("fri/a.wav", "This is not audio that recut can read at all.\n")
-    write_file("fri/folder/a.wav", warm_up(90))
-    write_file("fri/damaged.wav", warm_up(90)[..40])
-    write_file("fri/compressed.wav", warm_up(90).replace([1, 0, 8, 0], [64, 0, 4, 0]))
-    write_file("fri/short.flac", flac_file(100, 16, false)[..60])
-    write_file("outside.wav", warm_up(90))
-    name = each(
-      "a.wav",
-      "folder",
-      "damaged.wav",
-      "compressed.wav",
-      "short.flac",
-      "gone.wav",
-      "../outside.wav",
-    )
-    write_file("fri/a.cue", one_song(name))
-    expect drafted_songs("fri/a.cue --length fri/{name}=10:00:00")
-      == ["play 1      # 10:00:00  track 1"]
-  })
-}
-
-// The sizes are in bytes, and a header may give more sound or less than there is.
-type Recorded =
-  | wav(size: u8, stated_size: u32, has_notes: Bool, is_rf64: Bool)
-  | flac(samples: Samples)
-
-type Samples = Int where 1 <= it <= 100
-
-// Returns a file with 10 samples to the frame, and how many whole frames it holds.
-fn Recorded.file(self) -> (List<u8>, Int) {
-  match self {
-    :flac(samples) => (flac_file(samples, 16, false), samples / 10)
-    :wav(size, stated_size, has_notes, is_rf64) => {
-      var bytes = chunk(if is_rf64 { "RF64" } else { "RIFF" }, 0, "WAVE")
-      if is_rf64 {
-        bytes.extend(chunk("ds64", 16, concat([[0; 8], u64(stated_size).le_bytes()])))
-      }
-
-      bytes.extend(format_chunk(750))
-      if has_notes { bytes.extend(chunk("bext", 99, [0; 100])) }
-      bytes.extend(chunk("data", stated_size, List.filled(size, u8(0))))
-      (bytes, Int(size) / 40)
-    }
-  }
-}
-
-// Returns the end of the range that was saved for a concert of one song.
-fn saved_end(folder: Str) -> Int? {
-  row = (try read_file("{folder}/ranges.csv")).lines()[1]
-  (try row.split(',').get(3)).to_int()
-}
-
-test "no range reaches past the end of a recording that's at hand" (
-  recorded: Recorded,
-  any_length: Short,
-) with scenarios {
-  (bytes, most) = recorded.file()
-  with_tool(() => {
-    write_file("fri/a.cue", one_song("wav\\a"))
-    write_file("fri/wav/a", bytes)
-    write_file("order.txt", "play 1")
-    _ = run_command("cut fri/a.cue --order order.txt --out measured")
-    if saved_end("measured") is some(end) { expect end <= most }
-    for at, length in [max(most, 1), most + 1, any_length + 1] {
-      arguments = "fri/a.cue --length fri/wav/a={frames.format(length)}"
-      drafted = run_command("draft {arguments}")
-      ran = run_command("cut {arguments} --order order.txt --out new{at}")
-      if length <= most {
-        expect drafted.exit_code == 0 and ran.exit_code == 0 and saved_end("new{at}") == length
-      } else {
-        expect saved_end("new{at}") is none
-        expect ran == too_long("fri/wav/a", frames.format(length), frames.format(most))
-        expect drafted == ran
-      }
-    }
-  })
 }
 
 test "a draft can be cut once its gaps are described" with scenarios {
@@ -385,12 +140,6 @@ const our_sheet = """
   """
 
 const guests_then_ours = "guests.cue ours.cue --length g.wav=05:00:00 --length o.wav=04:00:00"
-
-fn drafted_songs(arguments: Str) -> List<Text> {
-  drafted = run_command("draft {arguments}")
-  expect drafted.exit_code == 0
-  drafted.stdout.lines().filter(line => line.starts_with("play")).map(line => "{line}")
-}
 
 test "a song isn't credited to the people at the top of another sheet" with scenarios {
   with_tool(() => {
@@ -499,31 +248,6 @@ test "any concert comes out as the model says, frame for frame" (
       == CommandResult {}
     expect read_file("new/recut.cue") == expected.new_sheet
     expect model.copy_ranges(read_file("new/ranges.csv") else "") == expected.new_audio
-  })
-}
-
-const letters_sheet = """
-  FILE "a.wav" WAVE
-    TRACK 01 AUDIO
-      TITLE "One"
-      INDEX 00 00:00:00
-      INDEX 01 00:00:02
-    TRACK 02 AUDIO
-      TITLE "Two"
-      INDEX 00 00:00:05
-      INDEX 01 00:00:08
-    TRACK 03 AUDIO
-      TITLE "Three"
-      INDEX 00 00:00:12
-      INDEX 01 00:00:16
-  """
-
-fn with_letters(scene: fn()) {
-  with_tool(() => {
-    write_file("a.cue", letters_sheet)
-    write_file("a.wav", letters_wav(75, "abcdefghijklmnopqrst"))
-    write_file("order.txt", "play 3\nplay 1\ngap 1 intro\ngap 2 applause\ngap 3 split 00:00:01")
-    scene()
   })
 }
 
@@ -684,23 +408,6 @@ test "a recording that's rescued by a --length is copied" with scenarios {
   })
 }
 
-test "a path that leaves the sheet's folder and comes back needs a --length, and is then copied"
-    with scenarios {
-  with_tool(() => {
-    write_file("s/a.cue", one_song("../s/a.wav"))
-    write_file("s/a.wav", letters_wav(75, "abcdefgh"))
-    write_file("order.txt", "play 1")
-    path = "s/../s/a.wav"
-    expect run_command("draft s/a.cue") == refused(
-      "can't tell how long {path} is: it isn't inside the sheet's folder. Add --length \"{path}=MM:SS:FF\""
-    )
-
-    expect run_command("cut s/a.cue --length {path}=00:00:06 --order order.txt --out new --audio")
-      == CommandResult {}
-    expect read_file_bytes("new/recut.wav") == letters_wav(75, "abcdef")
-  })
-}
-
 // The first song's applause runs on from p.wav, which ends with 3 samples of a frame of 4.
 fn with_applause_across_recordings(scene: fn()) {
   with_tool(() => {
@@ -842,8 +549,6 @@ fn with_earlier_cut(scene: fn()) {
   })
 }
 
-fn all_files() -> Map<Text, List<u8>> { main_host().edit_disk(disk => disk.files) }
-
 // Returns all the files below a folder, by their paths from it.
 fn files_in(folder: Str) -> Map<Text, List<u8>> {
   var found = Map<Text, List<u8>>()
@@ -852,12 +557,6 @@ fn files_in(folder: Str) -> Map<Text, List<u8>> {
   }
 
   found
-}
-
-fn expect_refusal(command: Str, message: Str) {
-  before = all_files()
-  expect run_command(command) == refused(message)
-  expect all_files() == before
 }
 
 test "an evening of cutting again into one folder" with scenarios {
@@ -1255,25 +954,6 @@ test "a failing disk doesn't hide a recording that's in the hidden folder" with 
   })
 }
 
-test "a FLAC file with more sound than its header counts needs a --length, which is trusted"
-    with scenarios {
-  joined = flac_file(750, 250, false) + flac_file(750, 250, false)
-  undercounted = flac_header(500 * 16, 16) + flac_file(646 * 16, 16, false)[42..]
-  (bytes, length) = each((joined, 150), (undercounted, 1033))
-  with_tool(() => {
-    write_file("a.cue", one_song("a.flac"))
-    write_file("a.flac", bytes)
-    write_file("order.txt", "play 1")
-    command = "cut a.cue --order order.txt --out new"
-    expect run_command(command) == refused(
-      "can't tell how long a.flac is: it doesn't end where its header says. Add --length \"a.flac=MM:SS:FF\""
-    )
-
-    expect run_command("{command} --length a.flac={frames.format(length)}") == CommandResult {}
-    expect saved_end("new") == length
-  })
-}
-
 test "a 20-bit recording with a plain header is copied" with scenarios {
   with_tool(() => {
     // It's mono at 600 Hz, with 3 bytes to a sample.
@@ -1292,19 +972,6 @@ test "a Ctrl-Z at the end of a sheet or a running order is ignored" with scenari
     (path, text) = each(("live.cue", concert_sheet), ("order.txt", running_order))
     write_file(path, "{text.replace("\n", "\r\n")}\u{1a}")
     expect run_command(cut_command) == CommandResult {}
-  })
-}
-
-const to_be_copied =
-  "With --audio, a recording has to be a WAV file in its sheet's folder to be copied"
-
-test "with --audio, the advice for a missing recording says what can be copied" with scenarios {
-  with_letters(() => {
-    remove_file("a.wav")
-    expect_refusal(
-      "cut a.cue --order order.txt --out new --audio",
-      "can't tell how long a.wav is: no such file or folder. Add --length \"a.wav=MM:SS:FF\". {to_be_copied}",
-    )
   })
 }
 

@@ -1,0 +1,67 @@
+// What the scenes of several subjects share. A scene runs the real main on a simulated machine.
+import server/scenarios { CommandResult, main_host, read_file, run_command, write_file }
+import ../main { with_tool }
+import ../samples { chunk, letters_wav }
+
+pub fn refused(message: Str) -> CommandResult {
+  CommandResult { exit_code: 1, stderr: "recut: {message}\n" }
+}
+
+pub fn one_song(audio_name: Str) -> Text {
+  "FILE \"{audio_name}\" WAVE\r\nTRACK 01 AUDIO\r\nINDEX 01 00:00:00\r\n"
+}
+
+pub const letters_sheet = """
+  FILE "a.wav" WAVE
+    TRACK 01 AUDIO
+      TITLE "One"
+      INDEX 00 00:00:00
+      INDEX 01 00:00:02
+    TRACK 02 AUDIO
+      TITLE "Two"
+      INDEX 00 00:00:05
+      INDEX 01 00:00:08
+    TRACK 03 AUDIO
+      TITLE "Three"
+      INDEX 00 00:00:12
+      INDEX 01 00:00:16
+  """
+
+// Adds a.cue and a.wav, whose samples are letters, one to the frame, and an order for them.
+pub fn with_letters(scene: fn()) {
+  with_tool(() => {
+    write_file("a.cue", letters_sheet)
+    write_file("a.wav", letters_wav(75, "abcdefghijklmnopqrst"))
+    write_file("order.txt", "play 3\nplay 1\ngap 1 intro\ngap 2 applause\ngap 3 split 00:00:01")
+    scene()
+  })
+}
+
+// Returns the `play` lines of a draft.
+pub fn drafted_songs(arguments: Str) -> List<Text> {
+  drafted = run_command("draft {arguments}")
+  expect drafted.exit_code == 0
+  drafted.stdout.lines().filter(line => line.starts_with("play")).map(line => "{line}")
+}
+
+// Returns the end of the range that was saved for a concert of one song.
+pub fn saved_end(folder: Str) -> Int? {
+  row = (try read_file("{folder}/ranges.csv")).lines()[1]
+  (try row.split(',').get(3)).to_int()
+}
+
+pub fn all_files() -> Map<Text, List<u8>> { main_host().edit_disk(disk => disk.files) }
+
+// The command has to be refused, and change no file.
+pub fn expect_refusal(command: Str, message: Str) {
+  before = all_files()
+  expect run_command(command) == refused(message)
+  expect all_files() == before
+}
+
+// It holds 00:01:15 of 8-bit mono, at one sample to the frame, whatever size its header gives.
+pub fn warm_up(stated_size: u32) -> List<u8> {
+  format = chunk("fmt ", 16, [1, 0, 1, 0, 75, 0, 0, 0, 75, 0, 0, 0, 1, 0, 8, 0])
+  sound = chunk("data", stated_size, "~".repeat(90))
+  chunk("RIFF", 36 + stated_size, concat(["WAVE", format, sound]))
+}
