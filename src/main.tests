@@ -3,13 +3,11 @@ import server/scenarios {
   CommandResult, check_all_or_nothing, check_concurrent, main_host, read_file, read_file_bytes,
   remove_file, run_command, start_command, wait, write_file,
 }
-import ./model { Model, Performance, Short }
-import ./samples { extensible, flac_file, letters_wav, plain_format, silent_wav, wav_file }
+import ./model { Model, Performance }
+import ./samples { letters_wav }
 import ./scenes/helpers {
-  all_files, drafted_songs, expect_refusal, letters_sheet, one_song, refused, saved_end, warm_up,
-  with_letters,
+  all_files, drafted_songs, expect_refusal, one_song, refused, saved_end, with_letters,
 }
-import ./sound_model { Recorder, SoundModel }
 
 pub const concert_sheet = """
   PERFORMER "The Fermatas"
@@ -248,291 +246,6 @@ test "any concert comes out as the model says, frame for frame" (
       == CommandResult {}
     expect read_file("new/recut.cue") == expected.new_sheet
     expect model.copy_ranges(read_file("new/ranges.csv") else "") == expected.new_audio
-  })
-}
-
-test "--audio writes a folder that recut can read back" with scenarios {
-  with_letters(() => {
-    if each(false, true) {
-      write_file("a.cue", "{letters_sheet}\nPREGAP 0:2:0\nPOSTGAP 0:2:0")
-    }
-
-    expect run_command("cut a.cue --order order.txt --out new --audio") == CommandResult {}
-    expect read_file_bytes("new/recut.wav") == letters_wav(75, "nopqrstabcdefgh")
-    expect run_command("draft new/recut.cue").stdout.ends_with("""
-      play 1      # 00:00:04  "Three"
-      play 2      # 00:00:06  "One"
-
-      gap 1 ?     # 00:00:03  before "Three"
-      gap 2 ?     # 00:00:02  between "Three" and "One"
-
-      """)
-  })
-}
-
-test "without --audio there's no audio" with scenarios {
-  with_letters(() => {
-    expect run_command("cut a.cue --order order.txt --out new") == CommandResult {}
-    expect read_file_bytes("new/recut.wav") is none
-  })
-}
-
-test "whatever fails, the folder has all of its audio or isn't there" with scenarios {
-  with_letters(
-    () => check_all_or_nothing(
-      "cut a.cue --order order.txt --out new --audio --layout file-per-track"
-    )
-  )
-}
-
-const cut_three_sheets =
-  "cut a.cue b.cue c.cue --length lost.wav=03:00:00 --order order.txt --out new --audio"
-
-fn with_three_sheets(scene: fn()) {
-  with_tool(() => {
-    write_file("a.cue", "{one_song("a.wav")}TITLE First")
-    write_file("b.cue", "{one_song("b.wav")}TITLE Second")
-    write_file("c.cue", "{one_song("lost.wav")}TITLE Third")
-    write_file("a.wav", letters_wav(75, "abcd"))
-    write_file("b.wav", letters_wav(300, "ABCDEFGH"))
-    write_file("order.txt", "play 1.1\nplay 2.1")
-    scene()
-  })
-}
-
-test "recordings that differ can't go into one file" with scenarios {
-  with_three_sheets(() => {
-    expect run_command(cut_three_sheets) == refused(
-      "a.wav (75 Hz, 1 channel, 8-bit integer) and b.wav (300 Hz, 1 channel, 8-bit integer) can't both go into recut.wav"
-    )
-
-    write_file("a.wav", wav_file(plain_format(1, 1, 75, 32), "abcd"))
-    (format, described) = each(
-      (plain_format(1, 2, 75, 32), "2 channels, 32-bit integer"),
-      (plain_format(1, 1, 75, 16), "1 channel, 16-bit integer"),
-      (plain_format(3, 1, 75, 32), "1 channel, 32-bit float"),
-    )
-
-    write_file("b.wav", wav_file(format, "ABCDEFGH"))
-    expect run_command(cut_three_sheets) == refused(
-      "a.wav (75 Hz, 1 channel, 32-bit integer) and b.wav (75 Hz, {described}) can't both go into recut.wav"
-    )
-    expect read_file("new/recut.cue") is none
-  })
-}
-
-test "a recording that uses fewer bits than it stores only joins those that agree in both"
-    with scenarios {
-  with_three_sheets(() => {
-    padded = extensible(plain_format(1, 1, 75, 32), 20, 4)
-    write_file("a.wav", wav_file(padded, "abcd"))
-    (format, described) = each(
-      (plain_format(1, 1, 75, 32), "32-bit integer"),
-      (extensible(plain_format(1, 1, 75, 24), 20, 4), "24-bit integer with 20 bits used"),
-    )
-
-    write_file("b.wav", wav_file(format, "ABCDEFGHIJKL"))
-    expect run_command(cut_three_sheets) == refused(
-      "a.wav (75 Hz, 1 channel, 32-bit integer with 20 bits used) and b.wav (75 Hz, 1 channel, {described}) can't both go into recut.wav"
-    )
-
-    write_file("b.wav", wav_file(padded, "ABCD"))
-    expect run_command(cut_three_sheets) == CommandResult {}
-    expect read_file_bytes("new/recut.wav") == wav_file(padded, "abcdABCD")
-  })
-}
-
-test "separate new files may differ, and a recording that isn't used needn't be there"
-    with scenarios {
-  with_three_sheets(() => {
-    expect run_command("{cut_three_sheets} --layout file-per-track") == CommandResult {}
-    expect read_file_bytes("new/01 First.wav") == letters_wav(75, "abcd")
-    expect read_file_bytes("new/02 Second.wav") == letters_wav(300, "ABCDEFGH")
-  })
-}
-
-test "a recording that's used has to be there" with scenarios {
-  with_three_sheets(() => {
-    write_file("order.txt", "play 1.1\nplay 3.1")
-    expect run_command("{cut_three_sheets} --layout file-per-track")
-      == refused("can't copy from lost.wav: no such file or folder")
-    expect read_file("new/recut.cue") is none
-  })
-}
-
-test "a new file has the header of the recording that's heard first" with scenarios {
-  with_three_sheets(() => {
-    centered = extensible(plain_format(1, 1, 75, 8), 8, 4)
-    write_file("b.wav", wav_file(centered, "AB"))
-    (order, expected) = each(
-      ("play 1.1\nplay 2.1", letters_wav(75, "abcdAB")),
-      ("play 2.1\nplay 1.1", wav_file(centered, "ABabcd")),
-    )
-
-    write_file("order.txt", order)
-    expect run_command(cut_three_sheets) == CommandResult {}
-    expect read_file_bytes("new/recut.wav") == expected
-  })
-}
-
-test "a --length doesn't make a recording fit to copy" with scenarios {
-  with_tool(() => {
-    write_file("fri/a.flac", flac_file(100, 16, false))
-    write_file("fri/folder/a.wav", silent_wav(32_000, 1000))
-    write_file("outside.wav", warm_up(90))
-    (name, reason) = each(
-      ("a.flac", "it's a FLAC file, and has to be a WAV file"),
-      ("a.cue", "it isn't a WAV file"),
-      ("folder", "it isn't a plain file"),
-      ("folder/a.wav", "its rate of 32000 Hz isn't a multiple of 75"),
-      ("../outside.wav", "it isn't inside the sheet's folder"),
-    )
-
-    write_file("fri/a.cue", one_song(name))
-    write_file("order.txt", "play 2.1")
-    lengths = "--length live.wav=7:0:0 --length fri/{name}=0:0:1"
-    expect run_command("cut live.cue fri/a.cue {lengths} --order order.txt --out new --audio")
-      == refused("can't copy from fri/{name}: {reason}")
-    expect read_file("new/recut.cue") is none
-  })
-}
-
-test "a recording that's rescued by a --length is copied" with scenarios {
-  with_tool(() => {
-    write_file("a.cue", one_song("a.wav"))
-    write_file("a.wav", warm_up(each(0, 30, 1000)))
-    write_file("order.txt", "play 1")
-    expect run_command("cut a.cue --length a.wav=00:01:15 --order order.txt --out new --audio")
-      == CommandResult {}
-    expect read_file_bytes("new/recut.wav") == warm_up(90)
-  })
-}
-
-// The first song's applause runs on from p.wav, which ends with 3 samples of a frame of 4.
-fn with_applause_across_recordings(scene: fn()) {
-  with_tool(() => {
-    write_file(
-      "p.cue",
-      """
-        FILE "p.wav" WAVE
-          TRACK 01 AUDIO
-            TITLE "One"
-            INDEX 01 00:00:00
-          TRACK 02 AUDIO
-            TITLE "Two"
-            INDEX 00 00:00:01
-        FILE "q.wav" WAVE
-            INDEX 01 00:00:01
-          TRACK 03 AUDIO
-            TITLE "Three"
-            INDEX 01 00:00:02
-        """,
-    )
-    write_file("p.wav", letters_wav(300, "abcdefghxyz"))
-    write_file("q.wav", letters_wav(300, "ABCDEFGHIJKL"))
-    write_file("order.txt", "play 1\nplay 3\ngap 2 applause")
-    scene()
-  })
-}
-
-const click_warning = "recut: warning: recut.wav may click at 00:00:02, where it leaves out 3 samples from the end of p.wav\n"
-
-test "--audio warns of part of a frame that's left out in mid-track" with scenarios {
-  with_applause_across_recordings(() => {
-    expect run_command("cut p.cue --order order.txt --out new --audio")
-      == CommandResult { stderr: click_warning }
-    expect read_file_bytes("new/recut.wav") == letters_wav(300, "abcdefghABCDIJKL")
-  })
-}
-
-test "there's no warning without --audio, or of a recording that has a --length" with scenarios {
-  with_applause_across_recordings(() => {
-    options = each("", "--audio --length p.wav=0:0:2")
-    expect run_command("cut p.cue --order order.txt --out new {options}") == CommandResult {}
-  })
-}
-
-test "--fade needs --audio, and a time" with scenarios {
-  with_letters(() => {
-    (options, message) = each(
-      ("--fade 00:01:00", "--fade needs --audio"),
-      ("--fade 00:00:00", "--fade needs --audio"),
-      ("--audio --fade 2", "has to be MM:SS:FF"),
-      ("--audio --fade 00:00:75", "has to be MM:SS:FF"),
-    )
-
-    ran = run_command("cut a.cue --order order.txt --out new {options}")
-    expect ran.exit_code == 2 and ran.stderr.contains(message)
-  })
-}
-
-test "introductions fade in and applause fades out, in a file for each track" with scenarios {
-  with_letters(() => {
-    expect run_command(
-      "cut a.cue --order order.txt --out new --audio --layout file-per-track --fade 00:00:02"
-    ) == CommandResult {}
-    expect read_file_bytes("new/01 Three.wav") == letters_wav(75, concat([[128, 120], "pqrst"]))
-    expect read_file_bytes("new/02 One.wav")
-      == letters_wav(75, concat([[128, 113], "cdef", [116, 128]]))
-  })
-}
-
-test "a long fade touches no song, and no gap between tracks that stay together" with scenarios {
-  with_letters(() => {
-    write_file("order.txt", "play 1\nplay 2\ngap 1 intro\ngap 2 split 00:00:01\ngap 3 applause")
-    expect run_command("cut a.cue --order order.txt --out new --audio --fade 00:03:00")
-      == CommandResult {}
-    expect read_file_bytes("new/recut.wav")
-      == letters_wav(75, concat([[128, 113], "cdefghijkl", [114, 119, 124, 128]]))
-  })
-}
-
-test "a fade runs on across a change of recording" with scenarios {
-  with_applause_across_recordings(() => {
-    expect run_command("cut p.cue --order order.txt --out new --audio --fade 00:01:00")
-      == CommandResult { stderr: click_warning }
-    expect read_file_bytes("new/recut.wav")
-      == letters_wav(300, concat(["abcd", [105, 109, 113, 116, 105, 113, 121, 128], "IJKL"]))
-  })
-}
-
-test "leaving out part of a frame, or sound past a --length, doesn't make a splice" with scenarios {
-  with_tool(() => {
-    (sound, length) = each(("abcdxyz", ""), ("abcdwxyz", "--length a.wav=0:0:1"))
-    write_file("a.cue", one_song("a.wav"))
-    write_file("b.cue", one_song("b.wav").replace("00:00:00", "00:00:01"))
-    write_file("a.wav", letters_wav(300, sound))
-    write_file("b.wav", letters_wav(300, "ABCDEFGH"))
-    write_file("order.txt", "play 1.1\nplay 2.1\ngap 2.1 introduction")
-    expect run_command(
-      "cut a.cue b.cue {length} --order order.txt --out new --audio --fade 00:01:00"
-    ) == CommandResult {}
-    expect read_file_bytes("new/recut.wav") == letters_wav(300, "abcdABCDEFGH")
-  })
-}
-
-test "any concert's audio comes out as the model says, bit for bit" (
-  first: Performance,
-  rest: List<Performance>,
-  is_one_file: Bool,
-  recorder: Recorder,
-  fade: Short,
-) with scenarios {
-  expected = Model([first] + rest, is_one_file)
-  sound = SoundModel(expected, recorder)
-  chosen = if is_one_file { "one-file" } else { "file-per-track" }
-  options = "--order order.txt --out new --audio --layout {chosen} --fade {model.time(fade)}"
-  with_tool(() => {
-    for at, text in expected.sheets { write_file("{at}.cue", text) }
-    for (name, bytes) in sound.recordings() { write_file(name, bytes) }
-    write_file("order.txt", expected.order)
-    expect run_command("cut {expected.sheet_names()} {sound.length_options()} {options}")
-      == CommandResult { stderr: sound.warnings(expected) }
-    expect read_file("new/recut.cue") == expected.new_sheet
-    expect model.copy_ranges(read_file("new/ranges.csv") else "") == expected.new_audio
-    for name, _ in expected.new_audio {
-      expect read_file_bytes("new/{name}") == sound.new_file(expected, name, fade)
-    }
   })
 }
 
@@ -951,19 +664,6 @@ test "a failing disk doesn't hide a recording that's in the hidden folder" with 
     before = all_files()
     ran = run_with_failing_call("{command} --out new", each(0..=most_disk_calls)) else return
     expect ran.exit_code == 1 and all_files() == before
-  })
-}
-
-test "a 20-bit recording with a plain header is copied" with scenarios {
-  with_tool(() => {
-    // It's mono at 600 Hz, with 3 bytes to a sample.
-    format: List<u8> = [1, 0, 1, 0, 0x58, 2, 0, 0, 8, 7, 0, 0, 3, 0, 20, 0]
-    sound = "ABCDEFGHIJKLMNOPQRSTUVWX".bytes.flat_map(letter => concat(["@a", [letter]]))
-    write_file("a.cue", one_song("a.wav"))
-    write_file("a.wav", wav_file(format, sound))
-    write_file("order.txt", "play 1")
-    expect run_command("cut a.cue --order order.txt --out new --audio") == CommandResult {}
-    expect read_file_bytes("new/recut.wav") == wav_file(format, sound)
   })
 }
 

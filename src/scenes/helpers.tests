@@ -65,3 +65,32 @@ pub fn warm_up(stated_size: u32) -> List<u8> {
   sound = chunk("data", stated_size, "~".repeat(90))
   chunk("RIFF", 36 + stated_size, concat(["WAVE", format, sound]))
 }
+
+// The first song's applause runs on from p.wav, which ends with 3 samples of a frame of 4.
+pub fn with_applause_across_recordings(scene: fn()) {
+  with_tool(() => {
+    write_file(
+      "p.cue",
+      """
+        FILE "p.wav" WAVE
+          TRACK 01 AUDIO
+            TITLE "One"
+            INDEX 01 00:00:00
+          TRACK 02 AUDIO
+            TITLE "Two"
+            INDEX 00 00:00:01
+        FILE "q.wav" WAVE
+            INDEX 01 00:00:01
+          TRACK 03 AUDIO
+            TITLE "Three"
+            INDEX 01 00:00:02
+        """,
+    )
+    write_file("p.wav", letters_wav(300, "abcdefghxyz"))
+    write_file("q.wav", letters_wav(300, "ABCDEFGHIJKL"))
+    write_file("order.txt", "play 1\nplay 3\ngap 2 applause")
+    scene()
+  })
+}
+
+pub const click_warning = "recut: warning: recut.wav may click at 00:00:02, where it leaves out 3 samples from the end of p.wav\n"
