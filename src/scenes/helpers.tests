@@ -94,3 +94,38 @@ pub fn with_applause_across_recordings(scene: fn()) {
 }
 
 pub const click_warning = "recut: warning: recut.wav may click at 00:00:02, where it leaves out 3 samples from the end of p.wav\n"
+
+pub const cut_again = "cut a.cue --order again.txt --out new --audio --replace"
+
+// The folder `new` has a file for each of two tracks.
+pub fn with_earlier_cut(scene: fn()) {
+  with_letters(() => {
+    write_file("again.txt", "play 2\ngap 2 introduction\ngap 3 applause\n")
+    expect run_command(
+      "cut a.cue --order order.txt --out new --audio --layout file-per-track --replace"
+    ) == CommandResult {}
+    scene()
+  })
+}
+
+// Returns all the files below a folder, by their paths from it.
+pub fn files_in(folder: Str) -> Map<Text, List<u8>> {
+  var found = Map<Text, List<u8>>()
+  for path, bytes in all_files() {
+    if path.strip_prefix("{folder}/") is some(name) { found[name] = bytes }
+  }
+
+  found
+}
+
+pub const move_it = "Move it, or use another --out"
+
+pub const most_disk_calls = 150
+
+// Returns none if the command made fewer calls to the disk than that.
+pub fn run_with_failing_call(command: Str, good_calls: Int) -> CommandResult? {
+  main_host().edit_disk(disk => { disk.failing_calls = [good_calls] })
+  ran = run_command(command)
+  unused = main_host().edit_disk(disk => replace(edit disk.failing_calls, []))
+  if unused.is_empty() { ran } else { none }
+}
