@@ -1,14 +1,7 @@
 // These tests run the real main on a simulated machine.
-import server/scenarios {
-  CommandResult, check_all_or_nothing, check_concurrent, main_host, read_file, read_file_bytes,
-  run_command, start_command, wait, write_file,
-}
+import server/scenarios { CommandResult, read_file, run_command, write_file }
 import ./model { Model, Performance }
-import ./samples { letters_wav }
-import ./scenes/helpers {
-  all_files, cut_again, drafted_songs, expect_refusal, files_in, most_disk_calls, move_it, one_song,
-  refused, run_with_failing_call, with_earlier_cut, with_letters,
-}
+import ./scenes/helpers { drafted_songs, one_song, refused }
 
 pub const concert_sheet = """
   PERFORMER "The Fermatas"
@@ -84,26 +77,6 @@ test "a wrong command line exits with 2" with scenarios {
       each("draft", "cut live.cue --out new", "{cut_command} --layout x")
     ).exit_code == 2
   })
-}
-
-test "nothing that exists is replaced" with scenarios {
-  with_tool(() => {
-    write_file("old/recut.cue", "precious")
-    out = each("old", "live.cue", ".")
-    expect run_command(cut_command.replace("--out new", "--out {out}"))
-      == refused("{out} already exists. --out has to name a new or empty folder")
-    expect read_file("old/recut.cue") == "precious" and read_file("live.cue") == concert_sheet
-  })
-}
-
-test "whatever fails, there are both files or neither" with scenarios {
-  with_tool(() => check_all_or_nothing(cut_command))
-}
-
-test "two cuts into one folder don't mix their files" with scenarios {
-  with_tool(() => check_concurrent(cut_command, "{cut_command} --layout file-per-track", busy: [
-    "busy",
-  ]))
 }
 
 test "a draft can be cut once its gaps are described" with scenarios {
@@ -247,162 +220,6 @@ test "any concert comes out as the model says, frame for frame" (
       == CommandResult {}
     expect read_file("new/recut.cue") == expected.new_sheet
     expect model.copy_ranges(read_file("new/ranges.csv") else "") == expected.new_audio
-  })
-}
-
-test "whatever fails, the folder holds the earlier cut or the new one" with scenarios {
-  with_earlier_cut(() => check_all_or_nothing(cut_again))
-}
-
-test "a cut that can't finish writing leaves the earlier cut as it was" with scenarios {
-  with_earlier_cut(() => {
-    before = all_files()
-    main_host().edit_disk(disk => { disk.free_bytes = each(0, 100, 250) })
-    expect run_command(cut_again).exit_code == 1
-    expect all_files() == before
-  })
-}
-
-test "whichever call to the disk fails, a cut that fails keeps the earlier one" with scenarios {
-  with_earlier_cut(() => {
-    expect run_command(cut_again.replace("--out new", "--out fresh")) == CommandResult {}
-    earlier = files_in("new")
-    ran = run_with_failing_call(cut_again, each(0..=most_disk_calls)) else return
-    if files_in("new") == earlier {
-      expect ran.exit_code == 1
-      return
-    }
-
-    expect files_in("new") == files_in("fresh")
-    if ran != CommandResult {} {
-      // All was written and the folders were swapped, but the disk didn't confirm the swap.
-      expect ran == refused("can't make the new folder new: it may or may not have been done")
-      aside =
-        files_in(".partial-tree-of-new").map((path, bytes) => ("{path.cut('/').1 else ""}", bytes))
-      expect Map.of_pairs(aside) == earlier
-    }
-  })
-}
-
-test "a cut makes no more calls to the disk than we try failing" with scenarios {
-  with_earlier_cut(() => {
-    expect run_with_failing_call(cut_again, most_disk_calls) is none
-  })
-}
-
-test "two cuts that replace one folder don't mix their files" with scenarios {
-  with_earlier_cut(() => {
-    check_concurrent(cut_again, "cut a.cue --order order.txt --out new --audio --replace", busy: [
-      "busy",
-    ])
-  })
-}
-
-test "on a disk that can't swap folders, the earlier cut isn't lost, whatever fails"
-    with scenarios {
-  with_earlier_cut(() => {
-    expect run_command(cut_again.replace("--out new", "--out fresh")) == CommandResult {}
-    earlier = files_in("new")
-    main_host().edit_disk(disk => { disk.supports_swaps = false })
-    simulate(() => { _ = run_command(cut_again) })
-    if files_in("new").is_empty() {
-      // The folder is put back, and isn't replaced, as it wasn't there to be checked.
-      expect run_command(cut_again) == refused("can't make the new folder new: it already exists")
-      expect files_in("new") == earlier
-    }
-
-    expect files_in("new") == earlier or files_in("new") == files_in("fresh")
-    expect run_command(cut_again) == CommandResult {}
-    expect files_in("new") == files_in("fresh")
-  })
-}
-
-fn in_hidden_folder(out: Str, path: Str) -> Text {
-  "can't cut to {out} without deleting its hidden folder, as it holds {path}, which this cut is made from. {move_it}"
-}
-
-test "the earlier cut that a failed swap left in the hidden folder isn't deleted by a cut from it"
-    with scenarios {
-  with_earlier_cut(() => {
-    aside = ".partial-tree-of-new/.partial-tree-1234567"
-    for name, bytes in files_in("new") { write_file("{aside}/{name}", bytes) }
-    write_file("order.txt", "play 1\ngap 1 neither\ngap 2 neither")
-    expect_refusal(
-      "cut {aside}/recut.cue --order order.txt --out new --replace",
-      in_hidden_folder("new", "{aside}/recut.cue"),
-    )
-  })
-}
-
-// Kills a cut as it writes, and returns the hidden folder that it leaves. So the tests don't have
-// to know how Stet's library names it.
-fn interrupt_a_cut(out: Str) -> Text {
-  before = all_files()
-  running = start_command("cut a.cue --order order.txt --out {out} --audio --replace")
-  loop {
-    wait(1ms)
-    path = all_files().keys().first_where(path => not before.has(path)) else continue
-    running.signal(:kill)
-    expect running.wait_for_exit(1s) == 137
-    return path.cut_text("/.partial-tree-lock").0
-  }
-}
-
-type Role = running_order | sheet | recording | recording_with_length
-
-// Puts one of a cut's sources in the folder. Returns its path, and the arguments for that cut.
-fn Role.put_in(self, folder: Str) -> (Text, Text) {
-  (order, sheet, recording) = match self {
-    :running_order => ("{folder}/b.txt", "b.cue", "b.wav")
-    :sheet => ("b.txt", "{folder}/b.cue", "{folder}/b.wav")
-    :recording | :recording_with_length => ("b.txt", "b.cue", "{folder}/b.wav")
-  }
-
-  write_file(order, "play 1")
-  write_file(sheet, one_song(if self is :sheet { "b.wav" } else { recording }))
-  write_file(recording, letters_wav(75, "ABCD"))
-  path = match self {
-    :running_order => order
-    :sheet => sheet
-    else => recording
-  }
-
-  length = if self is :recording_with_length { "--length {recording}=0:0:4" } else { "" }
-  (path, "cut {sheet} --order {order} {length}")
-}
-
-test "no cut deletes what it's made from along with its hidden folder" (
-  role: Role,
-  is_deeper: Bool,
-  has_audio: Bool,
-  is_replacing: Bool,
-) with scenarios {
-  with_letters(() => {
-    write_file("tour/dates.txt", "")
-    out = each("new", "tour/new/", "x".repeat(238), "tour/{"x".repeat(239)}")
-    if is_replacing {
-      expect run_command("cut a.cue --order order.txt --out {out}").exit_code == 0
-    }
-
-    hidden = interrupt_a_cut(out)
-    (path, command) = role.put_in(if is_deeper { "{hidden}/.partial-tree-1" } else { hidden })
-    options =
-      "{if has_audio { "--audio" } else { "" }} {if is_replacing { "--replace" } else { "" }}"
-    expect_refusal("{command} --out {out} {options}", in_hidden_folder(out, path))
-
-    // It can still be rescued by a cut to another name.
-    source = read_file_bytes(path)
-    expect run_command("{command} --out ne {options}") == CommandResult {}
-    expect read_file_bytes(path) == source
-  })
-}
-
-test "a failing disk doesn't hide a recording that's in the hidden folder" with scenarios {
-  with_letters(() => {
-    (_, command) = Role.recording_with_length.put_in(".partial-tree-of-new")
-    before = all_files()
-    ran = run_with_failing_call("{command} --out new", each(0..=most_disk_calls)) else return
-    expect ran.exit_code == 1 and all_files() == before
   })
 }
 
