@@ -3,26 +3,24 @@ import random
 import ./flac_model { Flac }
 import ./problem { Problem }
 import ./samples {
-  FlacFormat, chunk, extensible, flac_block, flac_file, flac_header, format_chunk, plain_format,
-  silent_wav, steady_sound,
+  FlacFormat, chunk, flac_block, flac_file, flac_header, format_chunk, riff, silent_wav,
+  steady_sound,
 }
 
 // Measures a file that has `extra` bytes of audio after these.
-fn measure(bytes: [u8], extra: Size = 0) -> Int { length_of(bytes, extra).frames }
+pub fn measure(bytes: [u8], extra: Size = 0) -> Int { length_of(bytes, extra).frames }
 
 fn length_of(bytes: [u8], extra: Size = 0) -> Length {
   length(bytes.size + extra, (at, count) => bytes.slice(at, at + count).map(part => copy part))
 }
 
-fn most_in(bytes: [u8], extra: Size = 0) -> Int {
+pub fn most_in(bytes: [u8], extra: Size = 0) -> Int {
   capacity(bytes.size + extra, (at, count) => bytes.slice(at, at + count).map(part => copy part))
 }
 
-fn sound_in(bytes: [u8]) -> Sound {
+pub fn sound_in(bytes: [u8]) -> Sound {
   find_sound((at, count) => bytes.slice(at, at + count).map(part => copy part))
 }
-
-fn wav(chunks: [u8]) -> List<u8> { chunk("RIFF", 0, concat(["WAVE", chunks])) }
 
 test "only a WAV file's whole frames count" {
   expect measure(silent_wav(44_100, 588 * 3)) == 3
@@ -35,34 +33,6 @@ test "the samples after the last whole frame are counted" {
   expect length_of(silent_wav(44_100, 588 * 3 + spare))
     == Length { frames: 3, spare_samples: spare }
   expect length_of(flac_file(7, 16, false)) == Length { frames: 0, spare_samples: 7 }
-}
-
-test "a recorder's own chunks are skipped, with their padding" {
-  header = wav(chunk("bext", 3, "abc\0") + format_chunk(44_100) + chunk("data", 2352, []))
-  expect measure(header, extra: 2352 + 9000) == 1
-}
-
-test "a recording of more than 4 GiB needs an RF64 header" {
-  bytes: u64 = 48_000 * 4 * 3600 * 7
-  sizes = chunk("ds64", 16, concat([u64(0).le_bytes(), bytes.le_bytes()]))
-  rest = format_chunk(48_000) + chunk("data", u32.max_value(), [])
-  expect measure(chunk("RF64", 0, concat(["WAVE", sizes, rest])), extra: Int(bytes))
-    == 75 * 3600 * 7
-  expect measure(wav(rest), extra: Int(bytes)) fails Problem {
-    message: "it's too large for its header to be right",
-  }
-}
-
-test "a WAV file holds all of its sound, even past 4 GiB" {
-  header = wav(format_chunk(48_000) + chunk("data", each(0, 4, u32.max_value()), []))
-  expect most_in(header, extra: 48_000 * 4 * 3600 * 7 - 1) == 75 * 3600 * 7 - 1
-}
-
-test "the sound is found after any other chunks, in each kind of WAV file" {
-  format = extensible(plain_format(1, 2, 48_000, 24), 24, 3)
-  chunks = concat([chunk("ds64", 28, [0; 28]), chunk("fmt ", 40, format), chunk("bext", 1, "a\0")])
-  bytes = chunk(each("RIFF", "RF64", "BW64"), 0, concat(["WAVE", chunks, chunk("data", 0, [])]))
-  expect sound_in(bytes).at == bytes.size and sound_in(bytes).format.chunk == format
 }
 
 test "only a WAV file's sound can be copied" {
@@ -244,7 +214,7 @@ test "every bit of a FLAC file's count of samples is read" {
 
 test "a header that can't be trusted gives no length" {
   compressed = chunk("fmt ", 16, [0x55, 0, 2, 0, 0x44, 0xac, 0, 0, 0x80, 0x3e, 0, 0, 1, 0, 0, 0])
-  expect measure(wav(compressed)) fails Problem {
+  expect measure(riff(compressed)) fails Problem {
     message: "it's compressed, or its header is damaged",
   }
 
@@ -256,7 +226,7 @@ test "a header that can't be trusted gives no length" {
     message: "its header doesn't give a length",
   }
 
-  expect measure(wav(format_chunk(44_100))) fails Problem { message: "its header is damaged" }
+  expect measure(riff(format_chunk(44_100))) fails Problem { message: "its header is damaged" }
   expect measure("RIFF") fails Problem { message: "it's too short to be audio" }
   expect measure("ID3".repeat(20)) fails Problem { message: "it isn't a WAV or a FLAC file" }
 }
@@ -278,7 +248,7 @@ fn reads_to_measure(start: [u8], filler: u8) -> Int {
 }
 
 test "a WAV file that's blank after its format is given up on at once" {
-  expect reads_to_measure(wav(format_chunk(44_100)), 0) <= 4
+  expect reads_to_measure(riff(format_chunk(44_100)), 0) <= 4
 }
 
 test "wherever a header is cut off, the sound after it isn't read through" {

@@ -1,12 +1,12 @@
 // The audio files that the new sheet names, and how to copy their samples.
 import system
-import ./audio { Sound }
 import ./concert { Concert }
 import ./fades { Envelope }
 import ./frames { Frames }
 import ./plan { Plan }
 import ./problem { problem }
 import ./ranges { Range }
+import ./wav { Sound }
 
 // A recording that we can copy from. `stat` is from when its header was read.
 pub data Input { path: Text, stat: system.Stat, sound: Sound }

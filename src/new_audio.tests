@@ -1,6 +1,5 @@
 import ./order
 import ./samples { plain_format, three_songs }
-import ./wav
 
 // Returns a file of two tracks with fades, and the most that was read at once. A sample has 6
 // bytes.

@@ -35,6 +35,9 @@ pub fn three_songs() -> Concert {
 
 pub fn chunk(name: Str, size: u32, body: [u8]) -> List<u8> { concat([name, size.le_bytes(), body]) }
 
+// A file of these chunks, whose header gives no size for the whole.
+pub fn riff(chunks: [u8]) -> List<u8> { chunk("RIFF", 0, concat(["WAVE", chunks])) }
+
 // The format chunk of uncompressed 16-bit stereo.
 pub fn format_chunk(rate: u32) -> List<u8> {
   chunk("fmt ", 16, concat([[1, 0, 2, 0], rate.le_bytes(), (rate * 4).le_bytes(), [4, 0, 16, 0]]))
