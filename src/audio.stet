@@ -1,5 +1,5 @@
 // Tells a WAV file from a FLAC file, and how many frames it has. Each format has its own module.
-import ./flac
+import ./flac { is_flac }
 import ./frames { Frames, frames_per_second }
 import ./problem { problem }
 import ./wav { Sound, is_wav }
@@ -9,14 +9,17 @@ pub data Length { frames: Frames, spare_samples: Int }
 
 // `read(at, count)` returns that many of the file's bytes, or none if the file ends first.
 pub fn length<E>(file_size: Size, read: fn(Int, Int) -> List<u8>? fails E) -> Length {
-  start = read(0, 26) else fail problem("it's too short to be audio")
+  start = read(0, flac.header_bytes) else fail problem("it's too short to be audio")
   if is_wav(start) {
     header = wav.read_header(read)
     return Length(header.samples(file_size), header.rate())
   }
 
-  if not start.starts_with("fLaC") { fail problem("it isn't a WAV or a FLAC file") }
-  flac_length(start, file_size, read)
+  if not is_flac(start) { fail problem("it isn't a WAV or a FLAC file") }
+  stream = flac.Stream(start)
+  stated = Length(stream.samples, stream.rate)
+  if not stream.fills(file_size, read) { fail problem("it doesn't end where its header says") }
+  stated
 }
 
 // The most that the file can hold. For a WAV file, that may be more than its header says.
@@ -30,7 +33,7 @@ pub fn capacity<E>(file_size: Size, read: fn(Int, Int) -> List<u8>? fails E) -> 
 // Fails unless the file's samples are of a kind that we can copy.
 pub fn find_sound<E>(read: fn(Int, Int) -> List<u8>? fails E) -> Sound {
   start = read(0, 12) else fail problem("it's too short to be audio")
-  if start.starts_with("fLaC") { fail problem("it's a FLAC file, and has to be a WAV file") }
+  if is_flac(start) { fail problem("it's a FLAC file, and has to be a WAV file") }
   if not is_wav(start) { fail problem("it isn't a WAV file") }
   wav.read_header(read).sound_to_copy(read)
 }
@@ -49,16 +52,4 @@ fn whole_frames(samples: Size, samples_per_second: Int) -> Frames {
   // A recorder that's interrupted leaves a zero in the header.
   if samples == 0 or samples_per_second <= 0 { fail problem("its header doesn't give a length") }
   samples * frames_per_second / samples_per_second
-}
-
-fn flac_length<E>(start: [u8], file_size: Size, read: fn(Int, Int) -> List<u8>? fails E) -> Length {
-  // `bits` has the rate in 20 bits, the channels in 3, their depth in 5, and the samples in 36.
-  (some(block_size), some(bits)) =
-    (start.be16(10), start.be64(18)) else panic("the caller read 26 bytes")
-  samples = Int(bits & 0xf_ffff_ffff)
-  stated = Length(samples, Int(bits >> 44))
-
-  stream = flac.Stream { samples, block_size, depth: Int((bits >> 36) & 0x1f) + 1 }
-  if not stream.fills(file_size, read) { fail problem("it doesn't end where its header says") }
-  stated
 }

@@ -1,11 +1,28 @@
-// Checks that a FLAC file has all of its sound, and no more. It's compressed, so its size doesn't
-// tell us. RFC 9639 has the format, and calls a block a frame.
+// Reads a FLAC file's header, and checks that the file has all of its sound, and no more. It's
+// compressed, so its size doesn't tell us. RFC 9639 has the format, and calls a block a frame.
 import crc
 import cursor
 import cursor/bits
 
+pub fn is_flac(start: [u8]) -> Bool { start.starts_with("fLaC") }
+
 // What a file's header says of its sound. `depth` is how many bits a sample has for each channel.
-pub data Stream { samples: Int, block_size: u16, depth: Int }
+pub data Stream { samples: Int, rate: Int, block_size: u16, depth: Int }
+
+// This is as much of the start of a file as `Stream.new` needs.
+pub const header_bytes = 26
+
+pub fn Stream.new(start: [u8]) -> Stream {
+  // `packed` has the rate in 20 bits, the channels in 3, their depth in 5, and the samples in 36.
+  (some(block_size), some(packed)) =
+    (start.be16(10), start.be64(18)) else panic("the caller read `header_bytes`")
+  Stream {
+    samples: Int(packed & 0xf_ffff_ffff),
+    rate: Int(packed >> 44),
+    block_size,
+    depth: Int((packed >> 36) & 0x1f) + 1,
+  }
+}
 
 // A block of samples is no larger than 65,535 of them for 8 channels of 32 bits.
 const max_block_bytes = 3_000_000
