@@ -1,6 +1,7 @@
 // What holds for both formats. Each one's own tests are beside its module, and use these helpers.
 import ./problem { Problem }
-import ./samples { chunk, flac_file, format_chunk, riff, silent_wav }
+import ./sample_flac { flac_file }
+import ./sample_wav { chunk, format_chunk, riff, silent_wav }
 
 // Measures a file that has `extra` bytes of audio after these.
 pub fn measure(bytes: [u8], extra: Size = 0) -> Int { length_of(bytes, extra).frames }

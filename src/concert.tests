@@ -1,4 +1,4 @@
-import ./samples { source, three_songs }
+import ./sample_concerts { source, three_songs }
 
 fn outline(whole: Concert) -> List<Text> {
   whole.songs.map(song => "{song.name}: {song.gap_start} {song.start} {song.end}")

@@ -1,6 +1,6 @@
 import ./concert { Concert }
 import ./order
-import ./samples { source, three_songs }
+import ./sample_concerts { source, three_songs }
 
 test "a draft lists the songs and the gaps" {
   expect format(three_songs()) == instructions + """

@@ -1,4 +1,4 @@
-import ./samples { source, three_songs }
+import ./sample_concerts { source, three_songs }
 
 // The songs are at 5..20, 30..50 and 60..72.
 fn stretches(text: Str) -> List<(Int, Int)> {

@@ -1,7 +1,7 @@
 import ./layout { Layout }
 import ./order
 import ./plan
-import ./samples { three_songs }
+import ./sample_concerts { three_songs }
 
 // Returns how many frames each track takes to fade in, and to fade out.
 fn fades_for(text: Str, fade: Frames) -> List<(Int, Int)> {

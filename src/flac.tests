@@ -4,7 +4,7 @@ import ./audio { Length, length_of, measure }
 import ./flac_model { Flac }
 import ./frames
 import ./problem { Problem }
-import ./samples { FlacFormat, flac_block, flac_file, flac_header, steady_sound }
+import ./sample_flac { FlacFormat, flac_block, flac_file, flac_header, steady_sound }
 
 fn measured(bytes: [u8]) -> Int? {
   measure(bytes) catch Problem(_) { none }

@@ -2,7 +2,7 @@
 // none of the program's code. It follows RFC 9639, and its sound is noise.
 import random
 import cursor/bits
-import ./samples { FlacFormat, checksum, coded_number, flac_header }
+import ./sample_flac { FlacFormat, checksum, coded_number, flac_header }
 
 // `starts` has the first sample of each block. There are 10 samples to the frame.
 pub data Flac { metadata: List<u8>, blocks: List<List<u8>>, starts: List<Int>, samples: Int }

@@ -1,4 +1,4 @@
-import ./samples { three_songs }
+import ./sample_concerts { three_songs }
 
 // Song 3 has an introduction of 10 frames, and song 2 has neither one nor any applause.
 fn three_then_two(layout: Layout) -> List<Cut> {

@@ -1,5 +1,6 @@
 import ./order
-import ./samples { plain_format, three_songs }
+import ./sample_concerts { three_songs }
+import ./sample_wav { plain_format }
 
 // Returns a file of two tracks with fades, and the most that was read at once. A sample has 6
 // bytes.

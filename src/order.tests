@@ -1,5 +1,5 @@
 import ./concert { Concert }
-import ./samples { source, three_songs }
+import ./sample_concerts { source, three_songs }
 
 fn refusal(text: Str, whole: Concert) -> Text {
   _ = parse(text, whole) catch e { return e.message }

@@ -1,4 +1,4 @@
-import ./samples { source, three_songs }
+import ./sample_concerts { source, three_songs }
 
 fn plan_for(whole: Concert, text: Str, new_layout: Layout) -> Plan {
   make(whole, order.parse(text, whole), new_layout)

@@ -2,7 +2,7 @@
 // write. Like that model, it calls none of the program's code.
 import random
 import ./model { Model, Song, Sound }
-import ./samples { chunk, extensible, plain_format, wav_file, with_used_bits }
+import ./sample_wav { chunk, extensible, plain_format, wav_file, with_used_bits }
 
 pub table Depth | tag: Int | bytes: Int {
   eight         | 1        | 1

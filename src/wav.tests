@@ -1,6 +1,6 @@
 import ./audio { measure, most_in, sound_in }
 import ./problem { Problem }
-import ./samples {
+import ./sample_wav {
   chunk, extensible, format_chunk, letters_wav, plain_format, riff, with_used_bits,
 }
 

@@ -1,5 +1,5 @@
 import system { FakeDisk }
-import ../samples { letters_wav }
+import ../sample_wav { letters_wav }
 
 test "a recording that changes after its header was read isn't copied"
     with Fs, Disk, FileInfo, FileControl = FakeDisk.new() {

@@ -4,7 +4,8 @@ import server/scenarios {
 }
 import ../main { with_tool }
 import ../model { Model, Performance, Short }
-import ../samples { extensible, flac_file, letters_wav, plain_format, silent_wav, wav_file }
+import ../sample_flac { flac_file }
+import ../sample_wav { extensible, letters_wav, plain_format, silent_wav, wav_file }
 import ../sound_model { Recorder, SoundModel }
 import ./helpers {
   click_warning, letters_sheet, one_song, refused, warm_up, with_applause_across_recordings,

@@ -1,7 +1,7 @@
 // What --fade does at each kind of splice. The model in copying_audio.tests covers fades too.
 import server/scenarios { CommandResult, read_file_bytes, run_command, write_file }
 import ../main { with_tool }
-import ../samples { letters_wav }
+import ../sample_wav { letters_wav }
 import ./helpers { click_warning, one_song, with_applause_across_recordings, with_letters }
 
 test "--fade needs --audio, and a time" with scenarios {

@@ -1,7 +1,7 @@
 // Which file a sheet's FILE line stands for, and that none is in the concert twice.
 import server/scenarios { CommandResult, read_file, read_file_bytes, run_command, write_file }
 import ../main { with_tool }
-import ../samples { letters_wav, silent_wav }
+import ../sample_wav { letters_wav, silent_wav }
 import ./helpers { one_song, refused }
 
 test "each sheet's audio is measured in that sheet's folder" with scenarios {

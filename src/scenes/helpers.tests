@@ -1,7 +1,7 @@
 // What the scenes of several subjects share. A scene runs the real main on a simulated machine.
 import server/scenarios { CommandResult, main_host, read_file, run_command, write_file }
 import ../main { with_tool }
-import ../samples { chunk, letters_wav }
+import ../sample_wav { chunk, letters_wav }
 
 pub fn refused(message: Str) -> CommandResult {
   CommandResult { exit_code: 1, stderr: "recut: {message}\n" }

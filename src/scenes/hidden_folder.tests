@@ -3,7 +3,7 @@ import server/scenarios {
   CommandResult, read_file_bytes, run_command, start_command, wait, write_file,
 }
 import ../main { running_order }
-import ../samples { letters_wav }
+import ../sample_wav { letters_wav }
 import ./helpers {
   all_files, expect_refusal, files_in, most_disk_calls, move_it, one_song, run_with_failing_call,
   with_earlier_cut, with_letters,

@@ -3,7 +3,8 @@ import server/scenarios { CommandResult, read_file, remove_file, run_command, wr
 import ../frames
 import ../main { cut_command, with_tool }
 import ../model { Short }
-import ../samples { chunk, flac_file, flac_header, format_chunk, silent_wav }
+import ../sample_flac { flac_file, flac_header }
+import ../sample_wav { chunk, format_chunk, silent_wav }
 import ./helpers {
   drafted_songs, expect_refusal, one_song, refused, saved_end, warm_up, with_letters,
 }

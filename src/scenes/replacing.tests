@@ -3,7 +3,7 @@ import server/scenarios {
   CommandResult, main_host, read_file_bytes, remove_file, run_command, write_file,
 }
 import ../main { with_tool }
-import ../samples { letters_wav }
+import ../sample_wav { letters_wav }
 import ./helpers {
   all_files, cut_again, drafted_songs, expect_refusal, files_in, most_disk_calls, move_it, one_song,
   refused, run_with_failing_call, saved_end, with_earlier_cut, with_letters,
