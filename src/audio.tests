@@ -1,7 +1,7 @@
 // What holds for both formats. Each one's own tests are beside its module, and use these helpers.
 import ./problem { Problem }
 import ./sample_flac { flac_file }
-import ./sample_wav { chunk, format_chunk, riff, silent_wav }
+import ./sample_wav { format_chunk, riff, silent_wav, stereo }
 
 // Measures a file that has `extra` bytes of audio after these.
 pub fn measure(bytes: [u8], extra: Size = 0) -> Int { length_of(bytes, extra).frames }
@@ -49,7 +49,7 @@ test "a recording is measured exactly if it's whole, and not at all wherever it'
 }
 
 test "a header that can't be trusted gives no length" {
-  compressed = chunk("fmt ", 16, [0x55, 0, 2, 0, 0x44, 0xac, 0, 0, 0x80, 0x3e, 0, 0, 1, 0, 0, 0])
+  compressed = format_chunk([0x55, 0, 2, 0, 0x44, 0xac, 0, 0, 0x80, 0x3e, 0, 0, 1, 0, 0, 0])
   expect measure(riff(compressed)) fails Problem {
     message: "it's compressed, or its header is damaged",
   }
@@ -62,7 +62,10 @@ test "a header that can't be trusted gives no length" {
     message: "its header doesn't give a length",
   }
 
-  expect measure(riff(format_chunk(44_100))) fails Problem { message: "its header is damaged" }
+  expect measure(riff(format_chunk(stereo(44_100)))) fails Problem {
+    message: "its header is damaged",
+  }
+
   expect measure("RIFF") fails Problem { message: "it's too short to be audio" }
   expect measure("ID3".repeat(20)) fails Problem { message: "it isn't a WAV or a FLAC file" }
 }
@@ -84,7 +87,7 @@ fn reads_to_measure(start: [u8], filler: u8) -> Int {
 }
 
 test "a WAV file that's blank after its format is given up on at once" {
-  expect reads_to_measure(riff(format_chunk(44_100)), 0) <= 4
+  expect reads_to_measure(riff(format_chunk(stereo(44_100))), 0) <= 4
 }
 
 test "wherever a header is cut off, the sound after it isn't read through" {

@@ -1,14 +1,5 @@
-// Builds WAV files for the tests.
-
-pub fn chunk(name: Str, size: u32, body: [u8]) -> List<u8> { concat([name, size.le_bytes(), body]) }
-
-// A file of these chunks, whose header gives no size for the whole.
-pub fn riff(chunks: [u8]) -> List<u8> { chunk("RIFF", 0, concat(["WAVE", chunks])) }
-
-// The format chunk of uncompressed 16-bit stereo.
-pub fn format_chunk(rate: u32) -> List<u8> {
-  chunk("fmt ", 16, concat([[1, 0, 2, 0], rate.le_bytes(), (rate * 4).le_bytes(), [4, 0, 16, 0]]))
-}
+// Builds WAV files for the tests. Choose a format, and pass it to `wav_file` with the sound. For an
+// odd header, put the chunks together yourself.
 
 // The body of a format chunk. The tag is 1 for integers, and 3 for floats.
 pub fn plain_format(tag: Int, channels: Int, rate: Int, bits: Int) -> List<u8> {
@@ -22,6 +13,9 @@ pub fn plain_format(tag: Int, channels: Int, rate: Int, bits: Int) -> List<u8> {
   body
 }
 
+// It has 16 bits, so a sample takes 4 bytes.
+pub fn stereo(rate: Int) -> List<u8> { plain_format(1, 2, rate, 16) }
+
 // A plain header gives only the bits that are used. Its other sizes are those that are stored.
 pub fn with_used_bits(plain: [u8], used_bits: Int) -> List<u8> {
   concat([plain[..14], u16(used_bits).le_bytes()])
@@ -32,15 +26,20 @@ pub fn extensible(plain: [u8], used_bits: Int, channel_mask: u32) -> List<u8> {
   concat([[254, 255], plain[2..], [22, 0, u8(used_bits), 0], channel_mask.le_bytes(), guid])
 }
 
-// A whole file, with no other chunks. `format` is the body of its format chunk.
-pub fn wav_file(format: [u8], sound: [u8]) -> List<u8> {
-  body = concat([
-    "WAVE",
-    chunk("fmt ", u32(format.size), format),
-    chunk("data", u32(sound.size), sound),
-    List.filled(sound.size % 2, u8(0)),
-  ])
-  chunk("RIFF", u32(body.size), body)
+pub fn chunk(name: Str, size: u32, body: [u8]) -> List<u8> { concat([name, size.le_bytes(), body]) }
+
+pub fn format_chunk(format: [u8]) -> List<u8> { chunk("fmt ", u32(format.size), format) }
+
+// A file of these chunks, whose header gives no size for the whole.
+pub fn riff(chunks: [u8]) -> List<u8> { chunk("RIFF", 0, concat(["WAVE", chunks])) }
+
+// A whole file, with no other chunks. With a `stated_size`, its header says that the sound has that
+// many bytes, whatever it really has.
+pub fn wav_file(format: [u8], sound: [u8], stated_size: u32? = none) -> List<u8> {
+  size = stated_size else u32(sound.size)
+  padding = List.filled(sound.size % 2, u8(0))
+  header = concat(["WAVE", format_chunk(format), chunk("data", size, [])])
+  chunk("RIFF", u32(header.size + size + padding.size), concat([header, sound, padding]))
 }
 
 // Each byte is one sample.
@@ -48,11 +47,6 @@ pub fn letters_wav(rate: Int, sound: [u8]) -> List<u8> {
   wav_file(plain_format(1, 1, rate, 8), sound)
 }
 
-pub fn silent_wav(rate: u32, samples: u32) -> List<u8> {
-  silence = List.filled(samples * 4, u8(0))
-  chunk("RIFF", 36 + samples * 4, concat([
-    "WAVE",
-    format_chunk(rate),
-    chunk("data", samples * 4, silence),
-  ]))
+pub fn silent_wav(rate: Int, samples: Int) -> List<u8> {
+  wav_file(stereo(rate), List.filled(samples * 4, u8(0)))
 }

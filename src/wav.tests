@@ -1,18 +1,18 @@
 import ./audio { measure, most_in, sound_in }
 import ./problem { Problem }
 import ./sample_wav {
-  chunk, extensible, format_chunk, letters_wav, plain_format, riff, with_used_bits,
+  chunk, extensible, format_chunk, letters_wav, plain_format, riff, stereo, with_used_bits,
 }
 
 test "a recorder's own chunks are skipped, with their padding" {
-  header = riff(chunk("bext", 3, "abc\0") + format_chunk(44_100) + chunk("data", 2352, []))
+  header = riff(chunk("bext", 3, "abc\0") + format_chunk(stereo(44_100)) + chunk("data", 2352, []))
   expect measure(header, extra: 2352 + 9000) == 1
 }
 
 test "a recording of more than 4 GiB needs an RF64 header" {
   bytes: u64 = 48_000 * 4 * 3600 * 7
   sizes = chunk("ds64", 16, concat([u64(0).le_bytes(), bytes.le_bytes()]))
-  rest = format_chunk(48_000) + chunk("data", u32.max_value(), [])
+  rest = format_chunk(stereo(48_000)) + chunk("data", u32.max_value(), [])
   expect measure(chunk("RF64", 0, concat(["WAVE", sizes, rest])), extra: Int(bytes))
     == 75 * 3600 * 7
   expect measure(riff(rest), extra: Int(bytes)) fails Problem {
@@ -21,13 +21,13 @@ test "a recording of more than 4 GiB needs an RF64 header" {
 }
 
 test "a WAV file holds all of its sound, even past 4 GiB" {
-  header = riff(format_chunk(48_000) + chunk("data", each(0, 4, u32.max_value()), []))
+  header = riff(format_chunk(stereo(48_000)) + chunk("data", each(0, 4, u32.max_value()), []))
   expect most_in(header, extra: 48_000 * 4 * 3600 * 7 - 1) == 75 * 3600 * 7 - 1
 }
 
 test "the sound is found after any other chunks, in each kind of WAV file" {
   format = extensible(plain_format(1, 2, 48_000, 24), 24, 3)
-  chunks = concat([chunk("ds64", 28, [0; 28]), chunk("fmt ", 40, format), chunk("bext", 1, "a\0")])
+  chunks = concat([chunk("ds64", 28, [0; 28]), format_chunk(format), chunk("bext", 1, "a\0")])
   bytes = chunk(each("RIFF", "RF64", "BW64"), 0, concat(["WAVE", chunks, chunk("data", 0, [])]))
   expect sound_in(bytes).at == bytes.size and sound_in(bytes).format.chunk == format
 }

@@ -1,7 +1,7 @@
 // What the scenes of several subjects share. A scene runs the real main on a simulated machine.
 import server/scenarios { CommandResult, main_host, read_file, run_command, write_file }
 import ../main { with_tool }
-import ../sample_wav { chunk, letters_wav }
+import ../sample_wav { letters_wav, plain_format, wav_file }
 
 pub fn refused(message: Str) -> CommandResult {
   CommandResult { exit_code: 1, stderr: "recut: {message}\n" }
@@ -61,9 +61,7 @@ pub fn expect_refusal(command: Str, message: Str) {
 
 // It holds 00:01:15 of 8-bit mono, at one sample to the frame, whatever size its header gives.
 pub fn warm_up(stated_size: u32) -> List<u8> {
-  format = chunk("fmt ", 16, [1, 0, 1, 0, 75, 0, 0, 0, 75, 0, 0, 0, 1, 0, 8, 0])
-  sound = chunk("data", stated_size, "~".repeat(90))
-  chunk("RIFF", 36 + stated_size, concat(["WAVE", format, sound]))
+  wav_file(plain_format(1, 1, 75, 8), "~".repeat(90), stated_size)
 }
 
 // The first song's applause runs on from p.wav, which ends with 3 samples of a frame of 4.

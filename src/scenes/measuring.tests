@@ -4,7 +4,7 @@ import ../frames
 import ../main { cut_command, with_tool }
 import ../model { Short }
 import ../sample_flac { flac_file, flac_header }
-import ../sample_wav { chunk, format_chunk, silent_wav }
+import ../sample_wav { chunk, format_chunk, silent_wav, stereo }
 import ./helpers {
   drafted_songs, expect_refusal, one_song, refused, saved_end, warm_up, with_letters,
 }
@@ -139,7 +139,7 @@ fn Recorded.file(self) -> (List<u8>, Int) {
         bytes.extend(chunk("ds64", 16, concat([[0; 8], u64(stated_size).le_bytes()])))
       }
 
-      bytes.extend(format_chunk(750))
+      bytes.extend(format_chunk(stereo(750)))
       if has_notes { bytes.extend(chunk("bext", 99, [0; 100])) }
       bytes.extend(chunk("data", stated_size, List.filled(size, u8(0))))
       (bytes, Int(size) / 40)
