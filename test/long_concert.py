@@ -1,11 +1,11 @@
 #!/usr/bin/env python3
 """Recuts more than 4 GiB of audio with the built program, in little memory."""
 import os
-import resource
 import shutil
 import struct
-import subprocess
 import sys
+
+from helpers import expect_success, peak_memory, write_text
 
 # Six and a half hours of 16-bit stereo. The first song's applause is its last minute.
 RATE = 48000
@@ -26,14 +26,11 @@ HEADER = (
 )
 
 if shutil.disk_usage(".").free < 2 * SIZE:
-    with open(os.environ["SKIP_FILE"], "w") as file:
-        file.write("it needs 9 GB of free disk")
+    write_text(os.environ["SKIP_FILE"], "it needs 9 GB of free disk")
     sys.exit()
 
-with open("live.cue", "w") as file:
-    file.write(SHEET)
-with open("order.txt", "w") as file:
-    file.write("play 2\nplay 1\ngap 2 applause\n")
+write_text("live.cue", SHEET)
+write_text("order.txt", "play 2\nplay 1\ngap 2 applause\n")
 
 # The recording is mostly holes. Each minute begins with its number, and the applause ends loudly.
 with open("live.wav", "wb") as file:
@@ -45,10 +42,8 @@ with open("live.wav", "wb") as file:
     file.seek(len(HEADER) + 380 * MINUTE - RATE * 4)
     file.write(struct.pack("<hh", 24000, -24000) * RATE)
 
-command = ["cut", "live.cue", "--order", "order.txt", "--out", "new", "--audio", "--fade", "00:01:00"]
-subprocess.run([os.environ["PROGRAM"], *command], check=True)
-peak = resource.getrusage(resource.RUSAGE_CHILDREN).ru_maxrss * (1 if sys.platform == "darwin" else 1024)
-assert peak < 50_000_000, peak
+expect_success("cut", "live.cue", "--order", "order.txt", "--out", "new", "--audio", "--fade", "00:01:00", timeout=None)
+assert peak_memory() < 50_000_000, peak_memory()
 
 with open("new/recut.wav", "rb") as file:
     assert file.read(len(HEADER)) == HEADER

@@ -2,10 +2,9 @@
 """Measures an hour of compressed FLAC with the built program, in little memory."""
 import os
 import random
-import resource
 import shutil
-import subprocess
-import sys
+
+from helpers import peak_memory, recut, write_sheet
 
 RATE, BLOCK_SIZE = 48000, 4000
 BLOCKS = 3600 * RATE // BLOCK_SIZE
@@ -45,9 +44,8 @@ def block(number):
 
 
 def draft(audio_name, *options):
-    with open("a.cue", "w") as file:
-        file.write(f"FILE {audio_name} WAVE\nTRACK 1 AUDIO\nINDEX 01 00:00:00\n")
-    return subprocess.run([os.environ["PROGRAM"], "draft", "a.cue", *options], capture_output=True, text=True)
+    write_sheet("a.cue", audio_name)
+    return recut("draft", "a.cue", *options, timeout=None)
 
 
 with open("hour.flac", "wb") as file:
@@ -68,7 +66,6 @@ assert run.returncode == 1 and "Add --length" in run.stderr, run
 run = draft("joined.flac", "--length=joined.flac=120:00:00")
 assert run.returncode == 0 and "# 120:00:00" in run.stdout, run
 
-peak = resource.getrusage(resource.RUSAGE_CHILDREN).ru_maxrss * (1 if sys.platform == "darwin" else 1024)
-assert peak < 50_000_000, peak
+assert peak_memory() < 50_000_000, peak_memory()
 for name in ["hour.flac", "joined.flac"]:
     os.remove(name)

@@ -3,21 +3,19 @@
 import csv
 import itertools
 import os
-import pathlib
 import random
 import resource
-import subprocess
 import wave
+
+from helpers import contents, expect_success, recut, write_sheet, write_text
 
 RATE = 48000
 BYTES_PER_FRAME = RATE // 75 * 4
 
 
 def cut(sheet, order, layout, out, *options):
-    with open("order.txt", "w") as file:
-        file.write(order)
-    command = ["cut", sheet, "--order", "order.txt", "--layout", layout, "--out", out, *options]
-    subprocess.run([os.environ["PROGRAM"], *command], check=True)
+    write_text("order.txt", order)
+    expect_success("cut", sheet, "--order", "order.txt", "--layout", layout, "--out", out, *options)
     with open(f"{out}/ranges.csv", newline="", encoding="utf-8") as file:
         return list(csv.DictReader(file))
 
@@ -31,10 +29,6 @@ def write_wav(path, sound):
 def read_wav(path):
     with wave.open(path) as file:
         return file.readframes(file.getnframes())
-
-
-def contents(folder):
-    return {path.name: path.read_bytes() for path in pathlib.Path(folder).iterdir()}
 
 
 def frames(sound, start, end):
@@ -104,15 +98,12 @@ def test_audio_is_only_copied_from_a_file_in_the_folder():
     os.symlink("near.wav", "hall/in.wav")
     os.symlink("../away.wav", "hall/out.wav")
     os.mkfifo("hall/pipe.wav")
-    with open("order.txt", "w") as file:
-        file.write("play 1")
+    write_text("order.txt", "play 1")
     inside = ["near.wav", "in.wav", "../hall/near.wav", os.path.abspath("hall/near.wav")]
     for n, name in enumerate(inside + ["out.wav", "../away.wav", os.path.abspath("away.wav"), "pipe.wav"]):
         path, out = os.path.join("hall", name), f"from-hall-{n}"
-        with open("hall/a.cue", "w") as file:
-            file.write(f'FILE "{name}" WAVE\nTRACK 1 AUDIO\nINDEX 01 00:00:00\n')
-        command = ["cut", "hall/a.cue", f"--length={path}=00:00:01", "--order", "order.txt", "--out", out, "--audio"]
-        run = subprocess.run([os.environ["PROGRAM"], *command], capture_output=True, text=True, timeout=30)
+        write_sheet("hall/a.cue", name)
+        run = recut("cut", "hall/a.cue", f"--length={path}=00:00:01", "--order", "order.txt", "--out", out, "--audio")
         if name in inside:
             assert (run.returncode, run.stderr) == (0, ""), run
             assert read_wav(f"{out}/recut.wav") == b"x" * BYTES_PER_FRAME
@@ -124,18 +115,12 @@ def test_audio_is_only_copied_from_a_file_in_the_folder():
 
 def test_more_recordings_than_can_be_open_at_once():
     os.mkdir("many")
-    with open("many/a.cue", "w") as file:
-        for n in range(1, 201):
-            write_wav(f"many/{n}.wav", bytes([n]) * BYTES_PER_FRAME)
-            file.write(f"FILE {n}.wav WAVE\nTRACK {n} AUDIO\nINDEX 01 00:00:00\n")
-    with open("order.txt", "w") as file:
-        file.writelines(f"play {n}\n" for n in range(1, 201))
+    for n in range(1, 201):
+        write_wav(f"many/{n}.wav", bytes([n]) * BYTES_PER_FRAME)
+    write_sheet("many/a.cue", *(f"{n}.wav" for n in range(1, 201)))
+    write_text("order.txt", "".join(f"play {n}\n" for n in range(1, 201)))
     command = ["cut", "many/a.cue", "--order", "order.txt", "--out", "from-many", "--audio"]
-    subprocess.run(
-        [os.environ["PROGRAM"], *command],
-        check=True,
-        preexec_fn=lambda: resource.setrlimit(resource.RLIMIT_NOFILE, (100, 100)),
-    )
+    expect_success(*command, preexec_fn=lambda: resource.setrlimit(resource.RLIMIT_NOFILE, (100, 100)))
     assert read_wav("from-many/recut.wav") == b"".join(bytes([n]) * BYTES_PER_FRAME for n in range(1, 201))
 
 
@@ -144,10 +129,8 @@ def test_a_link_is_the_same_recording():
     os.symlink("once.wav", "soft.wav")
     os.link("once.wav", "hard.wav")
     for link in ["soft.wav", "hard.wav"]:
-        with open("twice.cue", "w") as file:
-            for n, name in enumerate(["once.wav", link], 1):
-                file.write(f"FILE {name} WAVE\nTRACK {n} AUDIO\nINDEX 01 00:00:00\n")
-        run = subprocess.run([os.environ["PROGRAM"], "draft", "twice.cue"], capture_output=True, text=True)
+        write_sheet("twice.cue", "once.wav", link)
+        run = recut("draft", "twice.cue")
         assert run.returncode == 1
         assert run.stderr == f"recut: once.wav is used twice, the second time as {link}\n"
 
@@ -164,8 +147,7 @@ def routes_to(folder, turn):
     outside = [("other", f"../{audio}"), ("other", soft), ("other", os.path.abspath(audio))]
     for n, (home, name) in enumerate(inside + outside):
         sheet, path = f"{home}/{folder}-{turn}-{n}.cue", os.path.join(home, name)
-        with open(sheet, "w") as file:
-            file.write(f'FILE "{name}" WAVE\nTRACK 1 AUDIO\nINDEX 01 00:00:00\n')
+        write_sheet(sheet, name)
         yield [sheet, f"--length={path}=00:00:01"]
         if (home, name) in inside:
             yield [sheet]
@@ -176,7 +158,7 @@ def test_two_sheets_are_refused_just_if_they_share_a_recording():
     for folder in ["fri", "sat"]:
         for first, second in itertools.product(firsts, routes_to(folder, 2)):
             arguments = dict.fromkeys(first + second)  # A --length can only be given once.
-            run = subprocess.run([os.environ["PROGRAM"], "draft", *arguments], capture_output=True, text=True)
+            run = recut("draft", *arguments)
             expected = (1, True) if folder == "fri" else (0, False)
             assert (run.returncode, "is used twice" in run.stderr) == expected, (first, second, run.stderr)
 
@@ -191,19 +173,16 @@ def test_a_length_is_only_checked_against_a_file_in_the_folder():
     checked = ["near.wav", "in.wav", "../home/near.wav", os.path.abspath("home/near.wav")]
     for name in checked + ["out.wav", "../far.wav", os.path.abspath("far.wav"), "pipe.wav"]:
         path = os.path.join("home", name)
-        with open("home/a.cue", "w") as file:
-            file.write(f'FILE "{name}" WAVE\nTRACK 1 AUDIO\nINDEX 01 00:00:00\n')
-        command = ["draft", "home/a.cue", f"--length={path}=10:00:00"]
-        run = subprocess.run([os.environ["PROGRAM"], *command], capture_output=True, text=True, timeout=30)
+        write_sheet("home/a.cue", name)
+        run = recut("draft", "home/a.cue", f"--length={path}=10:00:00")
         refusal = f"recut: the --length of {path} is 10:00:00, but it holds at most 00:10:00\n"
         assert (run.returncode, run.stderr) == ((1, refusal) if name in checked else (0, "")), run
 
 
 def draft_of(folder, name):
     """Returns the exit code and the complaint, for a sheet that names this recording."""
-    with open(f"{folder}/a.cue", "w") as file:
-        file.write(f'FILE "{name}" WAVE\nTRACK 1 AUDIO\nINDEX 01 00:00:00\n')
-    run = subprocess.run([os.environ["PROGRAM"], "draft", f"{folder}/a.cue"], capture_output=True, text=True, timeout=30)
+    write_sheet(f"{folder}/a.cue", name)
+    run = recut("draft", f"{folder}/a.cue")
     return run.returncode, run.stderr
 
 
@@ -245,15 +224,12 @@ def test_a_link_is_followed_just_if_it_never_leaves_the_folder():
 
 def test_a_folder_that_the_list_cannot_name_is_refused():
     os.mkdir(b"caf\xe9")
-    with open(b"caf\xe9/a.cue", "w") as file:
-        file.write("FILE a.wav WAVE\nTRACK 1 AUDIO\nINDEX 01 00:00:00\n")
+    write_sheet(b"caf\xe9/a.cue", "a.wav")
     with open(b"caf\xe9/a.wav", "wb") as file:
         write_wav(file, bytes(BYTES_PER_FRAME))
-    with open("order.txt", "w") as file:
-        file.write("play 1")
-    command = ["cut", b"caf\xe9/a.cue", "--order", "order.txt", "--out", "cafe"]
-    run = subprocess.run([os.environ["PROGRAM"], *command], capture_output=True)
-    assert run.returncode == 1 and b"its folder's name isn't UTF-8" in run.stderr
+    write_text("order.txt", "play 1")
+    run = recut("cut", b"caf\xe9/a.cue", "--order", "order.txt", "--out", "cafe")
+    assert run.returncode == 1 and "its folder's name isn't UTF-8" in run.stderr
     assert not os.path.exists("cafe")
 
 

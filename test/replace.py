@@ -4,9 +4,10 @@ import itertools
 import os
 import pathlib
 import shutil
-import subprocess
 import tempfile
 import wave
+
+from helpers import contents, expect_success, recut, write_sheet, write_text
 
 MOVE_IT = "Move it, or use another --out"
 
@@ -18,23 +19,10 @@ def write_concert(name):
     write_sheet(f"{name}.cue", f"{os.path.basename(name)}.wav")
 
 
-def write_sheet(path, audio_name):
-    pathlib.Path(path).write_text(f'FILE "{audio_name}" WAVE\nTRACK 1 AUDIO\nINDEX 01 00:00:00\n')
-
-
 def cut(sheet, out, *options, cwd=None):
-    command = ["cut", sheet, "--order", os.path.abspath("order.txt"), "--out", out, *options]
-    run = subprocess.run([os.environ["PROGRAM"], *command], capture_output=True, cwd=cwd, timeout=30)
-    assert run.stdout == b"", run
-    return run.returncode, run.stderr.decode(errors="replace")
-
-
-def contents(folder):
-    """Returns all that's below a folder: a link's target, a file's bytes, or None."""
-    return {
-        path.relative_to(folder): os.readlink(path) if path.is_symlink() else path.read_bytes() if path.is_file() else None
-        for path in pathlib.Path(folder).rglob("*")
-    }
+    run = recut("cut", sheet, "--order", os.path.abspath("order.txt"), "--out", out, *options, cwd=cwd)
+    assert run.stdout == "", run
+    return run.returncode, run.stderr
 
 
 def earlier_cut(out):
@@ -84,9 +72,7 @@ def test_a_hard_link_goes_but_not_the_recording():
 
 def test_a_cut_knows_its_own_files_whatever_their_titles():
     for title in ['Sing, "Sing"', "Zoë ", "é" * 300, "=1+1", "\u202e\x85\ufffd\U0010ffff", "\U0010fe80", "\U0010fec3\U0010fea9"]:
-        write_sheet("titled.cue", "live.wav")
-        with open("titled.cue", "a", encoding="utf-8") as file:
-            file.write(f'TITLE "{title}"')
+        write_sheet("titled.cue", "live.wav", ending=f'TITLE "{title}"')
         for _ in range(2):
             assert cut("titled.cue", "titled", "--audio", "--layout", "file-per-track", "--replace") == (0, ""), title
 
@@ -146,13 +132,13 @@ def test_a_source_in_the_hidden_folder_is_noticed_however_it_is_reached():
 def test_a_running_order_may_come_from_a_pipe_or_a_deleted_file():
     earlier_cut("piped")
     for order in ["/dev/stdin", "/dev/fd/0"]:
-        command = [os.environ["PROGRAM"], "cut", "live.cue", "--order", order, "--out", "piped", "--replace"]
+        command = ["cut", "live.cue", "--order", order, "--out", "piped", "--replace"]
         with tempfile.TemporaryFile() as deleted:
             deleted.write(b"play 1")
             deleted.seek(0)
-            for source in [{"input": b"play 1"}, {"stdin": deleted}]:
+            for source in [{"input": "play 1"}, {"stdin": deleted}]:
                 os.mkdir(".partial-tree-of-piped", 0o700)
-                subprocess.run(command, **source, check=True, timeout=30)
+                expect_success(*command, **source)
 
 
 def other_group():
@@ -191,7 +177,7 @@ def test_a_folder_is_replaced_or_else_is_said_to_be_shared():
 
 
 write_concert("live")
-pathlib.Path("order.txt").write_text("play 1")
+write_text("order.txt", "play 1")
 test_a_new_or_empty_folder_or_an_earlier_cut_ends_up_the_same()
 test_only_plain_files_are_removed()
 test_a_hard_link_goes_but_not_the_recording()
