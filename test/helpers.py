@@ -1,6 +1,7 @@
 """What the scripts in this folder share. It has no #! line, so it isn't run as one of them."""
 import os
 import pathlib
+import re
 import resource
 import subprocess
 import sys
@@ -38,3 +39,15 @@ def contents(folder):
 def peak_memory():
     """Returns the most bytes that any run of the program has held so far."""
     return resource.getrusage(resource.RUSAGE_CHILDREN).ru_maxrss * (1 if sys.platform == "darwin" else 1024)
+
+
+def run_tests(script):
+    """Calls each test_ function of a script, given its globals().
+
+    The names come from its text, so a test that's defined too late or twice is an error.
+    """
+    text = pathlib.Path(script["__file__"]).read_text(encoding="utf-8")
+    names = re.findall(r"^def (test_\w+)", text, re.MULTILINE)
+    assert len(set(names)) == len(names), names
+    for name in names:
+        script[name]()

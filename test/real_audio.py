@@ -7,7 +7,7 @@ import random
 import resource
 import wave
 
-from helpers import contents, expect_success, recut, write_sheet, write_text
+from helpers import contents, expect_success, recut, run_tests, write_sheet, write_text
 
 RATE = 48000
 BYTES_PER_FRAME = RATE // 75 * 4
@@ -247,14 +247,4 @@ def test_no_drift_after_a_month_of_songs():
     ]
 
 
-test_there_and_back()
-test_the_audio_is_what_the_ranges_name()
-test_audio_is_only_copied_from_a_file_in_the_folder()
-test_more_recordings_than_can_be_open_at_once()
-test_a_link_is_the_same_recording()
-test_two_sheets_are_refused_just_if_they_share_a_recording()
-test_a_length_is_only_checked_against_a_file_in_the_folder()
-test_a_link_that_leads_out_gets_only_our_own_message()
-test_a_link_is_followed_just_if_it_never_leaves_the_folder()
-test_a_folder_that_the_list_cannot_name_is_refused()
-test_no_drift_after_a_month_of_songs()
+run_tests(globals())

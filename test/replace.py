@@ -7,7 +7,7 @@ import shutil
 import tempfile
 import wave
 
-from helpers import contents, expect_success, recut, write_sheet, write_text
+from helpers import contents, expect_success, recut, run_tests, write_sheet, write_text
 
 MOVE_IT = "Move it, or use another --out"
 
@@ -152,6 +152,8 @@ def shared(out):
 
 
 def test_a_folder_that_is_shared_with_a_group_is_refused():
+    if other_group() is None:
+        return
     earlier_cut("choir")
     os.chown("choir", -1, other_group())
     os.chmod("choir", 0o775)
@@ -159,6 +161,8 @@ def test_a_folder_that_is_shared_with_a_group_is_refused():
 
 
 def test_a_folder_is_replaced_or_else_is_said_to_be_shared():
+    if other_group() is None:
+        return
     groups = [os.getegid(), other_group()]
     modes = [0o700, 0o705, 0o750, 0o755, 0o770, 0o775, 0o777, 0o2755, 0o2775]
     for parent_group, parent_mode, group, mode in itertools.product(groups, [0o755, 0o2755], groups, modes):
@@ -178,15 +182,4 @@ def test_a_folder_is_replaced_or_else_is_said_to_be_shared():
 
 write_concert("live")
 write_text("order.txt", "play 1")
-test_a_new_or_empty_folder_or_an_earlier_cut_ends_up_the_same()
-test_only_plain_files_are_removed()
-test_a_hard_link_goes_but_not_the_recording()
-test_a_cut_knows_its_own_files_whatever_their_titles()
-test_a_link_or_the_working_folder_is_refused()
-test_the_sheet_and_the_list_have_to_be_plain_files()
-test_a_source_in_the_folder_is_noticed_however_it_is_reached()
-test_a_source_in_the_hidden_folder_is_noticed_however_it_is_reached()
-test_a_running_order_may_come_from_a_pipe_or_a_deleted_file()
-if other_group() is not None:
-    test_a_folder_that_is_shared_with_a_group_is_refused()
-    test_a_folder_is_replaced_or_else_is_said_to_be_shared()
+run_tests(globals())
