@@ -1,3 +1,4 @@
+import ./ranges_csv
 import ./sample_concerts { source, three_songs }
 
 fn plan_for(whole: Concert, text: Str, new_layout: Layout) -> Plan {
@@ -22,7 +23,7 @@ test "a recut into one file" {
         INDEX 01 00:00:22
 
     """
-  expect plan.format_ranges(three_songs()) == """
+  expect ranges_csv.format(plan, three_songs()) == """
     track,source,start,end,target,at,start_time,end_time,at_time
     1,a.wav,50,55,recut.wav,0,00:00:50,00:00:55,00:00:00
     1,b.wav,0,17,recut.wav,5,00:00:00,00:00:17,00:00:05
@@ -34,7 +35,7 @@ test "a recut into one file" {
 test "a recut into a file for each track" {
   plan = plan_for(three_songs(), three_then_one, :file_per_track)
   expect plan.sheet.files == ["01 Three.wav", "02 One.wav"]
-  expect plan.format_ranges(three_songs()).lines().last()
+  expect ranges_csv.format(plan, three_songs()).lines().last()
     == "2,a.wav,5,30,02 One.wav,0,00:00:05,00:00:30,00:00:00"
 }
 

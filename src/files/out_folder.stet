@@ -9,6 +9,7 @@ import unix { Process }
 import ../new_audio { NewFile }
 import ../plan { Plan }
 import ../problem { problem }
+import ../ranges_csv
 import ./copying { read_block }
 import ./originals { Originals }
 
@@ -30,14 +31,20 @@ pub fn save(
     target == out
       and last check_writable(out, may_replace, originals) returned is_replacing
       and sheet_text == recut.sheet.format()
-      and ranges_text == recut.format_ranges(originals.concert)
+      and ranges_text == ranges_csv.format(recut, originals.concert)
       and written_files == new_files
   }
 
   claim if succeeds { write returned _ }
 
   is_replacing = check_writable(out, may_replace, originals)
-  write(out, is_replacing, recut.sheet.format(), recut.format_ranges(originals.concert), new_files)
+  write(
+    out,
+    is_replacing,
+    recut.sheet.format(),
+    ranges_csv.format(recut, originals.concert),
+    new_files,
+  )
 }
 
 // These are all of our rules for when a folder may be written. Returns whether an earlier cut is to
@@ -146,7 +153,7 @@ fn first_stranger(path: Path) -> Text? {
 }
 
 fn read_targets(folder: io.Folder) -> Set<Text> {
-  plan.targets_in(folder.read(ranges_name).utf8_lossy())
+  ranges_csv.targets_in(folder.read(ranges_name).utf8_lossy())
 }
 
 fn may_be_removed(entry: io.Entry, targets: Set<Text>) -> Bool {
