@@ -4,7 +4,7 @@ import ./excerpts { holds_its_song }
 import ./frames { Frames }
 import ./layout { Cut }
 import ./volume { Gain }
-import ./wav { Encoding }
+import ./wav { Sampling }
 
 // A track fades in from `start` up to `full_start`, and out from `full_end` up to `end`. These are
 // frames of its new file, and either fade may be empty.
@@ -55,15 +55,15 @@ fn is_splice(cuts: [Cut], place: Int) -> Bool {
 }
 
 // `block` has whole samples of the track, beginning with sample `first` of its new file.
-pub fn Envelope.apply(self, edit block: [u8], first: Int, encoding: Encoding) {
+pub fn Envelope.apply(self, edit block: [u8], first: Int, sampling: Sampling) {
   // Between the fades, not a bit changes.
   claim every at, byte in block {
-    in_file = first * encoding.bytes_per_sample() + at
-    frame_size = encoding.samples_per_frame() * encoding.bytes_per_sample()
+    in_file = first * sampling.bytes_per_sample() + at
+    frame_size = sampling.samples_per_frame() * sampling.bytes_per_sample()
     if @full_start * frame_size <= in_file < @full_end * frame_size { byte == (old block)[at] }
   }
 
-  (per_frame, size) = (encoding.samples_per_frame(), encoding.bytes_per_sample())
+  (per_frame, size) = (sampling.samples_per_frame(), sampling.bytes_per_sample())
   count = block.size / size
 
   // These count samples from the start of the block, and may be outside it.
@@ -71,11 +71,11 @@ pub fn Envelope.apply(self, edit block: [u8], first: Int, encoding: Encoding) {
   (full_end, end) = (@full_end * per_frame - first, @end * per_frame - first)
   for at in 0..min(count, full_start) {
     gain = Gain { numerator: at - start, denominator: full_start - start }
-    gain.apply(edit block[at * size..(at + 1) * size], encoding)
+    gain.apply(edit block[at * size..(at + 1) * size], sampling)
   }
 
   for at in max(0, full_end)..count {
     gain = Gain { numerator: end - 1 - at, denominator: end - full_end }
-    gain.apply(edit block[at * size..(at + 1) * size], encoding)
+    gain.apply(edit block[at * size..(at + 1) * size], sampling)
   }
 }

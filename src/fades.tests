@@ -31,11 +31,11 @@ test "a side of a splice that's all song isn't faded" {
 }
 
 test "a fade is the same wherever its track is cut into blocks" {
-  encoding = Encoding { rate: 150, channels: 1, bits: 8, used_bits: 8, is_float: false }
+  sampling = Sampling { rate: 150, channels: 1, bits: 8, used_bits: 8, is_float: false }
   both_ways = Envelope { start: 10, full_start: 12, full_end: 13, end: 16 }
   var sound = List.filled(12, u8(140))
   split = each(0..=12)
-  both_ways.apply(edit sound[..split], 20, encoding)
-  both_ways.apply(edit sound[split..], 20 + split, encoding)
+  both_ways.apply(edit sound[..split], 20, sampling)
+  both_ways.apply(edit sound[split..], 20 + split, sampling)
   expect sound == [128, 131, 134, 137, 140, 140, 138, 136, 134, 132, 130, 128]
 }

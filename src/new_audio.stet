@@ -17,7 +17,7 @@ data Piece { input: Input, range: Range, envelope: Envelope }
 pub type NewFile { pub readonly name: Text, pieces: List<Piece> }
   // Whichever recording a sample is from, the file's header says rightly how to play it.
   claim @pieces.size > 0 and every piece in @pieces {
-    piece.input.sound.format.encoding == @pieces[0].input.sound.format.encoding
+    piece.input.sound.format.sampling == @pieces[0].input.sound.format.sampling
   }
 
 // `inputs` has each recording that a range uses, by its position in the concert.
@@ -49,14 +49,14 @@ pub fn assemble(
 
 fn NewFile.add(edit self, take piece: Piece) {
   first = @pieces[0].input
-  if piece.input.sound.format.encoding != first.sound.format.encoding {
+  if piece.input.sound.format.sampling != first.sound.format.sampling {
     fail problem("{first.describe()} and {piece.input.describe()} can't both go into {@name}")
   }
 
   @pieces.push(piece)
 }
 
-fn Input.describe(self) -> Text { "{@path} ({@sound.format.encoding.describe()})" }
+fn Input.describe(self) -> Text { "{@path} ({@sound.format.sampling.describe()})" }
 
 // Passes the whole file to `add`, and holds only about `block_bytes` of it at a time.
 // `read(input, at, count)` returns that many of a recording's bytes.
@@ -67,8 +67,8 @@ pub fn NewFile.write<E>(
   block_bytes: Int = 1 << 20,
 ) {
   format = @pieces[0].input.sound.format
-  samples_per_frame = format.encoding.samples_per_frame()
-  bytes_per_sample = format.encoding.bytes_per_sample()
+  samples_per_frame = format.sampling.samples_per_frame()
+  bytes_per_sample = format.sampling.bytes_per_sample()
   block_samples = block_bytes.ceil_div(bytes_per_sample)
   samples = @pieces.sum(piece => piece.range.end - piece.range.start) * samples_per_frame
 
@@ -79,7 +79,7 @@ pub fn NewFile.write<E>(
       at = piece.input.sound.at + first * bytes_per_sample
       var block = read(piece.input, at, min(block_samples, end - first) * bytes_per_sample)
       in_new_file = piece.range.at * samples_per_frame + (first - start)
-      piece.envelope.apply(edit block, in_new_file, format.encoding)
+      piece.envelope.apply(edit block, in_new_file, format.sampling)
       add(block)
     }
   }

@@ -1,16 +1,16 @@
 // Makes one sample quieter.
-import ./wav { Encoding }
+import ./wav { Sampling }
 
 pub data Gain { numerator: Int, denominator: Int } where 0 <= numerator < denominator
 
 // Multiplies the value of every channel.
-pub fn Gain.apply(self, edit sample: [u8], encoding: Encoding) {
-  size = encoding.bytes_per_value()
+pub fn Gain.apply(self, edit sample: [u8], sampling: Sampling) {
+  size = sampling.bytes_per_value()
   for at in 0..sample.size by size {
     edit value = sample[at..at + size]
     var stored = 0
     for byte in reverse value { stored = stored * 256 + byte }
-    stored = if encoding.is_float { @of_float(u32(stored)) } else { @of_integer(stored, encoding) }
+    stored = if sampling.is_float { @of_float(u32(stored)) } else { @of_integer(stored, sampling) }
     for i in 0..size { value[i] = u8.wrap(stored >> (8 * i)) }
   }
 }
@@ -20,11 +20,11 @@ fn Gain.of_float(self, stored: u32) -> Int {
 }
 
 // At 8 bits, silence is 128. Wider values are in two's complement.
-fn Gain.of_integer(self, stored: Int, encoding: Encoding) -> Int {
-  step = 1 << (encoding.bits - encoding.used_bits)
-  if encoding.bits == 8 { return 128 + @of_level(stored - 128) / step * step }
-  is_negative = stored >= 1 << (encoding.bits - 1)
-  @of_level(if is_negative { stored - (1 << encoding.bits) } else { stored }) / step * step
+fn Gain.of_integer(self, stored: Int, sampling: Sampling) -> Int {
+  step = 1 << (sampling.bits - sampling.used_bits)
+  if sampling.bits == 8 { return 128 + @of_level(stored - 128) / step * step }
+  is_negative = stored >= 1 << (sampling.bits - 1)
+  @of_level(if is_negative { stored - (1 << sampling.bits) } else { stored }) / step * step
 }
 
 // A level is how far a value is from silence.

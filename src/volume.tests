@@ -1,7 +1,7 @@
 fn scaled(sample: [u8], gain: Gain, bits: Int, used_bits: Int, is_float: Bool = false) -> List<u8> {
   var bytes = copy sample
   channels = sample.size * 8 / bits
-  gain.apply(edit bytes, Encoding { rate: 75, channels, bits, used_bits, is_float })
+  gain.apply(edit bytes, Sampling { rate: 75, channels, bits, used_bits, is_float })
   bytes
 }
 

@@ -81,9 +81,10 @@ pub fn Header.sound_to_copy<E>(self, read: fn(Int, Int) -> List<u8>? fails E) ->
   Sound { format: parse_format(body), at: @sound_at }
 }
 
-// A sample has a value for each channel. A value is stored in `bits`, and uses the top `used_bits`.
-// Samples of two recordings can share a file just if their encodings are equal.
-pub data Encoding { rate: Int, channels: Int, bits: Int, used_bits: Int, is_float: Bool }
+// How sound is held as samples. A sample has a value for each channel. A value is stored in `bits`,
+// and uses the top `used_bits`. Samples of two recordings can share a file just if their samplings
+// are equal.
+pub data Sampling { rate: Int, channels: Int, bits: Int, used_bits: Int, is_float: Bool }
   where rate > 0,
     rate % frames_per_second == 0,
     channels > 0,
@@ -94,13 +95,13 @@ fn is_supported(bits: Int, is_float: Bool) -> Bool {
   bits == 32 or (not is_float and bits is 8 | 16 | 24)
 }
 
-pub fn Encoding.samples_per_frame(self) -> Int { @rate / frames_per_second }
+pub fn Sampling.samples_per_frame(self) -> Int { @rate / frames_per_second }
 
-pub fn Encoding.bytes_per_value(self) -> Int { @bits / 8 }
+pub fn Sampling.bytes_per_value(self) -> Int { @bits / 8 }
 
-pub fn Encoding.bytes_per_sample(self) -> Int { @channels * @bytes_per_value() }
+pub fn Sampling.bytes_per_sample(self) -> Int { @channels * @bytes_per_value() }
 
-pub fn Encoding.describe(self) -> Text {
+pub fn Sampling.describe(self) -> Text {
   text = "{@rate} Hz, {@channels.with_noun("channel", "channels")}, {kind_of(@bits, @is_float)}"
   if @used_bits == @bits { text } else { "{text} with {@used_bits} bits used" }
 }
@@ -110,7 +111,7 @@ fn kind_of(bits: Int, is_float: Bool) -> Text {
 }
 
 // `chunk` is the body of a format chunk that says so, and has any channel mask.
-pub data Format { encoding: Encoding, chunk: List<u8> }
+pub data Format { sampling: Sampling, chunk: List<u8> }
 
 const integer_tag = 1
 const float_tag = 3
@@ -152,9 +153,9 @@ pub fn parse_format(body: [u8]) -> Format {
   }
 
   if rate == 0 or channels == 0 or used_bits > bits { fail damaged }
-  encoding = Encoding { rate, channels, bits, used_bits, is_float }
-  if bytes_per_sample != encoding.bytes_per_sample() { fail damaged }
-  Format { encoding, chunk: without_extras(body, is_extensible) }
+  sampling = Sampling { rate, channels, bits, used_bits, is_float }
+  if bytes_per_sample != sampling.bytes_per_sample() { fail damaged }
+  Format { sampling, chunk: without_extras(body, is_extensible) }
 }
 
 // After its first 16 bytes, a chunk may count the rest, which may include a recorder's own data.
@@ -166,7 +167,7 @@ fn without_extras(body: [u8], is_extensible: Bool) -> List<u8> {
 
 // Returns all that comes before the sound, in a file of this many samples.
 pub fn Format.header(self, samples: Int) -> List<u8> {
-  sound_size = samples * @encoding.bytes_per_sample()
+  sound_size = samples * @sampling.bytes_per_sample()
   format_chunk = new_chunk("fmt ", @chunk)
 
   // This counts all that follows it in the file: "WAVE", the format, and the data chunk.
@@ -186,7 +187,7 @@ pub fn Format.header(self, samples: Int) -> List<u8> {
 
 // Returns all that comes after the sound. A chunk has to end at an even byte.
 pub fn Format.padding(self, samples: Int) -> List<u8> {
-  List.filled(samples * @encoding.bytes_per_sample() % 2, u8(0))
+  List.filled(samples * @sampling.bytes_per_sample() % 2, u8(0))
 }
 
 fn new_chunk(name: Str, body: [u8]) -> List<u8> { concat([name, u32(body.size).le_bytes(), body]) }

@@ -42,8 +42,8 @@ test "each kind of sample is read from a plain header or an extensible one" {
   (tag, bits) = each((1, 8), (1, 16), (1, 24), (1, 32), (3, 32))
   plain = plain_format(tag, 6, 48_000, bits)
   chunk = each(plain, concat([plain, [0, 0]]), extensible(plain, each(0, bits), 0x3f))
-  encoding = Encoding { rate: 48_000, channels: 6, bits, used_bits: bits, is_float: tag == 3 }
-  expect parse_format(chunk) == Format { encoding, chunk }
+  sampling = Sampling { rate: 48_000, channels: 6, bits, used_bits: bits, is_float: tag == 3 }
+  expect parse_format(chunk) == Format { sampling, chunk }
 }
 
 test "a recorder's own data in a format chunk isn't kept" {
@@ -53,8 +53,8 @@ test "a recorder's own data in a format chunk isn't kept" {
   expect parse_format(concat([long[..16], [25, 0], long[18..], "abc"])).chunk == long
 }
 
-test "bits that aren't used are part of an encoding" {
-  expect parse_format(extensible(plain_format(1, 1, 75, 32), 24, 4)).encoding.describe()
+test "bits that aren't used are part of a sampling" {
+  expect parse_format(extensible(plain_format(1, 1, 75, 32), 24, 4)).sampling.describe()
     == "75 Hz, 1 channel, 32-bit integer with 24 bits used"
 }
 
@@ -83,8 +83,8 @@ test "a plain header is read as an extensible one is, just if it stores no whole
   full = plain_format(1, each(1, 2, 6), 48_000, bits)
   chunk = with_used_bits(full, used_bits)
   if 0 <= bits - used_bits < 8 {
-    encoding = parse_format(extensible(full, used_bits, 0)).encoding
-    expect parse_format(chunk) == Format { encoding, chunk }
+    sampling = parse_format(extensible(full, used_bits, 0)).sampling
+    expect parse_format(chunk) == Format { sampling, chunk }
   } else {
     expect refusal(chunk) == "its header is damaged"
   }
