@@ -5,10 +5,10 @@ import ./plan { Plan }
 
 pub fn warnings(recut: Plan, whole: Concert) -> List<Text> {
   var found = List<Text>()
-  for cut in recut.cuts {
-    for at in 1..cut.ranges.size {
-      (before, after) = (cut.ranges[at - 1], cut.ranges[at])
-      click = "{recut.sheet.files[cut.track.start.file]} may click at {frames.format(after.at)}"
+  for placed in recut.placements {
+    for at in 1..placed.ranges.size {
+      (before, after) = (placed.ranges[at - 1], placed.ranges[at])
+      click = "{recut.sheet.files[placed.track.start.file]} may click at {frames.format(after.at)}"
 
       // A recording that's shorter than a frame has no range, but the track runs through it too.
       for position in before.recording..after.recording {

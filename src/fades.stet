@@ -2,7 +2,7 @@
 import ./concert { Concert }
 import ./excerpts { holds_its_song }
 import ./frames { Frames }
-import ./layout { Cut }
+import ./layout { Placement }
 import ./volume { Gain }
 import ./wav { Sampling }
 
@@ -11,47 +11,55 @@ import ./wav { Sampling }
 pub data Envelope { start: Frames, full_start: Frames, full_end: Frames, end: Frames }
   where start <= full_start < full_end <= end
 
-// The cut is as long as its excerpt, which has the whole of its song.
-pub spec fn is_whole(cut: Cut, whole: Concert) -> Bool {
-  holds_its_song(cut.excerpt, whole) and cut.end - cut.start == cut.excerpt.end - cut.excerpt.start
+// The placement is as long as its excerpt, which has the whole of its song.
+pub spec fn is_whole(placed: Placement, whole: Concert) -> Bool {
+  holds_its_song(placed.excerpt, whole)
+    and placed.end - placed.start == placed.excerpt.end - placed.excerpt.start
 }
 
 // There are tracks at `at` and after it, which followed one another with nothing between them.
-spec fn runs_into_next(cuts: [Cut], at: Int) -> Bool {
-  0 <= at < cuts.size - 1 and cuts[at].excerpt.end == cuts[at + 1].excerpt.start
+spec fn runs_into_next(placements: [Placement], at: Int) -> Bool {
+  0 <= at < placements.size - 1 and placements[at].excerpt.end == placements[at + 1].excerpt.start
 }
 
-// Returns the envelope of the cut at `at`.
-pub fn envelope(cuts: [Cut], at: Size, whole: Concert, fade: Frames) -> Envelope {
-  proved require at < cuts.size and is_whole(cuts[at], whole)
-  claim result.start == cuts[at].start and result.end == cuts[at].end
+// Returns the envelope of the placement at `at`.
+pub fn envelope(placements: [Placement], at: Size, whole: Concert, fade: Frames) -> Envelope {
+  proved require at < placements.size and is_whole(placements[at], whole)
+  claim result.start == placements[at].start and result.end == placements[at].end
 
   // Only at a splice does an introduction fade in, or applause fade out.
   claim {
-    kept = cuts[at].excerpt
+    kept = placements[at].excerpt
     introduction = whole.songs[kept.song].start - kept.start
     applause = kept.end - whole.songs[kept.song].end
     result.full_start - result.start
-        == (if runs_into_next(cuts, at - 1) { 0 } else { min(fade, introduction) })
+        == (if runs_into_next(placements, at - 1) { 0 } else { min(fade, introduction) })
       and result.end - result.full_end
-        == (if runs_into_next(cuts, at) { 0 } else { min(fade, applause) })
+        == (if runs_into_next(placements, at) { 0 } else { min(fade, applause) })
   }
 
-  cut = cuts[at]
-  song = whole.songs[cut.excerpt.song]
-  fade_in = if is_splice(cuts, at) { min(fade, song.start - cut.excerpt.start) } else { 0 }
-  fade_out = if is_splice(cuts, at + 1) { min(fade, cut.excerpt.end - song.end) } else { 0 }
+  placed = placements[at]
+  song = whole.songs[placed.excerpt.song]
+  fade_in = if is_splice(placements, at) { min(fade, song.start - placed.excerpt.start) } else { 0 }
+  fade_out = if is_splice(placements, at + 1) {
+    min(fade, placed.excerpt.end - song.end)
+  } else {
+    0
+  }
+
   Envelope {
-    start: cut.start,
-    full_start: cut.start + fade_in,
-    full_end: cut.end - fade_out,
-    end: cut.end,
+    start: placed.start,
+    full_start: placed.start + fade_in,
+    full_end: placed.end - fade_out,
+    end: placed.end,
   }
 }
 
 // `place` is how many tracks come before it.
-fn is_splice(cuts: [Cut], place: Int) -> Bool {
-  place == 0 or place == cuts.size or cuts[place - 1].excerpt.end != cuts[place].excerpt.start
+fn is_splice(placements: [Placement], place: Int) -> Bool {
+  place == 0
+    or place == placements.size
+    or placements[place - 1].excerpt.end != placements[place].excerpt.start
 }
 
 // `block` has whole samples of the track, beginning with sample `first` of its new file.

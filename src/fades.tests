@@ -6,9 +6,9 @@ import ./sample_concerts { three_songs }
 // Returns how many frames each track takes to fade in, and to fade out.
 fn fades_for(text: Str, fade: Frames) -> List<(Int, Int)> {
   whole = three_songs()
-  cuts = plan.make(whole, order.parse(text, whole), each(Layout.all)).cuts
-  List.filled_by(cuts.size, at => {
-    found = envelope(cuts, at, whole, fade)
+  placements = plan.make(whole, order.parse(text, whole), each(Layout.all)).placements
+  List.filled_by(placements.size, at => {
+    found = envelope(placements, at, whole, fade)
     (found.full_start - found.start, found.end - found.full_end)
   })
 }

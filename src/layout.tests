@@ -1,7 +1,7 @@
 import ./sample_concerts { three_songs }
 
 // Song 3 has an introduction of 10 frames, and song 2 has neither one nor any applause.
-fn three_then_two(layout: Layout) -> List<Cut> {
+fn three_then_two(layout: Layout) -> List<Placement> {
   excerpts = [Excerpt { song: 2, start: 50, end: 72 }, Excerpt { song: 1, start: 30, end: 50 }]
   arrange(three_songs(), excerpts, layout)
 }
@@ -28,7 +28,7 @@ test "with a file for each track, each one starts from zero" {
 }
 
 test "titles follow their tracks, which are numbered afresh" {
-  tracks = three_then_two(each(Layout.all)).map(cut => cut.track)
+  tracks = three_then_two(each(Layout.all)).map(placed => placed.track)
   expect tracks.map(track => track.number) == [1, 2]
   expect sheet.find_tag(tracks[0].tags, "TITLE") == "Three"
   expect sheet.find_tag(tracks[1].tags, "TITLE") == "Two"

@@ -26,12 +26,12 @@ data Options {
 }
 
 type Command =
-  | draft(sheet: Sheets)     // print a running order to start from
-  | cut(sheet: Sheets, Cut)  // write the new sheet, and the list of audio ranges to copy
+  | draft(sheet: Sheets)            // print a running order to start from
+  | cut(sheet: Sheets, CutOptions)  // write the new sheet, and the list of audio ranges to copy
 
 type Sheets = List<cli.File> where it.size > 0
 
-data Cut {
+data CutOptions {
   order: cli.File,             // the running order
   out: cli.File,               // a new folder, for recut.cue and ranges.csv
   replace: Bool,               // replace an earlier cut's folder, if it holds nothing else
@@ -50,7 +50,7 @@ FadeTime is Shown, FromText {
 
 Options is cli.Cli { length as "--length AUDIO=MM:SS:FF", command as "COMMAND" }
 
-Cut is cli.Cli {
+CutOptions is cli.Cli {
   order as "--order FILE", out as "--out FOLDER", layout as "--layout", fade as "--fade MM:SS:FF"
 }
 
@@ -74,7 +74,7 @@ fn print_draft(sheets: [cli.File], lengths: Map<Text, Frames>) {
   Console.print(draft.format(reading.read_concert(sheets, lengths)).trim_end())
 }
 
-fn cut(sheets: [cli.File], lengths: Map<Text, Frames>, options: Cut) {
+fn cut(sheets: [cli.File], lengths: Map<Text, Frames>, options: CutOptions) {
   // All the files are written from one plan, which was made from this run's sheets, order and
   // layout. Those are also the originals that the save has to spare.
   claim before out_folder.save(out, may_replace, originals, recut, new_files) {

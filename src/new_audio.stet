@@ -27,13 +27,13 @@ pub fn assemble(
   inputs: Map<Size, Input>,
   fade: Frames,
 ) -> List<NewFile> {
-  proved require every cut in recut.cuts { fades.is_whole(cut, whole) }
+  proved require every placed in recut.placements { fades.is_whole(placed, whole) }
 
   var files = List<NewFile>()
-  for at, cut in recut.cuts {
-    envelope = fades.envelope(recut.cuts, at, whole, fade)
-    target = cut.track.start.file
-    for range in cut.ranges {
+  for at, placed in recut.placements {
+    envelope = fades.envelope(recut.placements, at, whole, fade)
+    target = placed.track.start.file
+    for range in placed.ranges {
       input = inputs.get(range.recording) else panic("each range's recording has been looked at")
       piece = Piece { input, range, envelope }
       if target == files.size {

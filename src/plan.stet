@@ -2,34 +2,34 @@
 import ./concert { Concert }
 import ./credits
 import ./excerpts { UndescribedGap, travels_with }
-import ./layout { Cut, Layout, points_at }
+import ./layout { Placement, Layout, points_at }
 import ./order { Mark, Order, is_order_for }
 import ./problem { Problem, problem }
 import ./ranges { Range }
 import ./sheet { Sheet, Tag, Track }
 
-pub data Plan { sheet: Sheet, cuts: List<Cut> }
+pub data Plan { sheet: Sheet, placements: List<Placement> }
 
-// The cut holds the song at `at` and what travels with it, in the order that they were recorded,
-// and nothing else. Its indexes have moved just as far as that sound has.
-pub spec fn plays(cut: Cut, file: Int, at: Int, whole: Concert, marks: [Mark?]) -> Bool {
+// The placement holds the song at `at` and what travels with it, in the order that they were
+// recorded, and nothing else. Its indexes have moved just as far as that sound has.
+pub spec fn plays(placed: Placement, file: Int, at: Int, whole: Concert, marks: [Mark?]) -> Bool {
   require 0 <= at < whole.songs.size and marks.size == whole.songs.size
 
   song = whole.songs[at]
-  track = cut.track
+  track = placed.track
   shift = track.start.frame - song.start
-  ranges.fill(cut.ranges, cut.start, cut.end)
-    and ranges.move_by(cut.ranges, whole.recordings, shift)
+  ranges.fill(placed.ranges, placed.start, placed.end)
+    and ranges.move_by(placed.ranges, whole.recordings, shift)
     and every frame: Int {
-      (cut.start <= frame + shift < cut.end) == travels_with(frame, at, whole.songs, marks)
+      (placed.start <= frame + shift < placed.end) == travels_with(frame, at, whole.songs, marks)
     }
-    and cut.start <= track.start.frame
-    and song.end + shift <= cut.end
+    and placed.start <= track.start.frame
+    and song.end + shift <= placed.end
     and track.start.file == file
     and (if track.gap is some(gap) {
-      points_at(gap, file, cut.start) and cut.start < track.start.frame
+      points_at(gap, file, placed.start) and placed.start < track.start.frame
     } else {
-      cut.start == track.start.frame
+      placed.start == track.start.frame
     })
     and track.later_indexes.size == song.later_indexes.size
     and every i, index in track.later_indexes {
@@ -37,11 +37,11 @@ pub spec fn plays(cut: Cut, file: Int, at: Int, whole: Concert, marks: [Mark?]) 
     }
 }
 
-// No frame of a recording is in two ranges, whether of one cut or of two.
-spec fn repeats_nothing(cuts: [Cut]) -> Bool {
-  every i, cut in cuts {
-    every j, other in cuts {
-      every m, a in cut.ranges {
+// No frame of a recording is in two ranges, whether of one placement or of two.
+spec fn repeats_nothing(placements: [Placement]) -> Bool {
+  every i, placed in placements {
+    every j, other in placements {
+      every m, a in placed.ranges {
         every n, b in other.ranges { (i == j and m == n) or are_apart(a, b) }
       }
     }
@@ -64,22 +64,24 @@ pub fn make(whole: Concert, running_order: Order, new_layout: Layout) -> Plan {
   proved require is_order_for(running_order, whole)
 
   // The sheet has the very tracks that the ranges were worked out for.
-  claim if succeeds { result.sheet.tracks == result.cuts.map(cut => cut.track) }
+  claim if succeeds {
+    result.sheet.tracks == result.placements.map(placed => placed.track)
+  }
 
   // A gap is never guessed at, and nothing else is refused.
   claim succeeds == excerpts.leaves_no_doubt(running_order, whole)
 
   // The tracks are the songs of the running order, each with its own sound, title and credits.
   claim if succeeds {
-    result.cuts.size == running_order.songs.size and every i, cut in result.cuts {
-      cut.track.number == i + 1 and cut.track.tags == whole.songs[running_order.songs[i]].tags
+    result.placements.size == running_order.songs.size and every i, placed in result.placements {
+      placed.track.number == i + 1 and placed.track.tags == whole.songs[running_order.songs[i]].tags
     }
   }
 
   claim if succeeds {
-    every i, cut in result.cuts {
+    every i, placed in result.placements {
       plays(
-        cut,
+        placed,
         if new_layout is :one_file { 0 } else { i },
         running_order.songs[i],
         whole,
@@ -88,22 +90,22 @@ pub fn make(whole: Concert, running_order: Order, new_layout: Layout) -> Plan {
     }
   }
 
-  // Each cut says which song it has, and where on the timeline its sound is from.
+  // Each placement says which song it has, and where on the timeline its sound is from.
   claim if succeeds {
-    every i, cut in result.cuts {
-      shift = cut.track.start.frame - whole.songs[running_order.songs[i]].start
-      cut.excerpt.song == running_order.songs[i]
-        and cut.excerpt.start + shift == cut.start
-        and cut.excerpt.end + shift == cut.end
+    every i, placed in result.placements {
+      shift = placed.track.start.frame - whole.songs[running_order.songs[i]].start
+      placed.excerpt.song == running_order.songs[i]
+        and placed.excerpt.start + shift == placed.start
+        and placed.excerpt.end + shift == placed.end
     }
   }
 
   // Whatever the rules above say, nothing is heard twice.
-  claim if succeeds { repeats_nothing(result.cuts) }
+  claim if succeeds { repeats_nothing(result.placements) }
 
   // There's one new file, or one for each track, and each is filled with no hole and no overlap.
   claim if succeeds {
-    result.sheet.files.size == if new_layout is :one_file { 1 } else { result.cuts.size }
+    result.sheet.files.size == if new_layout is :one_file { 1 } else { result.placements.size }
   }
 
   // Two files with one name would be copied over each other.
@@ -114,8 +116,9 @@ pub fn make(whole: Concert, running_order: Order, new_layout: Layout) -> Plan {
   }
 
   claim if succeeds {
-    every i, cut in result.cuts {
-      cut.start == if new_layout is :one_file and i > 0 { result.cuts[i - 1].end } else { 0 }
+    every i, placed in result.placements {
+      placed.start
+        == if new_layout is :one_file and i > 0 { result.placements[i - 1].end } else { 0 }
     }
   }
 
@@ -123,20 +126,20 @@ pub fn make(whole: Concert, running_order: Order, new_layout: Layout) -> Plan {
   claim if succeeds { keeps_top(result.sheet.tags, whole.tags) }
 
   kept = excerpts.select(whole, running_order) catch gap { fail ask_about(gap, whole) }
-  cuts = layout.arrange(whole, kept, new_layout)
+  placements = layout.arrange(whole, kept, new_layout)
 
-  // Excerpts never overlap, so a frame could only be repeated within one cut.
-  prove every cut in cuts {
-    every n, b in cut.ranges {
-      cut.start <= b.at
-        and ranges.end_in_new_file(b) <= cut.end
-        and every m in 0..n { ranges.end_in_new_file(cut.ranges[m]) <= b.at }
+  // Excerpts never overlap, so a frame could only be repeated within one placement.
+  prove every placed in placements {
+    every n, b in placed.ranges {
+      placed.start <= b.at
+        and ranges.end_in_new_file(b) <= placed.end
+        and every m in 0..n { ranges.end_in_new_file(placed.ranges[m]) <= b.at }
     }
   } by {
-    ranges.filled_in_order(cut.ranges, cut.start, cut.end)
+    ranges.filled_in_order(placed.ranges, placed.start, placed.end)
   }
 
-  tracks = cuts.map(cut => cut.track)
+  tracks = placements.map(placed => placed.track)
   files: List<Text> = match new_layout {
     :one_file => ["recut.wav"]
     :file_per_track => tracks.map(file_name)
@@ -155,7 +158,7 @@ pub fn make(whole: Concert, running_order: Order, new_layout: Layout) -> Plan {
     }
   }
 
-  Plan { sheet: Sheet { tags: new_top(whole.tags), files, tracks }, cuts }
+  Plan { sheet: Sheet { tags: new_top(whole.tags), files, tracks }, placements }
 }
 
 fn new_top(top: [Tag]) -> List<Tag> {

@@ -10,14 +10,14 @@ pub fn format(recut: Plan, whole: Concert) -> Text {
   out.write_row([
     "track", "source", "start", "end", "target", "at", "start_time", "end_time", "at_time",
   ])
-  for cut in recut.cuts {
-    for range in cut.ranges {
+  for placed in recut.placements {
+    for range in placed.ranges {
       out.write_row([
-        "{cut.track.number}",
+        "{placed.track.number}",
         whole.recordings[range.recording].path,
         "{range.start}",
         "{range.end}",
-        recut.sheet.files[cut.track.start.file],
+        recut.sheet.files[placed.track.start.file],
         "{range.at}",
         frames.format(range.start),
         frames.format(range.end),

@@ -5,7 +5,7 @@ import ./concert { AudioFile, Concert, Recording, Source, are_end_to_end, file_c
 import ./credits
 import ./fades
 import ./frames { Frames }
-import ./layout { Cut, Layout }
+import ./layout { Placement, Layout }
 import ./order { Order, is_order_for }
 import ./plan
 import ./ranges { Range, end_in_new_file }
@@ -27,9 +27,15 @@ spec fn is_copied(
   }
 }
 
-spec fn is_same_sound(new: Index, was: Index, source: Source, cut: Cut, whole: Concert) -> Bool {
+spec fn is_same_sound(
+  new: Index,
+  was: Index,
+  source: Source,
+  placed: Placement,
+  whole: Concert,
+) -> Bool {
   source.files.get(was.file) is some(file)
-    and is_copied(file.path, was.frame, new.frame, cut.ranges, whole.recordings)
+    and is_copied(file.path, was.frame, new.frame, placed.ranges, whole.recordings)
 }
 
 // The track at `track_at` of the sheet at `sheet_at` is played at `new_at`.
@@ -51,11 +57,11 @@ pub proof fn a_track_keeps_its_sound_and_its_credits(
     source = sources[sheet_at]
     was = source.sheet.tracks[track_at]
     new = recut.sheet.tracks[new_at]
-    cut = recut.cuts[new_at]
-    is_same_sound(new.start, was.start, source, cut, whole)
+    placed = recut.placements[new_at]
+    is_same_sound(new.start, was.start, source, placed, whole)
       and new.later_indexes.size == was.later_indexes.size
       and every i, index in was.later_indexes {
-        is_same_sound(new.later_indexes[i], index, source, cut, whole)
+        is_same_sound(new.later_indexes[i], index, source, placed, whole)
       }
       and credits.keeps_tags(new.tags, recut.sheet.tags, was.tags, source.sheet.tags)
   }
@@ -66,9 +72,9 @@ pub proof fn a_track_keeps_its_sound_and_its_credits(
     source = sources[sheet_at]
     was = source.sheet.tracks[track_at]
     song = whole.songs[running_order.songs[new_at]]
-    cut = recut.cuts[new_at]
+    placed = recut.placements[new_at]
     first_file = file_count(sources[..sheet_at])
-    shift = cut.track.start.frame - song.start
+    shift = placed.track.start.frame - song.start
     prove concert.has_sheet(whole.recordings, whole.songs, sources, sheet_at)
     prove concert.is_placed(
       song,
@@ -76,23 +82,23 @@ pub proof fn a_track_keeps_its_sound_and_its_credits(
       track_at == 0,
       whole.recordings[first_file..first_file + source.files.size],
     )
-    prove recut.sheet.tracks[new_at] == cut.track
+    prove recut.sheet.tracks[new_at] == placed.track
     prove plan.plays(
-      cut,
+      placed,
       if new_layout is :one_file { 0 } else { new_at },
       running_order.songs[new_at],
       whole,
       running_order.marks,
     )
-    a_frame_is_copied(cut, whole.recordings, shift, first_file + was.start.file, was.start.frame)
+    a_frame_is_copied(placed, whole.recordings, shift, first_file + was.start.file, was.start.frame)
     prove every i, index in was.later_indexes {
-      is_same_sound(cut.track.later_indexes[i], index, source, cut, whole)
+      is_same_sound(placed.track.later_indexes[i], index, source, placed, whole)
     } by {
       prove song.start < song.later_indexes[i] < song.end
-      a_frame_is_copied(cut, whole.recordings, shift, first_file + index.file, index.frame)
+      a_frame_is_copied(placed, whole.recordings, shift, first_file + index.file, index.frame)
     }
 
-    prove credits.keeps_tags(cut.track.tags, whole.tags, was.tags, source.sheet.tags)
+    prove credits.keeps_tags(placed.track.tags, whole.tags, was.tags, source.sheet.tags)
   }
 }
 
@@ -107,8 +113,8 @@ pub proof fn a_fade_never_touches_a_song(
   require is_order_for(running_order, whole) and new_at < running_order.songs.size
 
   claim if plan.make(whole, running_order, new_layout) returns recut {
-    envelope = fades.envelope(recut.cuts, new_at, whole, fade)
-    every range in recut.cuts[new_at].ranges {
+    envelope = fades.envelope(recut.placements, new_at, whole, fade)
+    every range in recut.placements[new_at].ranges {
       every frame in range.start..range.end {
         every song in whole.songs {
           if song.start <= whole.recordings[range.recording].start + frame < song.end {
@@ -120,27 +126,33 @@ pub proof fn a_fade_never_touches_a_song(
   }
 
   if plan.make(whole, running_order, new_layout) returns recut {
-    cut = recut.cuts[new_at]
-    ranges.filled_in_order(cut.ranges, cut.start, cut.end)
+    placed = recut.placements[new_at]
+    ranges.filled_in_order(placed.ranges, placed.start, placed.end)
   }
 }
 
-proof fn a_frame_is_copied(cut: Cut, recordings: [Recording], shift: Int, at: Int, frame: Int) {
+proof fn a_frame_is_copied(
+  placed: Placement,
+  recordings: [Recording],
+  shift: Int,
+  at: Int,
+  frame: Int,
+) {
   require are_end_to_end(recordings) and 0 <= at < recordings.size
-  require ranges.fill(cut.ranges, cut.start, cut.end)
-    and ranges.move_by(cut.ranges, recordings, shift)
+  require ranges.fill(placed.ranges, placed.start, placed.end)
+    and ranges.move_by(placed.ranges, recordings, shift)
   require 0 <= frame < recordings[at].end - recordings[at].start
-  require cut.start <= recordings[at].start + frame + shift < cut.end
+  require placed.start <= recordings[at].start + frame + shift < placed.end
   claim is_copied(
     recordings[at].path,
     frame,
     recordings[at].start + frame + shift,
-    cut.ranges,
+    placed.ranges,
     recordings,
   )
 
   to = recordings[at].start + frame + shift
-  if cut.ranges.first_where(range => range.at <= to < end_in_new_file(range)) is some(range) {
+  if placed.ranges.first_where(range => range.at <= to < end_in_new_file(range)) is some(range) {
     recordings_are_apart(recordings, min(at, range.recording), max(at, range.recording))
   }
 }

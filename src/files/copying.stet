@@ -10,7 +10,7 @@ import ./originals { Originals }
 // Returns each recording that a range uses, by its position in the concert.
 pub fn read_inputs(originals: Originals, recut: Plan) -> Map<Size, Input> {
   var inputs = Map<Size, Input>()
-  for range in recut.cuts.flat_map(cut => cut.ranges) {
+  for range in recut.placements.flat_map(placed => placed.ranges) {
     if inputs.has(range.recording) { continue }
     recording = originals.concert.recordings[range.recording]
     folder = originals.sheets[recording.sheet].setting().parent_folder()
