@@ -1,20 +1,20 @@
 # recut
 
-Reads the CUE sheets of a live concert, and drops and reorders its songs. An introduction travels with the song after it, applause with the song before, and titles and credits with their tracks. It writes a new sheet and a list of audio ranges to copy. With `--audio` it copies them too, and can fade the splices.
+recut turns the recording of a live concert into an album. You give it the concert's CUE sheets, which are the text files that mark where each track begins, and a running order that says which songs to keep. It drops and reorders the songs, and keeps each spoken introduction with the song after it, applause with the song before, and titles and credits with their tracks. It writes a new sheet, a list of the audio ranges to copy and, if you ask, the new audio. It never changes your recordings.
 
-Build it with `stet build`, which writes tmp/main. Put that on your PATH as `recut`.
+## Make your first cut
 
-## Using it
+Run these commands from the top of this repository. The first two build recut and put it on your PATH. The third makes up a 9 MB recording for the example's sheet, with scales for songs, a hum for introductions and noise for applause.
 
-**1. Print a running order to start from.** It lists every song and every gap.
+    stet build -o tmp/recut
+    export PATH="$PWD/tmp:$PATH"
+    python3 example/make_recording.py
 
-    recut draft example/winter.cue --length example/winter.wav=12:30:00
+**1. Print a running order to start from.** It lists every song, and every gap between the songs.
 
-A sheet doesn't say how long its audio is, so recut reads that from the WAV or FLAC files in the sheet's folder. `--length` is for any other kind of file, or one that isn't at hand, as in this example. It's also for a FLAC file that doesn't end where its header says, such as two that were joined. Times are MM:SS:FF, with 75 frames to the second.
+    recut draft example/winter.cue
 
-Both commands refuse a `--length` that's longer than a file in the sheet's folder can hold, and say how much that is. An uncompressed WAV file can hold the whole frames from the start of its sound to the end of the file, whatever its header says, so a `--length` rescues a recording whose header was never finished. A FLAC file that can be measured holds its measured length. For any other file, or one that can't be read or is outside the folder, the `--length` is trusted, and one that's too long gives a range past the end.
-
-**2. Save it and edit it.** This is example/order.txt, which drops track 2:
+**2. Save it to a file, and edit it.** Move and delete the `play` lines, and say what each gap is. We've done that for you in example/order.txt, which opens with track 3 and drops track 2:
 
     play 3
     play 1
@@ -23,22 +23,13 @@ Both commands refuse a `--length` that's longer than a file in the sheet's folde
     gap 2 applause
     gap 3 split 00:14:00
 
-The numbers are those of the original sheet, and `gap 3` is the gap *before* track 3. A `#` starts a comment. Every gap next to a song that you keep needs one of these:
-
-| The gap is | and it goes |
-|-|-|
-| `introduction`, or `intro` | with the song after it |
-| `applause` | with the song before it |
-| `split MM:SS:FF` | both ways: that much applause, and then an introduction |
-| `neither` | nowhere |
-
-If the concert has several sheets, name them all, in the order they were recorded. Track 3 of the second one is then `2.3`.
+`gap 3` is the gap *before* track 3. This one has 14 seconds of applause, and then an introduction. Times are always MM:SS:FF, which is minutes, seconds and frames, with 75 frames to the second.
 
 **3. Cut.**
 
-    recut cut example/winter.cue --length example/winter.wav=12:30:00 --order example/order.txt --out tmp/album
+    recut cut example/winter.cue --order example/order.txt --out tmp/album --audio
 
-The new audio is one file, unless you add `--layout file-per-track`. The sheets that you start from may have either layout. Without `--replace` (step 5), the folder has to be new or empty. It has to be named by its own name, not by `.` or a link. It gets recut.cue:
+The new folder tmp/album has the audio in recut.wav, the list of ranges in ranges.csv, and this sheet in recut.cue:
 
     REM DATE 2026
     PERFORMER "The Fermatas"
@@ -55,7 +46,34 @@ The new audio is one file, unless you add `--layout file-per-track`. The sheets 
         INDEX 00 04:20:01
         INDEX 01 05:01:21
 
-and ranges.csv:
+**4. Listen, and cut again.** Open recut.cue or recut.wav in a player. To try something else in the same folder, add `--replace`. This cut also fades the introductions in and the applause out, over two seconds:
+
+    recut cut example/winter.cue --order example/order.txt --out tmp/album --audio --fade 00:02:00 --replace
+
+recut exits with 1 if there's a problem with a file, and with 2 if the command line is wrong.
+
+## The details
+
+### The running order
+
+The numbers are those of the original sheet, and a `#` starts a comment. If the concert has several sheets, name them all, in the order they were recorded. Track 3 of the second one is then `2.3`.
+
+Every gap next to a song that you keep needs one of these descriptions. If one is missing, recut stops and asks for it.
+
+| The gap is | and it goes |
+|-|-|
+| `introduction`, or `intro` | with the song after it |
+| `applause` | with the song before it |
+| `split MM:SS:FF` | both ways: that much applause, and then an introduction |
+| `neither` | nowhere |
+
+### The new folder
+
+The new audio is one file, unless you add `--layout file-per-track`. The sheets that you start from may have either layout.
+
+Without `--replace`, the `--out` folder has to be new or empty. It always has to be named by its own name, and not by `.` or a link. It appears whole or not at all. If you interrupt a cut, its unfinished files stay beside the folder, in the hidden `.partial-tree-of-NAME`, until you cut to that name again or delete them.
+
+Without `--audio`, the folder gets just recut.cue and ranges.csv, which are the same with `--audio` and `--fade` as without. This is the example's ranges.csv:
 
     track,source,start,end,target,at,start_time,end_time,at_time
     1,example/winter.wav,36749,56250,recut.wav,0,08:09:74,12:30:00,00:00:00
@@ -63,35 +81,49 @@ and ranges.csv:
 
 To do the copying yourself, take each row in turn. Copy the frames of `source` from `start` up to, but not including, `end`, and add them to `target`, where they land at frame `at`. A frame is 588 samples at 44.1 kHz, and 640 at 48 kHz. A `source` is named from the folder in which you ran recut, and a `target` goes beside recut.cue.
 
+### Credits
+
 There are seven kinds of credit: PERFORMER, SONGWRITER, COMPOSER, ARRANGER, REM SOLOIST, REM COMPOSER and REM ARRANGER, in any case of letters. Other REM lines are comments. For each kind, a song shows its own lines, or else those at the top of its sheet, or else nothing. It shows the same in the new sheet, so where the sheets disagree, lines move from the top into the tracks.
 
-**4. Get a folder that plays.** Add `--audio` to the cut, and it also writes each WAV file that recut.cue names, in either layout. The example has no recording, but with winter.wav beside its sheet, you'd run:
+### Copying the audio with `--audio`
 
-    recut cut winter.cue --order order.txt --out album --audio --fade 00:02:00
+`--audio` writes each WAV file that recut.cue names, in either layout. Memory doesn't grow with the audio's length.
 
-- Each recording that a range uses has to be a WAV file (RF64 and BW64 too) that really lies in its sheet's folder. It needs 8, 16, 24 or 32-bit integer samples or 32-bit float ones, at a rate that's a multiple of 75, as 44.1, 48 and 96 kHz are. Fewer bits that are stored in one of those sizes will do, such as 20 in 24. FLAC isn't copied. A WAV file that's rescued by `--length` is.
+- Each recording that a range uses has to be a WAV file (RF64 and BW64 too) that really lies in its sheet's folder. FLAC isn't copied. A WAV file that's rescued by `--length` is.
+- It needs 8, 16, 24 or 32-bit integer samples or 32-bit float ones, at a rate that's a multiple of 75, as 44.1, 48 and 96 kHz are. Fewer bits that are stored in one of those sizes will do, such as 20 in 24.
 - Nothing is converted, so the recordings that go into one new file have to agree in rate, channels, bits, and integer or float. Separate new files may differ.
-- A new file has the format and channel mask of its first recording, and no other metadata. PREGAP and POSTGAP add no samples. Past 4 GiB it's RF64, which some players can't read.
+- A new file has the format and channel mask of the recording that's heard first in it, and no other metadata. PREGAP and POSTGAP add no samples. Past 4 GiB it's RF64, which some players can't read.
 - Part of a frame at the end of a recording is left out. If a track runs on from there into the next recording of its sheet, it may click, so recut warns you where to listen, unless that recording has a `--length`.
-- Memory doesn't grow with the audio's length. The folder appears whole or not at all. If you interrupt a cut, its unfinished files stay beside the folder, in the hidden `.partial-tree-of-NAME`, until you cut to that name again or delete them.
 
-`--fade MM:SS:FF` needs `--audio`, and is zero unless you give it. It works at splices: the start and end of the new order, and anywhere between two tracks, unless they followed one another in the concert with nothing left out. Applause that ends at a splice fades out in a straight line over that long, and an introduction that begins at one fades in. A shorter one fades over its whole length. A song is never faded, so a side of a splice that has no applause or introduction is a plain cut.
+### Fading with `--fade`
 
-recut.cue and ranges.csv are the same with these options as without.
+`--fade MM:SS:FF` needs `--audio`, and is zero unless you give it. It works at splices, which are the start and end of the new order, and anywhere between two tracks, unless they followed one another in the concert with nothing left out.
 
-**5. Listen, and cut again.** With `--replace`, `--out` may also name the folder of an earlier cut, which is one with both recut.cue and ranges.csv directly inside it, as plain files:
+Applause that ends at a splice fades out in a straight line over that long, and an introduction that begins at one fades in. A shorter one fades over its whole length. A song is never faded, so a side of a splice that has no applause or introduction is a plain cut.
 
-    recut cut winter.cue --order order.txt --out album --audio --fade 00:03:00 --replace
+### Cutting again with `--replace`
 
-- The new cut takes that folder's place, with no question asked. The folder may hold only these plain files, which all go: recut.cue, ranges.csv, the WAV files that this ranges.csv gives as targets, and the `.DS_Store`, `Thumbs.db` and `desktop.ini` that file browsers leave.
+With `--replace`, `--out` may also name the folder of an earlier cut, which is one with both recut.cue and ranges.csv directly inside it, as plain files. The new cut takes that folder's place, with no question asked.
+
+- The folder may hold only these plain files, which all go: recut.cue, ranges.csv, the WAV files that this ranges.csv gives as targets, and the `.DS_Store`, `Thumbs.db` and `desktop.ini` that file browsers leave.
 - Anything else, even a link or an empty folder, stops the cut before it writes, and recut asks you to move it. It only looks once, so **what's put there during a cut isn't noticed**, and goes with the rest.
 - Any other folder that holds something is still refused. So is one that holds the running order, a sheet that you're cutting, or a recording that one of those sheets names.
 - An earlier cut that you've shared with another group is refused too, as the new folder wouldn't be shared. Delete it, or use another `--out`.
 - The earlier cut stays until the new one is all written, so the disk needs room for both. A cut that's refused, or can't finish writing, leaves it as it was.
-- If the disk fails just as the two folders are swapped, recut says that it may or may not have been done. The folder then holds one whole cut. If that's the new one, the earlier one is inside `.partial-tree-of-NAME` until you cut to that name again. To cut from it there, use another `--out`: with or without `--replace`, a cut is refused if its running order, a sheet or a recording is in the hidden folder of its own.
+- If the disk fails just as the two folders are swapped, recut exits with 1 and says that it may or may not have been done. The folder then holds one whole cut. If that's the new one, the earlier one is whole inside `.partial-tree-of-NAME` until you cut to that name again. To cut from it there, use another `--out`: with or without `--replace`, a cut is refused if its running order, a sheet or a recording is in the hidden folder of its own.
 - Some disks, such as exFAT cards and network shares, can't swap in one step. If recut is stopped in between, the folder is missing. The next cut to that name puts the earlier cut back and stops, so run it once more.
 
-The exit code is 1 for a problem with a file, and 2 for a wrong command line.
+### Giving a recording's length with `--length`
+
+A sheet doesn't say how long its audio is, so recut reads that from the WAV or FLAC files in the sheet's folder. If it can't, it asks for a `--length`. You need one for any other kind of file, for one that isn't at hand, and for one that was cut short. You also need one for a FLAC file that has more sound than its header counts, such as two that were joined. This works even if you haven't made the example's recording:
+
+    recut draft example/winter.cue --length example/winter.wav=12:30:00
+
+Both commands refuse a `--length` that's longer than a file in the sheet's folder can hold, and say how much that is.
+
+- An uncompressed WAV file can hold the whole frames from the start of its sound to the end of the file, whatever its header says. So a `--length` rescues a recording whose header was never finished.
+- A FLAC file that can be measured holds its measured length.
+- For any other file, or one that can't be read or is outside the folder, the `--length` is trusted. One that's too long gives a range past the end.
 
 ## What's proved, and what isn't
 
