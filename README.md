@@ -125,36 +125,57 @@ Both commands refuse a `--length` that's longer than a file in the sheet's folde
 - A FLAC file that can be measured holds its measured length.
 - For any other file, or one that can't be read or is outside the folder, the `--length` is trusted. One that's too long gives a range past the end.
 
-## What's proved, and what isn't
+## What's proved, and what's only tested
 
-The proofs begin once the sheets, the audio's lengths and the running order have been read. They cover the plan of the new tracks, ranges and fades, and the decision to save it. They don't cover turning that plan into text and WAV files, or what then happens on the disk.
+What's proved holds for any concert and any running order. The proofs begin once the sheets, the audio's lengths and the running order have been read. They cover the plan of the new tracks, ranges and fades, and the decision to save it. Reading those files, turning the plan into text and WAV files, and what then happens on the disk are only tested.
 
-Proved, for any concert and running order:
-- Converting between frames and minutes, seconds and frames is exact.
-- The songs come out in the order asked for. Each has its whole self, its introduction and its applause, and nothing else. No other song comes along.
-- A gap next to a kept song is never guessed at. If all of those gaps are described, there's always a plan, though writing its audio or saving it can still be refused.
-- Follow the ranges back from any INDEX 01 or later, and you reach the very frame of the very file that the old sheet named, however many sheets and files there are. A track has an INDEX 00 just if it has an introduction, at that introduction's first frame.
+### Proved
+
+**The songs are the ones that you asked for.**
+- They come out in your order. Each has its whole self, its introduction and its applause, and nothing else. No other song comes along.
 - No song is played twice, no two recordings have the same path, and no frame of a recording is copied twice.
+- A gap next to a kept song is never guessed at. If all of those gaps are described, there's always a plan, though writing its audio or saving it can still be refused.
+
+**No position drifts.**
+- Converting between frames and minutes, seconds and frames is exact.
+- Follow the ranges back from any INDEX 01 or later, and you reach the very frame of the very file that the old sheet named. A track has an INDEX 00 just if it has an introduction, at that introduction's first frame.
 - The ranges fill each new file with no hole or overlap, and stay within the lengths that were read. No two new files have the same name.
-- Each track keeps its own title, credits and other lines. For each kind of credit, it shows in the new sheet just what it showed in its own, with nothing lost and nothing gained. A credit leaves the top only if a song of a later sheet shows none of that kind.
+
+**Titles and credits follow their tracks.**
+- Each track keeps its own title, credits and other lines. For each kind of credit, it shows in the new sheet just what it showed in its own.
+- A credit leaves the top only if a song of a later sheet shows none of that kind.
+
+**The plan for the audio leaves the songs alone.**
 - A fade is planned just where an introduction or applause meets a splice, for the length asked for or else for all of it. No frame of any song is in one.
 - Applying a track's fades changes no bit of the sound between them.
-- A fade never makes an integer sample louder. Of this, only the multiplication is proved: it's exact, and rounds toward silence.
-- The recordings that are put into one new file agree in rate, channels, bits, and integer or float, going by the headers that were read.
+- The multiplication that fades an integer sample is exact, rounds toward silence and never makes it louder.
+- The recordings in one new file agree in rate, channels, bits, and integer or float, going by the headers that were read.
+
+**recut looks before it saves.**
 - The sheet, the list and any audio are made from one and the same plan, of the sheets and the running order that you named.
-- recut changes the disk only by asking Stet's library to save the `--out` folder. The library also deletes any `.partial-tree-of-NAME` that an earlier cut left beside it. So recut only asks once it has looked for this cut's running order, sheets and recordings in each such folder that it found, and none was there.
-- recut asks to replace a folder that holds something only if you gave `--replace`, it took the folder for an earlier cut's, and it looked for this cut's running order and each of its sheets and recordings and found none in there. It has also taken each thing that it found in the folder for one that may be removed.
+- recut changes the disk only by asking Stet's library to save the `--out` folder.
+- That also deletes any `.partial-tree-of-NAME` that an earlier cut left. So recut first looks for this cut's running order, sheets and recordings in each such folder that it found, and only goes on if none was there.
+- recut asks to replace a folder that holds something only if you gave `--replace`, it took the folder for an earlier cut's, and it found none of those files in there. It has also taken each thing that it found in the folder for one that may be removed.
 
-Checked on every run: the songs and gaps that were read follow one another with no hole or overlap, and end where the audio does.
+One more rule is checked on every run: the songs and gaps that were read follow one another with no hole or overlap, and end where the audio does.
 
-Only tested:
-- Reading the sheets, the running order and the audio headers. That includes which song `play 2.3` names, which kind of credit a line is, which file and length a FILE line stands for, and that good input is accepted.
-- Noticing that two paths lead to one recording. A file that isn't at hand is known only by its path.
-- Refusing a `--length` that's longer than its file can hold.
-- Noticing that a WAV or FLAC file was cut short, or that a FLAC file has more than its header counts. That's tried on generated files and the three examples in FLAC's standard, and not on whole recordings from a real encoder. The sound isn't decoded, so damage in the middle of a file isn't noticed.
-- Writing the text of the sheet and the list, putting each in its own file, and making a file's name from a title. The whole command is compared with a frame-by-frame model, on concerts of several sheets and files, and is run on real WAV files.
-- Writing the audio: which recordings qualify, the new headers, copying the very samples that the ranges name, putting each planned fade on the right samples, how quiet each of those should be, reading and storing their values, and all fading of floats. The new files and the warnings of clicks are compared with a sample-by-sample model, for every kind of sample, and one test cuts more than 4 GiB in little memory.
-- Telling whether a folder is an earlier cut's, what it holds, which of its files may be removed, and whether the running order, a sheet or a recording lies in it. A path that recut isn't allowed to follow counts as outside.
-- Finding the hidden folder that the library would delete, and telling what lies in it.
+### Only tested
+
+**Reading** is tested to accept good input, and to:
+- Understand the sheets, the running order and the audio headers. That includes which song `play 2.3` names, which kind of credit a line is, and which file and length a FILE line stands for.
+- Notice that two paths lead to one recording. A file that isn't at hand is known only by its path.
+- Refuse a `--length` that's longer than its file can hold.
+- Notice that a WAV or FLAC file was cut short, or that a FLAC file has more than its header counts. That's tried on generated files and the three examples in FLAC's standard, and not on whole recordings from a real encoder.
+
+**Writing** is compared with slow models, on concerts of several sheets and files, and is run on real WAV files.
+- A frame-by-frame model checks the text of the sheet and the list, that each is in its own file, and the new files' names.
+- A sample-by-sample model checks the new headers, the copied samples and the warnings of clicks, for every kind of sample. It also checks the rest of fading: which samples each fade falls on, how quiet each should be, reading and storing their values, and all fading of floats.
+- Other tests cover which recordings can be copied, and making a file's name from any title. One cuts more than 4 GiB in little memory.
+
+**Saving** is tested on a simulated disk that fails, and on a real one. The tests cover:
+- Telling whether a folder is an earlier cut's, what it holds, and which of its files may be removed.
+- Finding the hidden folder, and telling whether the running order, a sheet or a recording lies in it or in `--out`. A path that recut isn't allowed to follow counts as outside.
 - That the library replaces a folder that holds something only when it's asked to, and that the files appear together or not at all, even after a crash or a power cut.
 - That a replaced folder holds just what a new one would, and that a cut that's refused, or can't finish writing, leaves the earlier one as it was.
+
+To check all of this yourself, run `stet prove --thorough` and then `stet test --thorough --scripts`.
