@@ -125,6 +125,29 @@ Both commands refuse a `--length` that's longer than a file in the sheet's folde
 - A FLAC file that can be measured holds its measured length.
 - For any other file, or one that can't be read or is outside the folder, the `--length` is trusted. One that's too long gives a range past the end.
 
+## Limits that you could meet
+
+recut gives no warning of these, so read the draft's songs and lengths before you cut, and the new sheet afterward.
+
+| Limit | What to do |
+|-|-|
+| A WAV header that says too little, as after a crash, is believed. The last song is cut short. | Give the true `--length`. |
+| Sound before INDEX 01 in a track's own file goes with the song before, if there's no INDEX 00 and it isn't the sheet's first track. | Add `INDEX 00 00:00:00` to that track, and describe the gap. |
+| A FLAC file that was cut short takes any `--length`. Sound isn't decoded, so damage in the middle of a recording isn't noticed. | Check the file in a player, and give the length that really plays. |
+| A sheet that was cut short can pass for a whole one. Its lost tracks become part of the last song. | Check that the draft has every song, and the sheet's last line is whole. |
+| A credit that's spelled differently, such as `REM SOLOIST: Ann`, is a comment. At the top of the first sheet it stays above every song, and at the top of a later one it's dropped. | Spell it as under [Credits](#credits), with no colon. |
+| A one-song sheet that has its TITLE only at the top loses it, unless it's the first sheet. | Put the TITLE below the TRACK line. |
+| Recordings with different speaker layouts are joined, and all play with the first one's. | Use `--layout file-per-track`, or convert them first. |
+| The `--out` folder is made afresh, so its group and permissions, and those of its files, can change. | Set them again after the cut. |
+
+recut stops at these, but its message may not tell you what to do.
+
+| Limit | What to do |
+|-|-|
+| Another user's folder is refused, even if it's empty or you may write to it. | Cut to a folder of your own. |
+| `--replace` is refused from inside the folder, with "access is denied". | Leave the folder, and cut again. |
+| A FLAC file with an ID3v2 tag in front is said not to be a FLAC file. Any `--length` for it is trusted. | Remove the tag, or give the exact `--length`. |
+
 ## What's proved, and what's only tested
 
 What's proved holds for any concert and any running order. The proofs begin once the sheets, the audio's lengths and the running order have been read. They cover the plan of the new tracks, ranges and fades, and the decision to save it. Reading those files, turning the plan into text and WAV files, and what then happens on the disk are only tested.
