@@ -8,8 +8,8 @@ import ../sample_flac { flac_file }
 import ../sample_wav { extensible, letters_wav, plain_format, silent_wav, wav_file }
 import ../sound_model { Recorder, SoundModel }
 import ./helpers {
-  click_warning, letters_sheet, one_song, refused, warm_up, with_applause_across_recordings,
-  with_letters,
+  click_warning, drafted_songs, expect_refusal, letters_sheet, one_song, refused, warm_up,
+  with_applause_across_recordings, with_letters,
 }
 
 test "--audio writes a folder that recut can read back" with scenarios {
@@ -28,6 +28,51 @@ test "--audio writes a folder that recut can read back" with scenarios {
       gap 2 ?     # 00:00:02  between "Three" and "One"
 
       """)
+  })
+}
+
+test "a sheet in small letters, with a gap across two recordings, is cut through to audio"
+    with scenarios {
+  with_tool(() => {
+    sheet = """
+      title "Spring"
+      file "1.wav" wave
+        track 01 audio
+          title "Ave"
+          index 01 00:00:02
+        track 02 audio
+          performer "Jo"
+          index 00 00:00:07
+      file "2.wav" wave
+          index 01 00:00:03
+          index 02 00:00:05
+
+      """
+    write_file("a.cue", sheet.replace("\n", "\r\n"))
+    write_file("1.wav", letters_wav(75, "abcdefghij"))
+    write_file("2.wav", letters_wav(75, "ABCDEFGH"))
+    expect run_command("draft a.cue").stdout.ends_with("""
+      play 1      # 00:00:05  "Ave"
+      play 2      # 00:00:05  track 2 (Jo)
+
+      gap 1 ?     # 00:00:02  before "Ave"
+      gap 2 ?     # 00:00:06  between "Ave" and track 2
+
+      """)
+
+    command = "cut a.cue --order order.txt --out new --audio"
+    write_file("order.txt", "play 1\ngap 1 neither\ngap 2 ?\n")
+    expect_refusal(
+      command,
+      "order.txt: say what the gap before track 2 is, as in `gap 2 introduction` or `gap 2 applause`",
+    )
+
+    write_file("order.txt", "PLAY 02  # Jo first\nplay 1\ngap 1 neither\ngap 2 split 0:0:4\n")
+    expect run_command(command) == CommandResult {}
+    expect read_file_bytes("new/recut.wav") == letters_wav(75, "BCDEFGHcdefghijA")
+    expect (read_file("new/recut.cue") else "").contains("INDEX 02 00:00:04\n  TRACK 02")
+    expect drafted_songs("new/recut.cue")
+      == ["play 1      # 00:00:05  track 1 (Jo)", `play 2      # 00:00:09  "Ave"`]
   })
 }
 
